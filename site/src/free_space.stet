@@ -1,0 +1,100 @@
+// The heart of the maximal rectangles method: what placing one box does to a sheet's free
+// rectangles, which may overlap each other.
+import ./rect { Rect }
+
+// The box missed the `untouched` rectangles, and split each `touched` one into pieces. A piece that
+// lies inside another free rectangle is `discarded`, and the rest are `kept`.
+pub data Carving {
+  untouched: List<Rect>,
+  touched: List<Rect>,
+  kept: List<Rect>,
+  discarded: List<Rect>,
+}
+
+pub fn Carving.free(self) -> List<Rect> { @untouched + @kept }
+
+pub fn Carving.pieces(self) -> List<Rect> { @kept + @discarded }
+
+pub fn covers(spaces: [Rect], rect: Rect) -> Bool { spaces.any(space => space.contains(rect)) }
+
+pub spec fn has_no_redundancy(spaces: [Rect]) -> Bool {
+  every i, outer in spaces {
+    every j, inner in spaces { i == j or not outer.contains(inner) }
+  }
+}
+
+// The whole of the space to the left of the box, to its right, above it and below it.
+fn split(space: Rect, box: Rect) -> List<Rect> {
+  require space.overlaps(box)
+  claim every piece in result { space.contains(piece) and not piece.overlaps(box) }
+  claim every rect: Rect {
+    if space.contains(rect) and not rect.overlaps(box) { covers(result, rect) }
+  }
+
+  var pieces = List<Rect>()
+  if space.left < box.left { pieces.push(Rect { ..space, right: box.left }) }
+  if box.right < space.right { pieces.push(Rect { ..space, left: box.right }) }
+  if space.top < box.top { pieces.push(Rect { ..space, bottom: box.top }) }
+  if box.bottom < space.bottom { pieces.push(Rect { ..space, top: box.bottom }) }
+  pieces
+}
+
+pub fn carve(free: [Rect], box: Rect) -> Carving {
+  // Just the box is taken away. Whatever had room and is clear of the box still has room.
+  claim every space in result.free() { covers(free, space) and not space.overlaps(box) }
+  claim every rect: Rect {
+    if covers(free, rect) and not rect.overlaps(box) { covers(result.free(), rect) }
+  }
+
+  claim if has_no_redundancy(free) { has_no_redundancy(result.free()) }
+
+  untouched = free.filter(space => not space.overlaps(box))
+  touched = free.filter(space => space.overlaps(box))
+  pieces = touched.flat_map(space => split(space, box))
+  (kept, discarded) = prune(pieces, untouched)
+  prove every piece in pieces { covers(touched, piece) and not piece.overlaps(box) }
+  prove every piece in kept { covers(touched, piece) and not piece.overlaps(box) }
+  prove every rect: Rect {
+    if covers(touched, rect) and not rect.overlaps(box) { covers(pieces, rect) }
+  }
+
+  prove every rect: Rect {
+    if covers(pieces, rect) { covers(untouched, rect) or covers(kept, rect) }
+  }
+
+  prove if has_no_redundancy(free) { has_no_redundancy(untouched) }
+  prove if has_no_redundancy(free) {
+    every space in untouched { not covers(touched, space) }
+  }
+
+  prove if has_no_redundancy(free) {
+    every space in untouched { not covers(kept, space) }
+  }
+
+  Carving { untouched, touched, kept, discarded }
+}
+
+// Sorts the pieces into those to keep and those to discard. An untouched rectangle never needs
+// discarding: if it lay inside a piece, it would have lain inside the space that was split.
+fn prune(pieces: [Rect], untouched: [Rect]) -> (List<Rect>, List<Rect>) {
+  claim every piece in result.0 { pieces.has(piece) and not covers(untouched, piece) }
+  claim every piece in pieces { covers(untouched, piece) or covers(result.0, piece) }
+  claim has_no_redundancy(result.0)
+
+  var kept = List<Rect>(), discarded = List<Rect>()
+  for at, piece in pieces {
+    invariant every one in kept { pieces.has(one) and not covers(untouched, one) }
+    invariant every one in pieces[..at] { covers(untouched, one) or covers(kept, one) }
+    invariant has_no_redundancy(kept)
+
+    if covers(untouched, piece) or covers(kept, piece) {
+      discarded.push(piece)
+    } else {
+      discarded.append(kept.filter(other => piece.contains(other)))
+      kept.retain(other => not piece.contains(other))
+      kept.push(piece)
+    }
+  }
+
+  (kept, discarded)
+}
