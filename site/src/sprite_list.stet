@@ -1,0 +1,154 @@
+// Reads a pasted list of sprites. A line looks like one of these:
+//
+//     hero 64x96
+//     gold coin 16 x 16 pad 1 rotate x8
+//     door,48,80,2,no
+import ./rect { Side }
+import ./sprite { Padding, Sprite }
+
+// The list is packed again at every key press, which would drag with many more than this.
+pub const max_sprites = 1000
+
+// What a sprite gets if its own line doesn't say.
+pub data Defaults { padding: Padding = 0, may_rotate: Bool = false }
+
+// Lines count from 1. A line with a problem adds no sprites.
+pub data Problem { key line: Size, message: Text }
+
+pub data Reading { sprites: List<Sprite>, problems: List<Problem> }
+
+type BadLine { message: Text }
+
+data Options { padding: Padding? = none, may_rotate: Bool? = none, copies: Int? = none }
+
+pub fn read_list(text: Str, defaults: Defaults) -> Reading {
+  var by_name = Map<Text, Sprite>(), problems = List<Problem>()
+  for index, line in text.lines() {
+    if line.is_blank() or line.trim().starts_with("#") or is_heading(line) { continue }
+    add_all(edit by_name, read_line(line.trim(), index + 1, defaults)) catch bad {
+      problems.push(Problem { line: index + 1, message: bad.message })
+    }
+  }
+
+  Reading { sprites: by_name.values(), problems }
+}
+
+fn add_all(edit by_name: Map<Text, Sprite>, sprites: [Sprite]) {
+  if by_name.size + sprites.size > max_sprites {
+    fail BadLine { message: "A list can have at most {max_sprites.with_commas()} sprites." }
+  }
+
+  if sprites.first_where(sprite => by_name.has(sprite.name)) is some(repeated) {
+    fail BadLine { message: "There's already a sprite called {repeated.name}." }
+  }
+
+  for sprite in sprites { by_name[sprite.name] = sprite }
+}
+
+// A spreadsheet's first row names its columns.
+fn is_heading(line: Str) -> Bool {
+  words_of(line.lower_ascii()) is [_, "width" | "w", "height" | "h", ..]
+}
+
+fn words_of(text: Str) -> List<Text> {
+  spaced = text.replace(",", " ")
+  spaced.words().list().map(word => "{word}")
+}
+
+data Parts { name: Text, width: Int, height: Int, options: List<Text> }
+
+fn parts_of(line: Str) -> Parts? {
+  plain = line.replace("\t", ",").replace("\"", "").replace("×", "x")
+  cells = plain.split(',').list().map(cell => "{cell.trim()}")
+  if cells is [name, width, height, ..] {
+    if parts([name], width, height, words_of(cells[3..].join(" "))) is some(found) { return found }
+  }
+
+  // A size with an "x" in it is preferred to two bare numbers, which may be part of a name.
+  words = words_of(plain)
+  if around_cross(words) is some(found) { return found }
+  if cells.size == 1 { around_numbers(words) } else { none }
+}
+
+fn around_cross(words: [Text]) -> Parts? {
+  for at, word in words {
+    lower = word.lower_ascii()
+    if lower.cut('x') is (width, some(height)) {
+      if parts(words[..at], width, height, words[at + 1..]) is some(found) { return found }
+    } else if words[at..] is [width, "x", height, ..] {
+      if parts(words[..at], width, height, words[at + 3..]) is some(found) { return found }
+    }
+  }
+
+  none
+}
+
+fn around_numbers(words: [Text]) -> Parts? {
+  for at in 1..words.size - 1 {
+    if words[at].to_float() is not none {
+      return parts(words[..at], words[at], words[at + 1], words[at + 2..])
+    }
+  }
+
+  none
+}
+
+fn parts(name: [Text], width: Str, height: Str, options: [Text]) -> Parts? {
+  Parts { name: name.join(" "), width: try width.to_int(), height: try height.to_int(), options }
+}
+
+fn read_line(line: Str, line_number: Int, defaults: Defaults) -> List<Sprite> {
+  found = parts_of(line) else fail BadLine { message: "Give a name and a size, as in hero 64x96." }
+  options = read_options(found.options)
+  sprite = Sprite {
+    name: if found.name.is_empty() { "sprite_{line_number}" } else { found.name },
+    width: side_of(found.width),
+    height: side_of(found.height),
+    padding: options.padding else defaults.padding,
+    may_rotate: options.may_rotate else defaults.may_rotate,
+  }
+
+  copies = options.copies else return [sprite]
+  List.filled_by(copies, index => Sprite { ..sprite, name: "{sprite.name}_{index + 1}" })
+}
+
+fn side_of(pixels: Int) -> Side {
+  Side.of(pixels) else fail BadLine { message: "A side must be from 1 to 16,384 pixels." }
+}
+
+fn read_options(words: [Text]) -> Options {
+  var options = Options {}
+  for at, word in words {
+    lower = word.lower_ascii()
+    if lower == "pad" {
+      if words.get(at + 1)?.to_int() is none { fail BadLine { message: "Put a number after pad." } }
+    } else if permission(lower) is some(may_rotate) {
+      set_once(edit options.may_rotate, may_rotate, "rotation")
+    } else if lower.to_int() is some(pixels) {
+      padding = Padding.of(pixels)
+        else fail BadLine { message: "Padding must be from 0 to 16,384 pixels." }
+      set_once(edit options.padding, padding, "padding")
+    } else if lower.strip_prefix("x")?.to_int() is some(copies) {
+      if not (1 <= copies <= max_sprites) {
+        fail BadLine { message: "Ask for 1 to {max_sprites.with_commas()} copies." }
+      }
+
+      set_once(edit options.copies, copies, "number of copies")
+    } else {
+      fail BadLine { message: "“{word}” isn't an option. Try pad 2, rotate, fixed or x4." }
+    }
+  }
+
+  options
+}
+
+table permission(word: Str) -> Bool? {
+  "rotate" or "yes" or "true" => true
+  "fixed" or "no" or "false"  => false
+  else                        => none
+}
+
+fn set_once<T>(edit option: T?, take value: T, what: Str) {
+  if option is not none { fail BadLine { message: "The {what} is given twice." } }
+  option = value
+}

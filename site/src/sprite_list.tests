@@ -1,0 +1,82 @@
+fn sprites_in(text: Str) -> List<Sprite> {
+  reading = read_list(text, Defaults {})
+  expect reading.problems == []
+  reading.sprites
+}
+
+fn problem_with(line: Str) -> Text {
+  reading = read_list(line, Defaults {})
+  expect reading.sprites == []
+  reading.problems[0].message
+}
+
+test "a sprite can be written in words, or pasted from a spreadsheet" {
+  line = each(
+    "old door 48x80 pad 2 rotate",
+    "  old door 48 × 80 ROTATE pad 2\r\n",
+    "old door 48 80 2 yes",
+    "old door 48X80, pad 2, rotate",
+    "Name,Width,Height,Padding,Rotate\n\"old door\",48,80,2,TRUE",
+    "# Props\n\nold door\t48\t80\t2\tyes",
+  )
+  expect sprites_in(line)
+    == [Sprite { name: "old door", width: 48, height: 80, padding: 2, may_rotate: true }]
+}
+
+test "a name may end in a number" {
+  expect sprites_in(each("tile 2 32x16", "tile 2,32,16", "tile 2 32 x 16"))
+    == [Sprite { name: "tile 2", width: 32, height: 16 }]
+}
+
+test "a name may look like part of a size" {
+  expect sprites_in(each("button x 32x16", "button x 32 16", "button x,32,16"))
+    == [Sprite { name: "button x", width: 32, height: 16 }]
+  expect sprites_in("icon 16x16,32,16") == [Sprite { name: "icon 16x16", width: 32, height: 16 }]
+  expect sprites_in("tile 1 2,32,16") == [Sprite { name: "tile 1 2", width: 32, height: 16 }]
+}
+
+test "copies are numbered, and a bare size is named for its line" {
+  expect sprites_in("coin 8x8 x2\n16x16").map(sprite => sprite.name)
+    == ["coin_1", "coin_2", "sprite_2"]
+}
+
+test "a line's own options override the defaults" {
+  reading = read_list("a 1x2\nb 1x2 pad 0 fixed", Defaults { padding: 3, may_rotate: true })
+  expect reading.sprites.map(sprite => (sprite.padding, sprite.may_rotate))
+    == [(3, true), (0, false)]
+}
+
+expect problem_with(
+  each("hero", "hero 64", "hero 6.5x9", "hero 6.5 9 2", "hero,6.5,9,2", "hero,,9,2", ",,")
+) == "Give a name and a size, as in hero 64x96."
+
+expect problem_with(each("a 0x4", "a 4x-1", "a 16385x1"))
+  == "A side must be from 1 to 16,384 pixels."
+
+expect problem_with("a 4x4 pad -1") == "Padding must be from 0 to 16,384 pixels."
+expect problem_with(each("a 4x4 pad", "a 4x4 pad rotate")) == "Put a number after pad."
+expect problem_with(each("a 4x4 x0", "a 4x4 x99999999999")) == "Ask for 1 to 1,000 copies."
+expect problem_with("a 4x4 spin") == "“spin” isn't an option. Try pad 2, rotate, fixed or x4."
+expect problem_with("a,4,4,2,1") == "The padding is given twice."
+
+// If the last word won, this would permit just what it means to forbid.
+expect problem_with("a 4x4 no rotate") == "The rotation is given twice."
+
+test "a bad line is reported by its number, and the others are still read" {
+  reading = read_list("coin_2 8x8\n\ncoin 4x4 x3\ngem 2x2", Defaults {})
+  expect reading.sprites.map(sprite => sprite.name) == ["coin_2", "gem"]
+  expect reading.problems
+    == [Problem { line: 3, message: "There's already a sprite called coin_2." }]
+}
+
+test "the sprite after the limit is refused" {
+  reading = read_list("a 1x1 x1000\nb 1x1", Defaults {})
+  expect reading.sprites.size == 1000
+  expect reading.problems
+    == [Problem { line: 2, message: "A list can have at most 1,000 sprites." }]
+}
+
+test "any text can be read, and gives no name twice" (text: Text) {
+  names = read_list(text, Defaults {}).sprites.map(sprite => sprite.name)
+  expect Set.of(names).size == names.size
+}
