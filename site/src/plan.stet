@@ -1,5 +1,6 @@
 // Packs a whole list. An earlier step is seen by packing only the sprites before it, so rewinding
 // needs no history.
+import json { Json }
 import ./atlas { Atlas, Spot }
 import ./rect { Coordinate, Rect }
 import ./scoring { Rule }
@@ -8,6 +9,7 @@ import ./sprite { Sprite }
 // A spot that someone chose by hand. It's followed only if it's on offer when its sprite's turn
 // comes.
 pub data Pin { sheet: Size, left: Coordinate, top: Coordinate, is_rotated: Bool }
+pub Pin is Json
 
 // `sprites` are in the order to place them, and `pins` are keyed by their names.
 pub data Plan { bounds: Rect, sprites: List<Sprite>, rule: Rule, pins: Map<Text, Pin> = Map() }

@@ -1,4 +1,5 @@
 // The ways to choose among the free rectangles that can take a sprite.
+import json { Json }
 import ./atlas { Spot }
 
 pub table Rule | label: Str   | meaning: Str {
@@ -7,6 +8,8 @@ pub table Rule | label: Str   | meaning: Str {
   area         | "Best area"  | "the area that the sprite leaves over"
   top_left     | "Top left"   | "how far down the sheet the sprite reaches"
 }
+
+pub Rule is Json
 
 // The lowest score wins, and the second number breaks a tie.
 pub fn Rule.score(self, spot: Spot) -> (Int, Int) {

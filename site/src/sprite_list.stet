@@ -3,6 +3,7 @@
 //     hero 64x96
 //     gold coin 16 x 16 pad 1 rotate x8
 //     door,48,80,2,no
+import json { Json }
 import ./rect { Side }
 import ./sprite { Padding, Sprite }
 
@@ -11,6 +12,7 @@ pub const max_sprites = 1000
 
 // What a sprite gets if its own line doesn't say.
 pub data Defaults { padding: Padding = 0, may_rotate: Bool = false }
+pub Defaults is Json
 
 // Lines count from 1. A line with a problem adds no sprites.
 pub data Problem { key line: Size, message: Text }
