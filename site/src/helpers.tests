@@ -1,5 +1,20 @@
+import ./plan { Plan }
+import ./project { Project }
 import ./rect { Rect }
 
 pub fn rect_at(x: Int, y: Int, width: Int, height: Int) -> Rect {
   Rect { left: x, top: y, right: x + width, bottom: y + height }
 }
+
+// Most tests use this list, on sheets of 100 by 80, since it's small enough to pack by hand.
+//
+//   step  sprite  sheet  box at   free rectangles afterward
+//   1     wall    1      0, 0     40×80 at 60,0 and 100×50 at 0,30
+//   2     crate   1      60, 0    60×50 at 0,30 and 100×40 at 0,40 and 2×80 at 98,0
+//   3     bridge  2      0, 0     (it needed 90×44)
+//   4     coin    1      0, 40    (rotated)
+pub const yard_list = "wall 60x30\ncrate 34x36 pad 2\nbridge 88x42 pad 1\ncoin 38x10 rotate"
+
+pub const yard = Project { list: yard_list, sheet_width: 100, sheet_height: 80, order: :listed }
+
+pub fn plan_of(project: Project) -> Plan { project.plan(project.reading().sprites) }
