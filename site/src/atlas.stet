@@ -90,6 +90,10 @@ pub fn Atlas.new(bounds: Rect) -> Atlas { Atlas { bounds } }
 
 pub fn Atlas.sheet_count(self) -> Size { @free.size }
 
+pub fn Atlas.on_sheet(self, sheet: Int) -> List<Placement> {
+  @placements.filter(placed => placed.spot.sheet == sheet)
+}
+
 // Whether a free rectangle on an open sheet can take the sprite.
 pub fn Atlas.has_room(self, sprite: Sprite) -> Bool {
   claim if not result { has_no_room(@placements, @bounds, @free.size, sprite) }

@@ -15,7 +15,7 @@ pub Usage is Json
 pub fn Usage.area(self) -> Int { @sprite_area + @wasted_area }
 
 pub fn sheet_usage(atlas: Atlas, sheet: Int) -> Usage {
-  usage(atlas.placements.filter(placed => placed.spot.sheet == sheet), atlas.bounds.area())
+  usage(atlas.on_sheet(sheet), atlas.bounds.area())
 }
 
 pub fn total_usage(atlas: Atlas) -> Usage {

@@ -1,0 +1,28 @@
+.top-bar {
+  display: flex;
+  align-items: center;
+  gap: 0.625rem;
+  height: var(--bar-height);
+  padding: 0 1rem;
+  border-bottom: 1px solid var(--border);
+}
+
+.top-bar h1 { margin: 0; font-size: 1.2rem }
+.top-bar p { margin: 0 }
+.logo { color: var(--free); font-size: 1.3rem }
+
+.desk {
+  display: grid;
+  grid-template:
+    "inputs verdict verdict" auto
+    "inputs middle inspector" minmax(0, 1fr)
+    / 19rem minmax(0, 1fr) 25rem;
+  height: max(40rem, 100dvh - var(--bar-height) - 3.5rem);
+  border-bottom: 1px solid var(--border);
+}
+
+.middle {
+  display: grid;
+  grid-area: middle;
+  grid-template: minmax(0, 1fr) auto / minmax(0, 1fr);
+}

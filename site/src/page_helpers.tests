@@ -1,0 +1,17 @@
+import json
+import test_tabs { BrowserTab, css, open_blank_tab }
+import ./project { Project }
+
+pub fn open_project(project: Project) -> BrowserTab {
+  tab = open_blank_tab()
+  tab.store(:local, "project", json.encode(project))
+  tab.visit("/")
+  tab
+}
+
+// Whether the large drawing has just these rectangles of a kind, each as (x, y, width, height).
+pub fn draws(tab: BrowserTab, kind: Str, rects: [(Int, Int, Int, Int)]) -> Bool {
+  tab.count(css("#drawing {kind}")) == rects.size and rects.all(((x, y, width, height)) => {
+    tab.count(css("#drawing {kind}[x='{x}'][y='{y}'][width='{width}'][height='{height}']")) > 0
+  })
+}

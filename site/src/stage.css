@@ -1,0 +1,43 @@
+.stage {
+  display: grid;
+  grid-template: minmax(0, 1fr) auto / auto minmax(0, 1fr);
+  min-height: 0;
+  background: var(--well);
+}
+
+.thumbnails {
+  display: flex;
+  flex-direction: column;
+  gap: 0.5rem;
+  padding: 0.75rem 0 0.75rem 0.75rem;
+  overflow: auto;
+}
+
+.thumbnails button {
+  display: grid;
+  flex: none;
+  gap: 0.25rem;
+  width: 5.25rem;
+  padding: 0.375rem;
+  border: 1px solid transparent;
+  border-radius: var(--radius);
+  color: var(--muted-foreground);
+  font-size: 0.75rem;
+  text-align: center;
+}
+
+.thumbnails button[aria-pressed="true"] {
+  border-color: var(--free);
+  color: var(--foreground);
+}
+
+.thumbnails :global(.sheet) { width: 100%; max-height: 6rem }
+
+.easel { container-type: size }
+
+/* The drawing keeps its shape, and is as large as the easel allows. */
+#drawing {
+  width: min(100cqw - 2.5rem, (100cqh - 2.5rem) * var(--shape));
+  margin-inline: auto;
+  overflow: visible;
+}
