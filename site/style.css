@@ -32,3 +32,8 @@
   border-radius: 0.25em;
   color: #000b;
 }
+
+.free { --tone: var(--free) }
+.fitting, .kept { --tone: var(--good) }
+.touched, .piece { --tone: var(--cut) }
+.discarded { --tone: var(--bad) }

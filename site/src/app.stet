@@ -1,5 +1,7 @@
 import icons { Icon }
+import widgets/tooltips
 import ./stage { Stage }
+import ./timeline { Timeline }
 
 view Page() {
   <div class="app dark">
@@ -9,7 +11,8 @@ view Page() {
       <p class="muted">"Pack a texture sheet, one sprite at a time"</p>
     </header>
     <main class="desk">
-      <div class="middle"><Stage/></div>
+      <div class="middle"><Stage/><Timeline/></div>
     </main>
+    <tooltips.Tooltips/>
   </div>
 }

@@ -15,3 +15,5 @@ pub fn draws(tab: BrowserTab, kind: Str, rects: [(Int, Int, Int, Int)]) -> Bool 
     tab.count(css("#drawing {kind}[x='{x}'][y='{y}'][width='{width}'][height='{height}']")) > 0
   })
 }
+
+pub fn position(tab: BrowserTab) -> Text { tab.texts(css("#position"))[0] }

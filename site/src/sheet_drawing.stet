@@ -4,6 +4,7 @@ import ./atlas { Placement }
 import ./exporting { frame_of }
 import ./rect { Rect }
 import ./sprite_art { hue_of, picture_of }
+import ./step { Spaces }
 
 pub view Outline(of: Rect, ...rect) {
   <rect x={of.left} y={of.top} width={of.width()} height={of.height()} .../>
@@ -34,6 +35,12 @@ pub view PlacedSprite(placed: Placement, ...g) {
       <Icon name={picture_of(frame.name)} x="-12" y="-12" width="24" height="24"/>
     </g>
   </g>
+}
+
+pub view FreeSpaces(groups: [Spaces]) {
+  for group in groups {
+    for at, space in group.rects key at { <Outline of={space} class="space {group.role.name}"/> }
+  }
 }
 
 pub view Thumbnail(bounds: Rect, placements: [Placement]) {

@@ -1,30 +1,54 @@
 // One sheet drawn large, beside a small picture of each.
 import extra/zoomable { Zoomable }
-import ./sheet_drawing { PlacedSprite, Thumbnail }
+import ./playhead
+import ./sheet_drawing { FreeSpaces, PlacedSprite, Thumbnail }
+import ./wording { sprite_size }
 import ./workbench
 
 pub view Stage() {
-  var shown = 0
-
   bounds = workbench.atlas.bounds
 
   <section class="stage" aria-label="Sheets">
-    <div class="thumbnails">
-      for sheet in 0..workbench.atlas.sheet_count() {
-        <button class="plain" aria-pressed={sheet == @shown} on.click={@shown = sheet}>
-          <Thumbnail bounds={bounds} placements={workbench.atlas.on_sheet(sheet)}/>
-          "Sheet {sheet + 1}"
-        </button>
-      }
-    </div>
+    <Thumbnails/>
     <div class="easel" style.--shape={F64(bounds.width()) / F64(bounds.height())}>
-      <Zoomable label="Drawing of sheet {@shown + 1}" fills most={32.0}>
+      <Zoomable label="Drawing of sheet {playhead.sheet + 1}" fills most={32.0}>
         <svg id="drawing" class="sheet" viewBox="0 0 {bounds.width()} {bounds.height()}">
-          for placed in workbench.atlas.on_sheet(@shown) key placed.sprite.name {
-            <PlacedSprite placed={placed}/>
-          }
+          <FreeSpaces groups={playhead.spaces}/>
+          <Sprites/>
         </svg>
       </Zoomable>
     </div>
   </section>
+}
+
+view Thumbnails() {
+  <div class="thumbnails">
+    for sheet in 0..playhead.sheet_count {
+      <button
+        class="plain"
+        aria-pressed={sheet == playhead.sheet}
+        on.click={playhead.show_sheet(sheet)}
+      >
+        <Thumbnail
+          bounds={workbench.atlas.bounds}
+          placements={playhead.placements.filter(placed => placed.spot.sheet == sheet)}
+        />
+        "Sheet {sheet + 1}"
+      </button>
+    }
+  </div>
+}
+
+// During a step the earlier sprites fade, so that the free rectangles stand out.
+view Sprites() {
+  for index, placed in playhead.placements key placed.sprite.name {
+    if placed.spot.sheet != playhead.sheet { continue }
+    <PlacedSprite
+      placed={placed}
+      class.latest={index == playhead.index}
+      class.faded={index < playhead.index < playhead.step_count}
+      data-tip="{placed.sprite.name}, {sprite_size(placed.sprite)}. Click to rewind to step {index + 1}."
+      on.click={playhead.go_to(index)}
+    />
+  }
 }

@@ -1,0 +1,29 @@
+rect { vector-effect: non-scaling-stroke }
+
+.sprite { cursor: pointer; transition: opacity 0.2s }
+.sprite.faded { opacity: 0.5 }
+.sprite:hover { opacity: 1 }
+.sprite:hover .padding, .sprite.latest .padding { stroke: white; stroke-width: 2 }
+
+/* The fill is faint, so that where free rectangles overlap it adds up. */
+.space {
+  fill: var(--tone);
+  fill-opacity: 0.13;
+  stroke: var(--tone);
+  stroke-width: 1.25;
+  pointer-events: none;
+}
+
+.space.discarded { fill-opacity: 0.25; stroke-dasharray: 5 4; stroke-width: 2 }
+
+@media (prefers-reduced-motion: no-preference) {
+  .sprite.latest, .space.piece {
+    transform-box: fill-box;
+    transform-origin: center;
+    animation: arrive 0.18s ease-out;
+  }
+}
+
+@keyframes arrive {
+  from { opacity: 0; transform: scale(0.85) }
+}

@@ -1,0 +1,86 @@
+// One step of a packing, taken apart into the phases that the page shows.
+import ./atlas { Atlas, Placement, Spot }
+import ./free_space { Carving, carve }
+import ./plan { Plan }
+import ./rect { Rect }
+import ./spill { Spill, explain }
+import ./sprite { Sprite }
+
+pub table Phase | label: Str {
+  score         | "Score"
+  place         | "Place"
+  split         | "Split"
+  discard       | "Discard"
+}
+
+// What's happening to a free rectangle.
+pub table Role | label: Str {
+  free         | "Free"
+  fitting      | "Can take it"
+  touched      | "Touched"
+  piece        | "New pieces"
+  kept         | "Kept"
+  discarded    | "Discarded"
+}
+
+pub data Spaces { key role: Role, rects: List<Rect> }
+
+// `spots` has the best first. The `chosen` one is another only if it was pinned.
+pub data Step {
+  index: Size,
+  sprite: Sprite,
+  before: Atlas,
+  spots: List<Spot>,
+  chosen: Spot,
+  carving: Carving,
+  spill: Spill?,
+}
+
+// `placed` is what the plan's finished atlas has at this index.
+pub fn Step.new(plan: Plan, index: Size, placed: Placement) -> Step {
+  Placement { sprite, spot } = placed
+  before = plan.pack_before(index)
+  is_spill = spot.sheet > 0 and spot.sheet == before.sheet_count()
+  Step {
+    index,
+    sprite,
+    spots: before.spots(sprite).sorted_by(other => plan.rule.rank(other)),
+    chosen: spot,
+    carving: carve(free_on(before, spot.sheet), spot.box),
+    spill: if is_spill { explain(before, sprite) } else { none },
+    before,
+  }
+}
+
+// A sheet that's about to open is one free rectangle.
+fn free_on(atlas: Atlas, sheet: Size) -> List<Rect> {
+  if sheet < atlas.sheet_count() { atlas.free[sheet] } else { [atlas.bounds] }
+}
+
+// The sheet where there's most to see.
+pub fn Step.main_sheet(self, phase: Phase) -> Size {
+  if phase == :score and @spill?.nearest is some(miss) { miss.sheet } else { @chosen.sheet }
+}
+
+// All of a sheet's free rectangles during a phase.
+pub fn Step.spaces(self, phase: Phase, sheet: Size) -> List<Spaces> {
+  free = free_on(@before, sheet)
+  if phase == :score {
+    return [
+      Spaces { role: :free, rects: free.filter(space => not @sprite.fits(space)) },
+      Spaces { role: :fitting, rects: free.filter(space => @sprite.fits(space)) },
+    ]
+  }
+
+  if sheet != @chosen.sheet { return [Spaces { role: :free, rects: free }] }
+  untouched = Spaces { role: :free, rects: @carving.untouched }
+  match phase {
+    :place => [untouched, Spaces { role: :touched, rects: @carving.touched }]
+    :split => [untouched, Spaces { role: :piece, rects: @carving.pieces() }]
+    else => [
+      untouched,
+      Spaces { role: :kept, rects: @carving.kept },
+      Spaces { role: :discarded, rects: @carving.discarded },
+    ]
+  }
+}
