@@ -1,18 +1,20 @@
-import icons { Icon }
+import widgets/toasts
 import widgets/tooltips
+import ./inputs { Inputs }
 import ./stage { Stage }
 import ./timeline { Timeline }
+import ./top_bar { TopBar }
 
 view Page() {
   <div class="app dark">
-    <header class="top-bar">
-      <Icon name={icons.layout_dashboard} class="logo"/>
-      <h1>"Spill"</h1>
-      <p class="muted">"Pack a texture sheet, one sprite at a time"</p>
-    </header>
-    <main class="desk">
-      <div class="middle"><Stage/><Timeline/></div>
+    <TopBar/>
+    <main>
+      <div class="desk">
+        <Inputs/>
+        <div class="middle"><Stage/><Timeline/></div>
+      </div>
     </main>
+    <toasts.ToastList/>
     <tooltips.Tooltips/>
   </div>
 }

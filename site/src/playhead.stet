@@ -4,15 +4,15 @@ import ./spill { spill_steps }
 import ./step { Phase, Spaces, Step }
 import ./workbench
 
-// The page opens at the first spill, if there is one. Past the last step, the packing is finished.
-var wanted_index: Size = spill_steps(workbench.atlas).first() else workbench.atlas.placements.size
+// The page opens at the first spill, if there is one. With no step, the packing is finished.
+var wanted_index: Size? = spill_steps(workbench.atlas).first()
 var wanted_sheet: Size? = none
 pub var phase = Phase.score
 pub var is_playing = false
 pub var is_fast = false
 
 pub live step_count = workbench.atlas.placements.size
-pub live index = min(@wanted_index, @step_count)
+pub live index = min(@wanted_index else @step_count, @step_count)
 
 pub live current: Step? =
   workbench.atlas.placements.get(@index).map(placed => Step(workbench.plan, @index, placed))
@@ -67,7 +67,7 @@ pub fn play_or_pause() {
 pub fn toggle_speed() { @is_fast = not @is_fast }
 
 fn move_to(index: Int, phase: Phase) {
-  @wanted_index = index.clamp(0, @step_count)
+  @wanted_index = if index < @step_count { max(index, 0) } else { none }
   @wanted_sheet = none
   @phase = phase
 }

@@ -37,3 +37,8 @@ pub fn Project.plan(self, sprites: [Sprite]) -> Plan {
 pub fn Project.with_strategy(self, order: Order, rule: Rule) -> Project {
   Project { ..self, order, rule, pins: Map() }
 }
+
+// An order by hand is on offer once there is one.
+pub fn Project.orders(self) -> List<Order> {
+  Order.all.filter(order => order != :by_hand or not @hand_order.is_empty())
+}

@@ -1,10 +1,46 @@
-// The project that's open, and the packing that follows from it.
+// The project that's open, its history, and the packing that follows from it.
 import storage
+import extra/undo { History }
+import ./project { Project }
 import ./samples { Sample }
 
-live saved = storage.slot("project", Sample.new_icon.project())
+var history = History<Project>.new(max_steps: 200)
+var was_typing = false
+
+// Undo would erase what another tab has saved, so that clears the history.
+live saved = storage.slot("project", Sample.new_icon.project(), on.outside_change: forget_history())
 
 pub live project = @saved.value
 pub live reading = @project.reading()
 pub live plan = @project.plan(@reading.sprites)
 pub live atlas = @plan.pack()
+pub live too_large = @plan.too_large()
+pub live can_undo = @history.can_undo()
+pub live can_redo = @history.can_redo()
+
+// An unbroken run of typing is undone in one go.
+pub fn save(next: Project, is_typing: Bool = false) {
+  if next == @project { return }
+  if not (is_typing and @was_typing) { @history.record(@project) }
+  @was_typing = is_typing
+  @saved.set(next)
+}
+
+pub fn undo() {
+  var restored = copy @project
+  @history.undo(edit restored)
+  @was_typing = false
+  @saved.set(restored)
+}
+
+pub fn redo() {
+  var restored = copy @project
+  @history.redo(edit restored)
+  @was_typing = false
+  @saved.set(restored)
+}
+
+fn forget_history() {
+  @history.clear()
+  @was_typing = false
+}

@@ -1,0 +1,85 @@
+import test_tabs { css, open_tab }
+import ./helpers { yard }
+import ./page_helpers { draws, open_project, position }
+
+with test_tabs
+
+test "a pasted list is packed at once, with the padding that's set" {
+  tab = open_project(yard)
+  tab.type("Sprite list", "a,20,10\nb,30,10,0")
+  tab.type("Padding", "3")
+  tab.press("enter")
+  expect position(tab) == "Finished"
+  expect draws(tab, ".pixels", [(3, 3, 20, 10), (26, 0, 30, 10)])
+}
+
+test "whatever is left out is listed with its reason" {
+  tab = open_project(yard)
+  tab.type("Sprite list", "a 20x10\nb 20\npole 10x79 pad 1")
+  expect tab.texts(css(".left-out li")) == [
+    "Line 2 is skipped. Give a name and a size, as in hero 64x96.",
+    "pole is too large. With padding it needs 12×81, and a sheet is 100×80.",
+  ]
+  expect draws(tab, ".pixels", [(0, 0, 20, 10)])
+  tab.click("Allow rotation unless a line says fixed")
+  expect tab.count(css(".left-out li")) == 1
+  expect draws(tab, ".pixels", [(0, 0, 10, 20), (11, 1, 79, 10)])
+}
+
+test "a sheet's size can be changed, but not to nonsense" {
+  tab = open_project(yard)
+  tab.type("Sheet width", each("", "0", "-5", "wide", "16385"))
+  tab.type("Sheet height", "90")
+  tab.press("enter")
+  expect tab.attribute(css("#drawing"), "viewBox") == "0 0 100 90"
+  tab.type("Sheet width", "120")
+  tab.press("enter")
+  expect tab.attribute(css("#drawing"), "viewBox") == "0 0 120 90"
+}
+
+test "the order and the rule change the packing" {
+  tab = open_project(yard)
+  tab.type("Score by", "Top left")
+  expect draws(tab, ".pixels", [(0, 0, 60, 30), (62, 2, 34, 36), (0, 30, 38, 10)])
+  tab.type("Order by", "Largest area")
+  expect draws(tab, ".pixels", [(1, 1, 88, 42), (0, 44, 60, 30), (90, 0, 10, 38)])
+}
+
+test "a run of typing is one undo, and so is opening an example" {
+  tab = open_project(yard)
+  tab.type("Sprite list", "a 2x")
+  tab.type("Sprite list", "a 2x3")
+  tab.click("Examples")
+  tab.click("Six sprites, to learn from")
+  expect tab.value("Sprite list").starts_with("castle") and tab.value("Sheet width") == "256"
+  tab.click("Undo")
+  expect tab.value("Sprite list") == "a 2x3"
+  tab.click("Undo")
+  expect tab.value("Sprite list") == yard.list and tab.is_disabled("Undo")
+  tab.click("Redo")
+  expect draws(tab, ".pixels", [(0, 0, 2, 3)])
+}
+
+test "a finished packing stays finished when Undo makes the list longer" {
+  tab = open_project(yard)
+  tab.type("Sprite list", "a 2x3")
+  tab.click("Undo")
+  expect position(tab) == "Finished"
+}
+
+test "the project outlasts a reload, and Undo can't erase another tab's work" {
+  (first, second) = (open_project(yard), open_tab("/"))
+  first.type("Sprite list", "a 2x3")
+  expect second.value("Sprite list") == "a 2x3" and first.is_enabled("Undo")
+  second.type("Sprite list", "b 4x5")
+  expect first.value("Sprite list") == "b 4x5" and first.is_disabled("Undo")
+  first.reload()
+  expect draws(first, ".pixels", [(0, 0, 4, 5)])
+}
+
+test "the page still packs when the browser can't save" {
+  tab = open_project(yard)
+  tab.set_storage_full(true)
+  tab.type("Sprite list", "a 2x3")
+  expect draws(tab, ".pixels", [(0, 0, 2, 3)])
+}

@@ -1,0 +1,64 @@
+import ./edits { repack }
+import ./project { Project }
+import ./scoring { Rule }
+import ./sprite_list { Defaults }
+import ./workbench
+
+fn set_defaults(defaults: Defaults) { repack(Project { ..workbench.project, defaults }) }
+
+pub view SettingsForm() {
+  live project = workbench.project
+
+  <div class="settings">
+    <label>
+      "Sheet width"
+      <input
+        inputmode="numeric"
+        value={@project.sheet_width}
+        on.change={repack(Project { ..@project, sheet_width: value })}
+      />
+    </label>
+    <label>
+      "Sheet height"
+      <input
+        inputmode="numeric"
+        value={@project.sheet_height}
+        on.change={repack(Project { ..@project, sheet_height: value })}
+      />
+    </label>
+    <label data-tip="Pixels on each side of a sprite, unless its line has its own pad">
+      "Padding"
+      <input
+        inputmode="numeric"
+        value={@project.defaults.padding}
+        on.change={set_defaults(Defaults { ..@project.defaults, padding: value })}
+      />
+    </label>
+    <label class="half">
+      "Order by"
+      <select
+        value={@project.order}
+        on.change={repack(@project.with_strategy(value, @project.rule))}
+      >
+        for order in @project.orders() { <option value={order.name}>{order.label}</option> }
+      </select>
+    </label>
+    <label class="half">
+      "Score by"
+      <select
+        value={@project.rule}
+        on.change={repack(@project.with_strategy(@project.order, value))}
+      >
+        for rule in Rule.all { <option value={rule.name}>{rule.label}</option> }
+      </select>
+    </label>
+    <label class="whole">
+      <input
+        type="checkbox"
+        checked={@project.defaults.may_rotate}
+        on.change={set_defaults(Defaults { ..@project.defaults, may_rotate: checked })}
+      />
+      "Allow rotation unless a line says fixed"
+    </label>
+  </div>
+}

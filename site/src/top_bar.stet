@@ -1,0 +1,41 @@
+import icons { Icon }
+import widgets/menus
+import widgets/toasts
+import ./edits
+import ./icon_button { IconButton }
+import ./samples { Sample }
+import ./workbench
+
+fn open_sample(sample: Sample) {
+  if workbench.project == sample.project() { return }
+  edits.repack(sample.project())
+  toasts.show("Opened the example. Undo brings back what you had.")
+}
+
+pub view TopBar() {
+  <header class="top-bar">
+    <Icon name={icons.layout_dashboard} class="logo"/>
+    <h1>"Spill"</h1>
+    <p class="muted wide-only">"Pack a texture sheet, one sprite at a time"</p>
+    <div class="tools">
+      <IconButton
+        label="Undo"
+        icon={icons.undo_2}
+        disabled={not workbench.can_undo}
+        on.click={workbench.undo()}
+      />
+      <IconButton
+        label="Redo"
+        icon={icons.redo_2}
+        disabled={not workbench.can_redo}
+        on.click={workbench.redo()}
+      />
+      <menus.Menu class="ghost">
+        view label() { "Examples" <Icon name={icons.chevron_down}/> }
+        for sample in Sample.all {
+          <menus.MenuItem on.click={open_sample(sample)}>{sample.label}</menus.MenuItem>
+        }
+      </menus.Menu>
+    </div>
+  </header>
+}
