@@ -1,6 +1,7 @@
 import widgets/toasts
 import widgets/tooltips
 import ./inputs { Inputs }
+import ./inspector { Inspector }
 import ./stage { Stage }
 import ./timeline { Timeline }
 import ./top_bar { TopBar }
@@ -12,6 +13,7 @@ view Page() {
       <div class="desk">
         <Inputs/>
         <div class="middle"><Stage/><Timeline/></div>
+        <Inspector/>
       </div>
     </main>
     <toasts.ToastList/>

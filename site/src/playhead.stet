@@ -1,13 +1,18 @@
 // Which moment of the packing is being looked at.
-import ./atlas { Placement }
+import ./atlas { Placement, Spot }
+import ./rect { Rect }
 import ./spill { spill_steps }
 import ./step { Phase, Spaces, Step }
 import ./workbench
+
+// Something that's being pointed at.
+pub type Highlight = space(Rect) | spot(Spot)
 
 // The page opens at the first spill, if there is one. With no step, the packing is finished.
 var wanted_index: Size? = spill_steps(workbench.atlas).first()
 var wanted_sheet: Size? = none
 pub var phase = Phase.score
+pub var highlighted: Highlight? = none
 pub var is_playing = false
 pub var is_fast = false
 
@@ -44,7 +49,15 @@ pub fn go_to(index: Int, phase: Phase = :score) {
 
 pub fn go_to_end() { go_to(@step_count) }
 
-pub fn show_sheet(sheet: Size) { @wanted_sheet = sheet }
+pub fn show_sheet(sheet: Size) {
+  @wanted_sheet = sheet
+  @highlighted = none
+}
+
+pub fn highlight(target: Highlight?) {
+  if target is some(:spot(spot)) { @wanted_sheet = spot.sheet }
+  @highlighted = target
+}
 
 pub fn next_phase() {
   @is_playing = false
@@ -69,6 +82,7 @@ pub fn toggle_speed() { @is_fast = not @is_fast }
 fn move_to(index: Int, phase: Phase) {
   @wanted_index = if index < @step_count { max(index, 0) } else { none }
   @wanted_sheet = none
+  @highlighted = none
   @phase = phase
 }
 

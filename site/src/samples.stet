@@ -30,7 +30,7 @@ const new_icon_list = """
   # This icon is new today.
   new_trophy 56x56
 
-  # These used to fit on one sheet.
+  # These fit on one sheet.
   castle 176x152
   skull_boss 128x144
   world_map 144x104 rotate

@@ -27,3 +27,7 @@ rect { vector-effect: non-scaling-stroke }
 @keyframes arrive {
   from { opacity: 0; transform: scale(0.85) }
 }
+
+.misfit { color: white; pointer-events: none }
+.nearest { fill: var(--free); fill-opacity: 0.25; stroke: var(--free); stroke-width: 2.5 }
+.needed { fill: var(--bad); fill-opacity: 0.5; stroke: var(--bad); stroke-dasharray: 6 3; stroke-width: 2.5 }

@@ -3,6 +3,8 @@ import icons { Icon }
 import ./atlas { Placement }
 import ./exporting { frame_of }
 import ./rect { Rect }
+import ./spill { NearMiss }
+import ./sprite { Sprite }
 import ./sprite_art { hue_of, picture_of }
 import ./step { Spaces }
 
@@ -13,12 +15,8 @@ pub view Outline(of: Rect, ...rect) {
 pub view PlacedSprite(placed: Placement, ...g) {
   frame = frame_of(placed)
   hue = hue_of(frame.name)
-  picture_size = F64(min(frame.width, frame.height)) * 0.62
-  middle_x = F64(frame.x) + F64(frame.width) / 2.0
-  middle_y = F64(frame.y) + F64(frame.height) / 2.0
-  turn = if frame.rotated { 90 } else { 0 }
 
-  <g class="sprite" ...>
+  <g class="sprite" style.color="oklch(0.33 0.08 {hue})" ...>
     <Outline of={placed.spot.box} class="padding" fill="oklch(0.36 0.05 {hue})"/>
     <rect
       class="pixels"
@@ -28,12 +26,14 @@ pub view PlacedSprite(placed: Placement, ...g) {
       height={frame.height}
       fill="oklch(0.76 0.11 {hue})"
     />
-    <g
-      transform="translate({middle_x} {middle_y}) rotate({turn}) scale({picture_size / 24.0})"
-      style.color="oklch(0.33 0.08 {hue})"
-    >
-      <Icon name={picture_of(frame.name)} x="-12" y="-12" width="24" height="24"/>
-    </g>
+    <Picture
+      name={frame.name}
+      x={frame.x}
+      y={frame.y}
+      width={frame.width}
+      height={frame.height}
+      is_rotated={frame.rotated}
+    />
   </g>
 }
 
@@ -49,4 +49,35 @@ pub view Thumbnail(bounds: Rect, placements: [Placement]) {
       <Outline of={placed.spot.box} fill="oklch(0.76 0.11 {hue_of(placed.sprite.name)})"/>
     }
   </svg>
+}
+
+// The box that a sprite needed, hanging out of the free rectangle that came nearest.
+pub view Misfit(sprite: Sprite, miss: NearMiss) {
+  width = if miss.is_rotated { sprite.box_height() } else { sprite.box_width() }
+  height = if miss.is_rotated { sprite.box_width() } else { sprite.box_height() }
+  Rect { left, top, .. } = miss.space
+
+  <g class="misfit">
+    <Outline of={miss.space} class="nearest"/>
+    <rect class="needed" x={left} y={top} width={width} height={height}/>
+    <Picture
+      name={sprite.name}
+      x={left}
+      y={top}
+      width={width}
+      height={height}
+      is_rotated={miss.is_rotated}
+    />
+  </g>
+}
+
+view Picture(name: Str, x: Int, y: Int, width: Int, height: Int, is_rotated: Bool) {
+  middle_x = F64(x) + F64(width) / 2.0
+  middle_y = F64(y) + F64(height) / 2.0
+  turn = if is_rotated { 90 } else { 0 }
+  scale = F64(min(width, height)) * 0.62 / 24.0
+
+  <g transform="translate({middle_x} {middle_y}) rotate({turn}) scale({scale})">
+    <Icon name={picture_of(name)} x="-12" y="-12" width="24" height="24"/>
+  </g>
 }

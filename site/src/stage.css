@@ -41,3 +41,11 @@
   margin-inline: auto;
   overflow: visible;
 }
+
+.highlight {
+  fill: #fff3;
+  stroke: white;
+  stroke-width: 2;
+  pointer-events: none;
+  vector-effect: non-scaling-stroke;
+}

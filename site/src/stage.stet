@@ -1,7 +1,7 @@
 // One sheet drawn large, beside a small picture of each.
 import extra/zoomable { Zoomable }
 import ./playhead
-import ./sheet_drawing { FreeSpaces, PlacedSprite, Thumbnail }
+import ./sheet_drawing { FreeSpaces, Misfit, Outline, PlacedSprite, Thumbnail }
 import ./wording { sprite_size }
 import ./workbench
 
@@ -15,6 +15,7 @@ pub view Stage() {
         <svg id="drawing" class="sheet" viewBox="0 0 {bounds.width()} {bounds.height()}">
           <FreeSpaces groups={playhead.spaces}/>
           <Sprites/>
+          <Overlay/>
         </svg>
       </Zoomable>
     </div>
@@ -50,5 +51,20 @@ view Sprites() {
       data-tip="{placed.sprite.name}, {sprite_size(placed.sprite)}. Click to rewind to step {index + 1}."
       on.click={playhead.go_to(index)}
     />
+  }
+}
+
+view Overlay() {
+  match playhead.highlighted {
+    some(:space(space)) => <Outline of={space} class="highlight"/>
+    some(:spot(spot)) => <Outline of={spot.space} class="highlight"/>
+    none => {}
+  }
+
+  step = playhead.current else return
+
+  if playhead.phase != :score { return }
+  if step.spill?.nearest is some(miss) and miss.sheet == playhead.sheet {
+    <Misfit sprite={step.sprite} miss={miss}/>
   }
 }

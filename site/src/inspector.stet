@@ -1,0 +1,80 @@
+// Explains the step that's on screen.
+import widgets/tabs
+import ./narration { describe, narrate }
+import ./playhead
+import ./sprite_art { Swatch }
+import ./step { Phase, Step }
+import ./wording { rect_place, sheets, sprites }
+
+pub view Inspector() {
+  <section class="inspector" aria-label="This step">
+    match playhead.current {
+      some(step) => <StepDetails step={step}/>
+      none => <Finished/>
+    }
+  </section>
+}
+
+view StepDetails(step: Step) {
+  <header>
+    <Swatch name={step.sprite.name}/>
+    <div><h2>{step.sprite.name}</h2><p class="muted">{describe(step.sprite)}</p></div>
+  </header>
+  <tabs.Tabs
+    id="phases"
+    aria-label="Phase"
+    items={Phase.all}
+    selected={playhead.phase}
+    on.select={playhead.go_to(step.index, phase: value)}
+  >
+    view label(phase) { {phase.label} }
+  </tabs.Tabs>
+  <tabs.Panel id="phases" class="details">
+    <p id="narration">{narrate(step, playhead.phase)}</p>
+    <SpaceLists/>
+  </tabs.Panel>
+}
+
+view Finished() {
+  <header>
+    <div>
+      <h2>"The finished packing"</h2>
+      <p class="muted">"{sprites(playhead.step_count)} on {sheets(playhead.sheet_count)}"</p>
+    </div>
+  </header>
+  <div class="details">
+    <p>
+      "Click any sprite to rewind to its step, or press Play to watch them all. Each step has four phases."
+    </p>
+    <ol>
+      <li><b>"Score"</b>" each free rectangle that can take the sprite."</li>
+      <li><b>"Place"</b>" the sprite in the best one."</li>
+      <li><b>"Split"</b>" every free rectangle that it touches."</li>
+      <li><b>"Discard"</b>" the pieces that lie inside others."</li>
+    </ol>
+    <SpaceLists/>
+  </div>
+}
+
+// Overlapping rectangles are hard to tell apart, so pointing at one here picks it out on the sheet.
+view SpaceLists() {
+  for group in playhead.spaces.reversed() {
+    if group.rects.is_empty() { continue }
+    <div class="space-list {group.role.name}">
+      <h3>"{group.role.label} on sheet {playhead.sheet + 1} ({group.rects.size})"</h3>
+      <ul>
+        for at, space in group.rects.sorted_by(rect => -rect.area()) key at {
+          <li
+            tabindex="0"
+            on.pointerenter={playhead.highlight(:space(space))}
+            on.pointerleave={playhead.highlight(none)}
+            on.focus={playhead.highlight(:space(space))}
+            on.blur={playhead.highlight(none)}
+          >
+            {rect_place(space)}
+          </li>
+        }
+      </ul>
+    </div>
+  }
+}
