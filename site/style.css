@@ -37,3 +37,6 @@
 .fitting, .kept { --tone: var(--good) }
 .touched, .piece { --tone: var(--cut) }
 .discarded { --tone: var(--bad) }
+
+.better { color: var(--good); font-weight: 600 }
+.worse { color: var(--bad) }

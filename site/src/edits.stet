@@ -1,4 +1,6 @@
 // The changes that a person can make to the project, and where each leaves the playhead.
+import ./atlas { Spot }
+import ./plan { Pin }
 import ./playhead
 import ./project { Project }
 import ./workbench
@@ -14,3 +16,16 @@ pub fn repack(next: Project, is_typing: Bool = false) {
 pub fn type_list(list: Str) {
   repack(Project { ..workbench.project, list }, is_typing: true)
 }
+
+pub fn take_spot(spot: Spot) {
+  step = playhead.current else return
+  set_pins(step.plan_with(workbench.plan, spot).pins)
+  playhead.go_to(step.index, phase: :place)
+}
+
+pub fn unpin_from(index: Size) {
+  set_pins(workbench.plan.pins_before(index))
+  playhead.go_to(index)
+}
+
+fn set_pins(pins: Map<Text, Pin>) { workbench.save(Project { ..workbench.project, pins }) }

@@ -18,3 +18,7 @@ pub const yard_list = "wall 60x30\ncrate 34x36 pad 2\nbridge 88x42 pad 1\ncoin 3
 pub const yard = Project { list: yard_list, sheet_width: 100, sheet_height: 80, order: :listed }
 
 pub fn plan_of(project: Project) -> Plan { project.plan(project.reading().sprites) }
+
+// The peg scores best under the wall, where it takes the floor's room. It also fits beside the
+// wall.
+pub const trap = Project { ..yard, list: "wall 60x50\npeg 20x25\nfloor 100x30\ndot 5x5" }

@@ -1,10 +1,14 @@
 // Explains the step that's on screen.
+import icons { Icon }
 import widgets/tabs
+import ./edits
 import ./narration { describe, narrate }
 import ./playhead
+import ./spot_table { SpotTable }
 import ./sprite_art { Swatch }
 import ./step { Phase, Step }
 import ./wording { rect_place, sheets, sprites }
+import ./workbench
 
 pub view Inspector() {
   <section class="inspector" aria-label="This step">
@@ -31,8 +35,25 @@ view StepDetails(step: Step) {
   </tabs.Tabs>
   <tabs.Panel id="phases" class="details">
     <p id="narration">{narrate(step, playhead.phase)}</p>
+    if step.is_pinned {
+      <p class="pin-note">
+        <Icon name={icons.pin}/>"You chose its spot."
+        <button class="small" on.click={edits.unpin_from(step.index)}>"Unpin"</button>
+      </p>
+    }
+    if playhead.phase == :score { <Choices step={step}/> }
     <SpaceLists/>
   </tabs.Panel>
+}
+
+view Choices(step: Step) {
+  if step.spill is not none and step.spots.size == 1 { return }
+
+  <SpotTable step={step}/>
+  <p class="hint">
+    "The score is {workbench.plan.rule.meaning}. The lowest on the earliest sheet wins, unless you "
+    "use another. Everything after it is then packed afresh."
+  </p>
 }
 
 view Finished() {

@@ -1,4 +1,4 @@
-import test_tabs { BrowserTab, css }
+import test_tabs { BrowserTab, css, wait }
 import ./helpers { yard }
 import ./page_helpers { draws, open_project }
 
@@ -39,6 +39,10 @@ test "pointing at a free rectangle picks it out, until the playhead moves" {
   tab = open_project(yard)
   tab.hover(css("li", text: "60×50 at 0, 30"))
   expect draws(tab, ".highlight", [(0, 30, 60, 50)])
-  tab.type("Step", "1")
+  tab.click("Play")
+  expect draws(tab, ".highlight", [])
+  tab.focus(css("li", text: "100×40 at 0, 40"))
+  expect draws(tab, ".highlight", [(0, 40, 100, 40)])
+  wait(1s)
   expect draws(tab, ".highlight", [])
 }

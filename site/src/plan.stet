@@ -1,7 +1,7 @@
 // Packs a whole list. An earlier step is seen by packing only the sprites before it, so rewinding
 // needs no history.
 import json { Json }
-import ./atlas { Atlas, Spot }
+import ./atlas { Atlas, Placement, Spot }
 import ./rect { Coordinate, Rect }
 import ./scoring { Rule }
 import ./sprite { Sprite }
@@ -59,12 +59,20 @@ pub fn Plan.pack_before(self, step: Size) -> Atlas {
 // Rewinds to a step, and takes another spot there. Later pins are dropped, since they were chosen
 // on sheets that will now look different.
 pub fn Plan.with_pin(self, step: Size, spot: Spot) -> Plan {
-  sprites = @placeable()
+  var pins = @pins_before(step)
+  pins[@placeable()[step].name] = Pin.at(spot)
+  Plan { ..self, pins }
+}
+
+pub fn Plan.pins_before(self, step: Size) -> Map<Text, Pin> {
   var pins = Map<Text, Pin>()
-  for sprite in sprites[..step] {
+  for sprite in @placeable()[..step] {
     if @pins.get(sprite.name) is some(pin) { pins[sprite.name] = pin }
   }
 
-  pins[sprites[step].name] = Pin.at(spot)
-  Plan { ..self, pins }
+  pins
+}
+
+pub fn Plan.is_pinned(self, placed: Placement) -> Bool {
+  @pins.get(placed.sprite.name) == Pin.at(placed.spot)
 }

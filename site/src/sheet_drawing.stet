@@ -81,3 +81,21 @@ view Picture(name: Str, x: Int, y: Int, width: Int, height: Int, is_rotated: Boo
     <Icon name={picture_of(name)} x="-12" y="-12" width="24" height="24"/>
   </g>
 }
+
+// A box that the sprite could take. `rank` is its row in the table of spots.
+pub view Candidate(box: Rect, rank: Int, bounds: Rect, ...g) {
+  font_size =
+    min(F64(min(box.width(), box.height())) * 0.6, F64(max(bounds.width(), bounds.height())) / 24.0)
+
+  // The number is in the far corner, since a box and its rotated twin share the near one.
+  <g class="candidate" ...>
+    <Outline of={box} class="box"/>
+    <text
+      x={F64(box.right) - font_size * 0.3}
+      y={F64(box.bottom) - font_size * 0.35}
+      font-size={font_size}
+    >
+      "{rank}"
+    </text>
+  </g>
+}

@@ -1,7 +1,9 @@
 // One sheet drawn large, beside a small picture of each.
 import extra/zoomable { Zoomable }
+import ./edits
 import ./playhead
-import ./sheet_drawing { FreeSpaces, Misfit, Outline, PlacedSprite, Thumbnail }
+import ./sheet_drawing { Candidate, FreeSpaces, Misfit, Outline, PlacedSprite, Thumbnail }
+import ./step { Step }
 import ./wording { sprite_size }
 import ./workbench
 
@@ -66,5 +68,27 @@ view Overlay() {
   if playhead.phase != :score { return }
   if step.spill?.nearest is some(miss) and miss.sheet == playhead.sheet {
     <Misfit sprite={step.sprite} miss={miss}/>
+  }
+
+  <Candidates step={step}/>
+}
+
+// The box that was taken is drawn last, so that it's on top.
+view Candidates(step: Step) {
+  for is_taken in [false, true] {
+    for at, spot in step.spots key at {
+      if spot.sheet != playhead.sheet or step.is_taken(spot) != is_taken { continue }
+      if step.spots[..at].any(other => other.sheet == spot.sheet and other.box == spot.box) {
+        continue
+      }
+      <Candidate
+        box={spot.box}
+        rank={at + 1}
+        bounds={step.before.bounds}
+        class.taken={is_taken}
+        class.pointed={playhead.highlighted is some(:spot(pointed)) and pointed.box == spot.box}
+        on.click={edits.take_spot(spot)}
+      />
+    }
   }
 }

@@ -1,7 +1,7 @@
 // One step of a packing, taken apart into the phases that the page shows.
 import ./atlas { Atlas, Placement, Spot }
 import ./free_space { Carving, carve }
-import ./plan { Plan }
+import ./plan { Pin, Plan }
 import ./rect { Rect }
 import ./spill { Spill, explain }
 import ./sprite { Sprite }
@@ -32,6 +32,7 @@ pub data Step {
   before: Atlas,
   spots: List<Spot>,
   chosen: Spot,
+  is_pinned: Bool,
   carving: Carving,
   spill: Spill?,
 }
@@ -46,6 +47,7 @@ pub fn Step.new(plan: Plan, index: Size, placed: Placement) -> Step {
     sprite,
     spots: before.spots(sprite).sorted_by(other => plan.rule.rank(other)),
     chosen: spot,
+    is_pinned: plan.is_pinned(placed),
     carving: carve(free_on(before, spot.sheet), spot.box),
     spill: if is_spill { explain(before, sprite) } else { none },
     before,
@@ -55,6 +57,14 @@ pub fn Step.new(plan: Plan, index: Size, placed: Placement) -> Step {
 // A sheet that's about to open is one free rectangle.
 fn free_on(atlas: Atlas, sheet: Size) -> List<Rect> {
   if sheet < atlas.sheet_count() { atlas.free[sheet] } else { [atlas.bounds] }
+}
+
+// Free rectangles that share a corner offer the same box, so several spots may count as taken.
+pub fn Step.is_taken(self, spot: Spot) -> Bool { Pin.at(spot) == Pin.at(@chosen) }
+
+// The plan in which this step takes the spot. If it already does, the later pins can stay.
+pub fn Step.plan_with(self, plan: Plan, spot: Spot) -> Plan {
+  if @is_taken(spot) { plan } else { plan.with_pin(@index, spot) }
 }
 
 // The sheet where there's most to see.

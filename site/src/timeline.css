@@ -46,3 +46,4 @@
 
 .slot::before { position: absolute; top: 0; font-size: 0.7rem; line-height: 1.2 }
 .spill::before { content: "▼"; color: var(--bad) }
+.pinned::before { content: "●"; color: var(--pinned) }

@@ -68,7 +68,12 @@ view Scrubber() {
   <div class="scrubber" style.--slots={playhead.step_count + 1}>
     for index, placed in workbench.atlas.placements key index {
       height = 15.0 + 85.0 * (F64(placed.sprite.area()) / F64(@largest)).sqrt()
-      <div class="slot" class.now={index == playhead.index} class.spill={@spills.has(index)}>
+      <div
+        class="slot"
+        class.now={index == playhead.index}
+        class.pinned={workbench.plan.is_pinned(placed)}
+        class.spill={@spills.has(index)}
+      >
         <div
           class="bar"
           style.height="{height}%"
