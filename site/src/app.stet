@@ -5,12 +5,14 @@ import ./inspector { Inspector }
 import ./stage { Stage }
 import ./timeline { Timeline }
 import ./top_bar { TopBar }
+import ./verdict { Verdict }
 
 view Page() {
   <div class="app dark">
     <TopBar/>
     <main>
       <div class="desk">
+        <Verdict/>
         <Inputs/>
         <div class="middle"><Stage/><Timeline/></div>
         <Inspector/>

@@ -28,4 +28,9 @@ pub fn unpin_from(index: Size) {
   playhead.go_to(index)
 }
 
+pub fn forget_lapsed_pins() {
+  followed = workbench.atlas.placements.filter(placed => workbench.plan.is_pinned(placed))
+  set_pins(Map.of(followed, placed => (placed.sprite.name, Pin.at(placed.spot))))
+}
+
 fn set_pins(pins: Map<Text, Pin>) { workbench.save(Project { ..workbench.project, pins }) }

@@ -40,3 +40,4 @@ p, ol { margin: 0 }
 
 .pin-note { display: flex; align-items: center; gap: 0.5rem; color: var(--pinned) }
 .hint { color: var(--muted-foreground); font-size: 0.8rem }
+#culprit b { color: var(--cut) }

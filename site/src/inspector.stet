@@ -7,6 +7,7 @@ import ./playhead
 import ./spot_table { SpotTable }
 import ./sprite_art { Swatch }
 import ./step { Phase, Step }
+import ./step_link { StepLink }
 import ./wording { rect_place, sheets, sprites }
 import ./workbench
 
@@ -47,7 +48,13 @@ view StepDetails(step: Step) {
 }
 
 view Choices(step: Step) {
-  if step.spill is not none and step.spots.size == 1 { return }
+  if step.spill is some(spill) {
+    <p id="culprit">
+      "The last room for it went to " <b>{step.before.placements[spill.culprit].sprite.name}</b>
+      ". Rewind to " <StepLink index={spill.culprit}/> ", or earlier, to try another spot."
+    </p>
+    if step.spots.size == 1 { return }
+  }
 
   <SpotTable step={step}/>
   <p class="hint">

@@ -19,3 +19,5 @@ pub fn draws(tab: BrowserTab, kind: Str, rects: [(Int, Int, Int, Int)]) -> Bool 
 pub fn position(tab: BrowserTab) -> Text { tab.texts(css("#position"))[0] }
 
 pub fn cells(tab: BrowserTab, table: Str) -> List<Text> { tab.texts(css("{table} tbody td")) }
+
+pub fn headline(tab: BrowserTab) -> Text { tab.texts(css(".verdict h2"))[0] }

@@ -76,3 +76,12 @@ pub fn Plan.pins_before(self, step: Size) -> Map<Text, Pin> {
 pub fn Plan.is_pinned(self, placed: Placement) -> Bool {
   @pins.get(placed.sprite.name) == Pin.at(placed.spot)
 }
+
+pub fn Plan.pinned_steps(self, atlas: Atlas) -> List<Size> {
+  var steps = List<Size>()
+  for step, placed in atlas.placements {
+    if @is_pinned(placed) { steps.push(step) }
+  }
+
+  steps
+}

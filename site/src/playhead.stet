@@ -8,8 +8,8 @@ import ./workbench
 // Something that's being pointed at.
 pub type Highlight = space(Rect) | spot(Spot)
 
-// The page opens at the first spill, if there is one. With no step, the packing is finished.
-var wanted_index: Size? = spill_steps(workbench.atlas).first()
+// The page opens at the last spill, if there is one. With no step, the packing is finished.
+var wanted_index: Size? = spill_steps(workbench.atlas).last()
 var wanted_sheet: Size? = none
 pub var phase = Phase.score
 pub var highlighted: Highlight? = none

@@ -1,8 +1,9 @@
 rect { vector-effect: non-scaling-stroke }
 
-.sprite { cursor: pointer; transition: opacity 0.2s }
-.sprite.faded { opacity: 0.5 }
-.sprite:hover { opacity: 1 }
+.sprite { cursor: pointer }
+.pixels { transition: fill-opacity 0.2s }
+.sprite.faded:not(:hover, .culprit) .pixels { fill-opacity: 0.5 }
+.sprite.culprit .padding { stroke: var(--cut); stroke-width: 3 }
 .sprite:hover .padding, .sprite.latest .padding { stroke: white; stroke-width: 2 }
 
 /* The fill is faint, so that where free rectangles overlap it adds up. */
@@ -28,9 +29,9 @@ rect { vector-effect: non-scaling-stroke }
   from { opacity: 0; transform: scale(0.85) }
 }
 
-.misfit { color: white; pointer-events: none }
+.misfit { color: white; filter: drop-shadow(0 0 4px black); pointer-events: none }
 .nearest { fill: var(--free); fill-opacity: 0.25; stroke: var(--free); stroke-width: 2.5 }
-.needed { fill: var(--bad); fill-opacity: 0.5; stroke: var(--bad); stroke-dasharray: 6 3; stroke-width: 2.5 }
+.needed { fill: #f0203c; fill-opacity: 0.7; stroke: white; stroke-dasharray: 6 3; stroke-width: 1.5 }
 
 .candidate { cursor: pointer }
 .candidate .box { fill: var(--good); fill-opacity: 0.1; stroke: #fffc; stroke-dasharray: 4 3 }

@@ -12,11 +12,11 @@ data SpotRow { rank: Int, space: Text, score: Int, ends_with: Int? }
 pub SpotRow is fields.Fields
 
 const columns: List<Column> = [
-  column("rank", "#", sortable: false),
-  column("space", "Free rectangle", sortable: false),
-  column("score", "Score", sortable: false),
-  column("ends_with", "Ends with", sortable: false),
-  actions_column("Choice", width: 68),
+  column("rank", "#", sortable: false, width: 48),
+  column("space", "Free rectangle", sortable: false, width: 108),
+  column("score", "Score", sortable: false, width: 72),
+  column("ends_with", "Ends with", sortable: false, width: 78),
+  actions_column("Choice", width: 62),
 ]
 
 pub view SpotTable(step: Step) {
@@ -39,7 +39,7 @@ pub view SpotTable(step: Step) {
     @outcomes.clear()
     await sleep(150ms)
     for spot in step.spots {
-      @outcomes.push(step.plan_with(workbench.plan, spot).pack().sheet_count())
+      @outcomes.push(step.sheets_with(workbench.plan, spot))
       await sleep(1ms)
     }
   }
@@ -69,8 +69,10 @@ view SpotCell(row: SpotRow, field: Str, spot: Spot, step: Step) {
     "rank" => "{row.rank}"
     "space" => {
       {row.space}
-      if spot.is_rotated { <small>" rotated"</small> }
-      if step.before.sheet_count() > 1 { <small>" on sheet {spot.sheet + 1}"</small> }
+      <small>
+        if spot.is_rotated { " rotated" }
+        if step.before.sheet_count() > 1 { " on sheet {spot.sheet + 1}" }
+      </small>
     }
     "score" => "{row.score.with_commas()}"
     "ends_with" => {

@@ -49,6 +49,7 @@ view Sprites() {
     <PlacedSprite
       placed={placed}
       class.latest={index == playhead.index}
+      class.culprit={playhead.current?.spill?.culprit == index}
       class.faded={index < playhead.index < playhead.step_count}
       data-tip="{placed.sprite.name}, {sprite_size(placed.sprite)}. Click to rewind to step {index + 1}."
       on.click={playhead.go_to(index)}

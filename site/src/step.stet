@@ -67,6 +67,10 @@ pub fn Step.plan_with(self, plan: Plan, spot: Spot) -> Plan {
   if @is_taken(spot) { plan } else { plan.with_pin(@index, spot) }
 }
 
+pub fn Step.sheets_with(self, plan: Plan, spot: Spot) -> Size {
+  @plan_with(plan, spot).pack().sheet_count()
+}
+
 // The sheet where there's most to see.
 pub fn Step.main_sheet(self, phase: Phase) -> Size {
   if phase == :score and @spill?.nearest is some(miss) { miss.sheet } else { @chosen.sheet }

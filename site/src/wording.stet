@@ -13,3 +13,12 @@ pub fn pixels(area: Int) -> Text { "{area.with_commas()} px²" }
 pub fn sheets(count: Int) -> Text { count.with_noun("sheet", "sheets") }
 
 pub fn sprites(count: Int) -> Text { count.with_noun("sprite", "sprites") }
+
+pub fn percent(part: Int, whole: Int) -> Text { "{(100.0 * F64(part) / F64(whole)).to_fixed(1)}%" }
+
+pub fn left_out(too_large: Int, bad_lines: Int) -> Text? {
+  var parts = List<Text>()
+  if too_large > 0 { parts.push("{sprites(too_large)} too large") }
+  if bad_lines > 0 { parts.push("{bad_lines.with_noun("line", "lines")} skipped") }
+  if parts.is_empty() { none } else { parts.join(", ") }
+}

@@ -1,0 +1,79 @@
+import test_tabs { css, open_tab, wait }
+import ./helpers { trap, yard }
+import ./page_helpers { headline, open_project, position }
+import ./project { Project }
+
+with test_tabs
+
+const find_a_move = "Find a move that saves a sheet"
+
+test "the first example spills only because of its new icon, and one move saves it" {
+  tab = open_tab("/")
+  expect headline(tab) == "new_trophy forced sheet 2"
+  tab.type("Sprite list", tab.value("Sprite list").replace("new_trophy", "# new_trophy"))
+  expect headline(tab) == "One sheet holds 36 sprites"
+  tab.click("Undo")
+  tab.click(find_a_move)
+  wait(1s)
+  expect headline(tab) == "One sheet holds 37 sprites"
+}
+
+test "the verdict names the spill and its culprit, and rewinds to each" {
+  tab = open_project(trap)
+  expect headline(tab) == "floor forced sheet 2"
+  expect tab.texts(css(".verdict p"))
+    == ["No free rectangle could take it at step 3. The last room for it went to peg at step 2."]
+  expect tab.texts(css("#culprit"))
+    == ["The last room for it went to peg. Rewind to step 2, or earlier, to try another spot."]
+  tab.click(css(".verdict button", text: "step 2"))
+  expect position(tab) == "Step 2 of 4"
+}
+
+test "a move that's found is pinned, and the waste is given" {
+  tab = open_project(trap)
+  tab.click(find_a_move)
+  wait(1s)
+  expect tab.is_visible("Moving peg at step 2 did it.")
+  expect tab.texts(css(".pins")) == ["Pinned at step 2"]
+  expect tab.is_visible("Nothing spills. Padding and gaps waste 18.4% of the sheet.")
+}
+
+test "a search that finds nothing says so, until the list changes" {
+  tab = open_project(yard)
+  tab.click(find_a_move)
+  wait(1s)
+  expect tab.is_visible("No single move saves a sheet. Try another order.")
+  tab.type("Sprite list", trap.list)
+  expect tab.is_visible(find_a_move)
+}
+
+test "a search that's stopped, or whose list changes, makes no move" {
+  tab = open_project(trap)
+  tab.click(find_a_move)
+  if each(true, false) { tab.click("Stop") } else { tab.type("Sprite list", trap.list + " x2") }
+  wait(1s)
+  expect headline(tab) == "floor forced sheet 2" and tab.count(css(".pins")) == 0
+}
+
+test "no search is offered when the area alone needs the sheets" {
+  tab = open_project(Project { ..yard, list: "a 100x80\nb 1x1" })
+  expect tab.texts(css(".remedy"))
+    == ["No packing can do better. The padded sprites' area alone needs 2 sheets."]
+}
+
+test "a pin whose spot has gone is ignored, and can be forgotten" {
+  tab = open_project(trap)
+  tab.type("Step", "2")
+  tab.click("Use spot 2")
+  tab.type("Sprite list", trap.list.replace("60x50", "61x50"))
+  expect headline(tab) == "floor forced sheet 2"
+  expect tab.texts(css(".pins")) == ["1 pin no longer applies. Forget"]
+  tab.click("Forget")
+  expect tab.count(css(".pins")) == 0
+}
+
+test "a list with nothing to pack says why" {
+  tab = open_project(Project { ..yard, list: "sky 200x1 x2\noops" })
+  expect headline(tab) == "Nothing is packed yet" and tab.is_disabled("Play")
+  expect tab.is_visible("2 sprites too large, 1 line skipped")
+}
