@@ -1,9 +1,32 @@
+import widgets/tabs
 import ./list_editor { ListEditor }
+import ./order_list { OrderList }
 import ./settings_form { SettingsForm }
 
+table Pane | label: Str {
+  list     | "Sprites"
+  order    | "Order"
+}
+
 pub view Inputs() {
+  var pane = Pane.list
+
   <section class="inputs" aria-label="What to pack">
     <SettingsForm/>
-    <ListEditor/>
+    <tabs.Tabs
+      id="panes"
+      aria-label="Sprites and their order"
+      items={Pane.all}
+      selected={@pane}
+      on.select={@pane = value}
+    >
+      view label(tab) { {tab.label} }
+    </tabs.Tabs>
+    <tabs.Panel id="panes" class="pane">
+      match @pane {
+        :list => <ListEditor/>
+        :order => <OrderList/>
+      }
+    </tabs.Panel>
   </section>
 }

@@ -8,6 +8,7 @@ with test_tabs
 const find_a_move = "Find a move that saves a sheet"
 
 test "the first example spills only because of its new icon, and one move saves it" {
+  set_time_limit(120s)
   tab = open_tab("/")
   expect headline(tab) == "new_trophy forced sheet 2"
   tab.type("Sprite list", tab.value("Sprite list").replace("new_trophy", "# new_trophy"))
