@@ -13,3 +13,13 @@
   grid-area: middle;
   grid-template: minmax(0, 1fr) auto / minmax(0, 1fr);
 }
+
+.reports {
+  display: grid;
+  grid-template-columns: minmax(0, 6fr) minmax(0, 5fr);
+  gap: 2rem 3rem;
+  padding: 1rem 1.5rem 3rem;
+}
+
+.reports :global(h2) { margin: 0; font-size: 1.1rem }
+.reports :global(h2 + p) { margin: 0.25rem 0 0.5rem }

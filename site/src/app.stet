@@ -1,7 +1,9 @@
 import widgets/toasts
 import widgets/tooltips
+import ./comparison { Comparison }
 import ./inputs { Inputs }
 import ./inspector { Inspector }
+import ./playhead
 import ./stage { Stage }
 import ./timeline { Timeline }
 import ./top_bar { TopBar }
@@ -17,6 +19,9 @@ view Page() {
         <div class="middle"><Stage/><Timeline/></div>
         <Inspector/>
       </div>
+      if playhead.step_count > 0 {
+        <div class="reports"><Comparison/></div>
+      }
     </main>
     <toasts.ToastList/>
     <tooltips.Tooltips/>

@@ -21,3 +21,9 @@ pub fn position(tab: BrowserTab) -> Text { tab.texts(css("#position"))[0] }
 pub fn cells(tab: BrowserTab, table: Str) -> List<Text> { tab.texts(css("{table} tbody td")) }
 
 pub fn headline(tab: BrowserTab) -> Text { tab.texts(css(".verdict h2"))[0] }
+
+// This is much quicker than typing a long list a key at a time.
+pub fn paste_list(tab: BrowserTab, list: Str) {
+  tab.press_in("Sprite list", "ctrl+a")
+  tab.paste("Sprite list", list)
+}

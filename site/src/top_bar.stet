@@ -13,7 +13,7 @@ fn open_sample(sample: Sample) {
 }
 
 pub view TopBar() {
-  <header class="top-bar">
+  <header id="top-bar" class="top-bar">
     <Icon name={icons.layout_dashboard} class="logo"/>
     <h1>"Spill"</h1>
     <p class="muted wide-only">"Pack a texture sheet, one sprite at a time"</p>

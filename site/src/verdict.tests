@@ -1,6 +1,6 @@
 import test_tabs { css, open_tab, wait }
 import ./helpers { trap, yard }
-import ./page_helpers { headline, open_project, position }
+import ./page_helpers { headline, open_project, paste_list, position }
 import ./project { Project }
 
 with test_tabs
@@ -8,10 +8,9 @@ with test_tabs
 const find_a_move = "Find a move that saves a sheet"
 
 test "the first example spills only because of its new icon, and one move saves it" {
-  set_time_limit(120s)
   tab = open_tab("/")
   expect headline(tab) == "new_trophy forced sheet 2"
-  tab.type("Sprite list", tab.value("Sprite list").replace("new_trophy", "# new_trophy"))
+  paste_list(tab, tab.value("Sprite list").replace("new_trophy", "# new_trophy"))
   expect headline(tab) == "One sheet holds 36 sprites"
   tab.click("Undo")
   tab.click(find_a_move)
@@ -44,14 +43,14 @@ test "a search that finds nothing says so, until the list changes" {
   tab.click(find_a_move)
   wait(1s)
   expect tab.is_visible("No single move saves a sheet. Try another order.")
-  tab.type("Sprite list", trap.list)
+  paste_list(tab, trap.list)
   expect tab.is_visible(find_a_move)
 }
 
 test "a search that's stopped, or whose list changes, makes no move" {
   tab = open_project(trap)
   tab.click(find_a_move)
-  if each(true, false) { tab.click("Stop") } else { tab.type("Sprite list", trap.list + " x2") }
+  if each(true, false) { tab.click("Stop") } else { paste_list(tab, trap.list + " x2") }
   wait(1s)
   expect headline(tab) == "floor forced sheet 2" and tab.count(css(".pins")) == 0
 }
@@ -66,7 +65,7 @@ test "a pin whose spot has gone is ignored, and can be forgotten" {
   tab = open_project(trap)
   tab.type("Step", "2")
   tab.click("Use spot 2")
-  tab.type("Sprite list", trap.list.replace("60x50", "61x50"))
+  paste_list(tab, trap.list.replace("60x50", "61x50"))
   expect headline(tab) == "floor forced sheet 2"
   expect tab.texts(css(".pins")) == ["1 pin no longer applies. Forget"]
   tab.click("Forget")
