@@ -8,6 +8,7 @@ import ./stage { Stage }
 import ./timeline { Timeline }
 import ./top_bar { TopBar }
 import ./verdict { Verdict }
+import ./waste_report { WasteReport }
 
 view Page() {
   <div class="app dark">
@@ -20,7 +21,7 @@ view Page() {
         <Inspector/>
       </div>
       if playhead.step_count > 0 {
-        <div class="reports"><Comparison/></div>
+        <div class="reports"><Comparison/><WasteReport/></div>
       }
     </main>
     <toasts.ToastList/>

@@ -2,6 +2,7 @@ import icons { Icon }
 import widgets/menus
 import widgets/toasts
 import ./edits
+import ./export_dialog { ExportDialog }
 import ./icon_button { IconButton }
 import ./samples { Sample }
 import ./workbench
@@ -13,6 +14,8 @@ fn open_sample(sample: Sample) {
 }
 
 pub view TopBar() {
+  var is_exporting = false
+
   <header id="top-bar" class="top-bar">
     <Icon name={icons.layout_dashboard} class="logo"/>
     <h1>"Spill"</h1>
@@ -36,6 +39,10 @@ pub view TopBar() {
           <menus.MenuItem on.click={open_sample(sample)}>{sample.label}</menus.MenuItem>
         }
       </menus.Menu>
+      <button disabled={workbench.atlas.placements.is_empty()} on.click={@is_exporting = true}>
+        <Icon name={icons.download}/>"Export"
+      </button>
     </div>
   </header>
+  if @is_exporting { <ExportDialog on.close={@is_exporting = false}/> }
 }

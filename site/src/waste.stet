@@ -1,4 +1,5 @@
 // Where the sheets' pixels went. Whatever isn't a sprite's own pixel is waste, padding included.
+import fields
 import json { Json }
 import ./atlas { Atlas, Placement }
 
@@ -11,6 +12,7 @@ pub data Usage {
 }
 
 pub Usage is Json
+pub Usage is fields.Fields
 
 pub fn Usage.area(self) -> Int { @sprite_area + @wasted_area }
 

@@ -1,0 +1,43 @@
+import json
+import test_tabs { css }
+import ./helpers { trap, yard }
+import ./page_helpers { open_project }
+import ./project { Project }
+
+with test_tabs
+
+test "an export has the whole packing with its pins, wherever the playhead is" {
+  tab = open_project(trap)
+  tab.type("Step", "2")
+  tab.click("Use spot 2")
+  tab.click("Export")
+  expect tab.is_visible("Export 4 sprites on 1 sheet") and tab.count(css("dialog .alert")) == 0
+  tab.click("Coordinates")
+  tab.click("Download coordinates.csv")
+  tab.click("Waste")
+  tab.click("Download waste.csv")
+  files = tab.downloads()
+  expect files.map(file => file.name) == ["coordinates.csv", "waste.csv"]
+  expect files[0].text().lines()[1..] == [
+    "wall,1,0,0,60,50,false,0",
+    "peg,1,60,0,20,25,false,0",
+    "floor,1,0,50,100,30,false,0",
+    "dot,1,80,0,5,5,false,0",
+  ]
+  expect files[1].text().lines()[1..] == ["1,4,6525,0,1475,1475", "total,4,6525,0,1475,1475"]
+}
+
+test "an export that leaves something out says so, on the page and in the JSON" {
+  tab = open_project(Project { ..yard, list: "a 5x5\nsky 200x1\noops" })
+  tab.click("Export")
+  expect tab.is_visible("This export is incomplete: 1 sprite too large, 1 line skipped.")
+  tab.click("Download atlas.json")
+  text = tab.downloads()[0].text()
+  report = json.parse(text)
+  expect report.at("too_large").decode<List<Text>>() == ["sky"]
+  expect report.at("skipped_lines").decode<List<Int>>() == [3]
+}
+
+test "there's nothing to export from an empty list" {
+  expect open_project(Project {}).is_disabled("Export")
+}

@@ -1,0 +1,7 @@
+.sprites { color: var(--good) }
+.padding { color: var(--cut) }
+.gaps { color: var(--free) }
+
+.usage { display: flex; min-width: 6rem; height: 0.75rem; overflow: hidden; border-radius: 3px }
+.usage div { background: currentColor }
+.usage .gaps { opacity: 0.45 }
