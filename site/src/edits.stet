@@ -1,5 +1,6 @@
 // The changes that a person can make to the project, and where each leaves the playhead.
 import ./atlas { Spot }
+import ./ordering { Order }
 import ./plan { Pin }
 import ./playhead
 import ./project { Project }
@@ -34,3 +35,10 @@ pub fn forget_lapsed_pins() {
 }
 
 fn set_pins(pins: Map<Text, Pin>) { workbench.save(Project { ..workbench.project, pins }) }
+
+// The sheet's size and the other settings stay.
+pub fn clear_list() {
+  project = workbench.project
+  order = if project.order == :by_hand { Order.listed } else { project.order }
+  repack(Project { ..project, list: "", order, hand_order: [], pins: Map() })
+}

@@ -1,4 +1,5 @@
 .list-editor { display: flex; flex-direction: column; gap: 0.5rem; height: 100% }
+.buttons { display: flex; justify-content: space-between }
 
 .field {
   container-type: size;

@@ -1,4 +1,7 @@
+import icons { Icon }
+import uploads
 import extra/code_view { CodeField, Mark }
+import ./adding_files
 import ./edits
 import ./wording { rect_size }
 import ./workbench
@@ -28,7 +31,7 @@ pub view ListEditor() {
     edits.type_list(@text)
   }
 
-  <div class="list-editor">
+  <uploads.DropZone class="list-editor" on.files={adding_files.add(value)}>
     <div class="field">
       <CodeField
         aria-label="Sprite list"
@@ -51,7 +54,17 @@ pub view ListEditor() {
       <code>"hero,64,96,2,yes"</code>
       " work too."
     </p>
-  </div>
+    <div class="buttons">
+      <uploads.FileButton
+        class="small"
+        accept=".png,.csv,.tsv,.txt"
+        on.files={adding_files.add(value)}
+      >
+        <Icon name={icons.image_plus}/>"Add PNGs or a list"
+      </uploads.FileButton>
+      <button class="small ghost" on.click={edits.clear_list()}>"Clear"</button>
+    </div>
+  </uploads.DropZone>
 }
 
 view LeftOut() {

@@ -1,0 +1,39 @@
+import widgets/toasts
+import ./edits
+import ./png_size { header_size, png_line }
+import ./project { Project }
+import ./workbench
+
+// This is many times the size of the longest list that can be packed.
+const max_list_bytes = 500_000
+
+// Adds a line to the list for each PNG, and the lines of each text file.
+pub action add(files: List<File>) {
+  queue if running
+
+  var added = List<Text>(), unread = List<Text>()
+  for file in files {
+    match await lines_for(file) {
+      some(lines) => added.push(lines.trim())
+      none => unread.push(Files.name(file))
+    }
+  }
+
+  if not added.is_empty() { append_lines(added.join("\n")) }
+  if not unread.is_empty() {
+    toasts.show("Only PNGs and text lists can be added, and not {unread.join(", ")}.", kind: :error)
+  }
+}
+
+fn lines_for(file: File) -> Text? {
+  header = try await Files.read_bytes(Files.slice(file, 0, header_size))
+  if png_line(Files.name(file), header) is some(line) { return line }
+  if Files.size(file) > max_list_bytes { return none }
+  await Files.read_text(file)
+}
+
+fn append_lines(lines: Str) {
+  list = workbench.project.list
+  separator = if list.is_empty() or list.ends_with("\n") { "" } else { "\n" }
+  edits.repack(Project { ..workbench.project, list: "{list}{separator}{lines}" })
+}

@@ -1,0 +1,34 @@
+import test_tabs { css }
+import ./page_helpers { headline, open_project }
+import ./project { Project }
+
+with test_tabs
+
+fn png(width: u32, height: u32) -> List<u8> {
+  var bytes: List<u8> = [0x89, 0x50, 0x4e, 0x47, 0x0d, 0x0a, 0x1a, 0x0a, 0, 0, 0, 13]
+  bytes.extend("IHDR")
+  bytes.put_be32(width)
+  bytes.put_be32(height)
+  bytes
+}
+
+test "dropped PNGs and lists are added as one change, and a damaged file is named" {
+  tab = open_project(Project { list: "old 5x5" })
+  tab.add_file("#1, icon 16x16.png", "image/png", png(300, 20))
+  tab.add_file("more.csv", "text/csv", "name,width,height\ndoor,8,9\n".bytes)
+  tab.add_file("cut.png", "image/png", png(1, 1)[..20])
+  tab.drop_files(css(".list-editor"), ["#1, icon 16x16.png", "cut.png", "more.csv"])
+  expect tab.value("Sprite list") == "old 5x5\n_1_ icon 16x16, 300, 20\nname,width,height\ndoor,8,9"
+  expect headline(tab) == "One sheet holds 3 sprites"
+  expect tab.is_visible("Only PNGs and text lists can be added, and not cut.png.")
+  tab.click("Undo")
+  expect tab.value("Sprite list") == "old 5x5"
+}
+
+test "a list that's cleared can be brought back" {
+  tab = open_project(Project { list: "old 5x5" })
+  tab.click("Clear")
+  expect tab.value("Sprite list") == "" and headline(tab) == "Nothing is packed yet"
+  tab.click("Undo")
+  expect tab.value("Sprite list") == "old 5x5"
+}

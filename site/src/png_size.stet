@@ -1,0 +1,21 @@
+// Turns a PNG file into a line of the sprite list. Its size is in its first few bytes.
+
+pub const header_size = 24
+
+const signature: [u8; 8] = [0x89, 'P', 'N', 'G', 0x0d, 0x0a, 0x1a, 0x0a]
+
+// Returns none if the file isn't a PNG.
+pub fn png_line(file_name: Str, header: [u8]) -> Text? {
+  if header.size < header_size or not header.starts_with(signature) { return none }
+  if not header[12..].starts_with("IHDR") { return none }
+
+  // As a row of cells, the line reads back even if the name has numbers or a size in it.
+  "{sprite_name(file_name)}, {try header.be32(16)}, {try header.be32(20)}"
+}
+
+// Drops the extension, and replaces whatever has a meaning in a list.
+fn sprite_name(file_name: Str) -> Text {
+  var name: Text = file_name.cut_last('.').0
+  for special in [",", "\t", "\n", "#"] { name = name.replace(special, "_") }
+  name
+}
