@@ -23,3 +23,4 @@
 
 .reports :global(h2) { margin: 0; font-size: 1.1rem }
 .reports :global(h2 + p) { margin: 0.25rem 0 0.5rem }
+.reports .stack { --gap: 2rem; grid-template-columns: minmax(0, 1fr); align-content: start }

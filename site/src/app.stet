@@ -3,6 +3,7 @@ import widgets/tooltips
 import ./comparison { Comparison }
 import ./inputs { Inputs }
 import ./inspector { Inspector }
+import ./keys { KeyHelp }
 import ./playhead
 import ./stage { Stage }
 import ./timeline { Timeline }
@@ -11,7 +12,7 @@ import ./verdict { Verdict }
 import ./waste_report { WasteReport }
 
 view Page() {
-  <div class="app dark">
+  <div class="app dark" on.keydown={keys.press(event)}>
     <TopBar/>
     <main>
       <div class="desk">
@@ -21,7 +22,10 @@ view Page() {
         <Inspector/>
       </div>
       if playhead.step_count > 0 {
-        <div class="reports"><Comparison/><WasteReport/></div>
+        <div class="reports">
+          <Comparison/>
+          <div class="stack"><WasteReport/><KeyHelp/></div>
+        </div>
       }
     </main>
     <toasts.ToastList/>

@@ -1,4 +1,5 @@
-// The shapes that a sheet is drawn with. Their units are the sheet's pixels.
+// The shapes that a sheet is drawn with. Their units are the sheet's pixels. None takes the focus,
+// since the timeline and the table of spots do by keyboard what a click on a shape does.
 import icons { Icon }
 import ./atlas { Placement }
 import ./exporting { frame_of }
@@ -16,7 +17,7 @@ pub view PlacedSprite(placed: Placement, ...g) {
   frame = frame_of(placed)
   hue = hue_of(frame.name)
 
-  <g class="sprite" style.color="oklch(0.33 0.08 {hue})" ...>
+  <g class="sprite" role="presentation" style.color="oklch(0.33 0.08 {hue})" ...>
     <Outline of={placed.spot.box} class="padding" fill="oklch(0.36 0.05 {hue})"/>
     <rect
       class="pixels"
@@ -88,7 +89,7 @@ pub view Candidate(box: Rect, rank: Int, bounds: Rect, ...g) {
     min(F64(min(box.width(), box.height())) * 0.6, F64(max(bounds.width(), bounds.height())) / 24.0)
 
   // The number is in the far corner, since a box and its rotated twin share the near one.
-  <g class="candidate" ...>
+  <g class="candidate" role="presentation" ...>
     <Outline of={box} class="box"/>
     <text
       x={F64(box.right) - font_size * 0.3}

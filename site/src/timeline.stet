@@ -61,6 +61,7 @@ pub view Timeline() {
 }
 
 // A bar's height follows its sprite's size. The slider lies over the bars, and can't be seen.
+// It keeps its arrow keys from the page's shortcuts, so that each press changes its value.
 view Scrubber() {
   live spills = Set.of(spill_steps(workbench.atlas))
   live largest = workbench.atlas.placements.map(placed => placed.sprite.area()).max() else 1
@@ -88,6 +89,8 @@ view Scrubber() {
       min="1"
       max={playhead.step_count + 1}
       value={playhead.index + 1}
+      on.keydown.left={event.stop_propagation()}
+      on.keydown.right={event.stop_propagation()}
       on.input={playhead.go_to(value - 1)}
     />
   </div>
