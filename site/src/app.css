@@ -24,3 +24,31 @@
 .reports :global(h2) { margin: 0; font-size: 1.1rem }
 .reports :global(h2 + p) { margin: 0.25rem 0 0.5rem }
 .reports .stack { --gap: 2rem; grid-template-columns: minmax(0, 1fr); align-content: start }
+
+@media (width < 82rem) {
+  .reports { grid-template-columns: minmax(0, 1fr) }
+}
+
+@media (width < 72rem) {
+  .desk {
+    grid-template:
+      "verdict verdict" auto
+      "middle middle" 38rem
+      "inputs inspector" 38rem
+      / minmax(0, 1fr) minmax(25rem, 1fr);
+    height: auto;
+  }
+}
+
+@media (width < 44rem) {
+  .desk {
+    grid-template:
+      "verdict" auto
+      "middle" calc(100vw + 14rem)
+      "inspector" auto
+      "inputs" 40rem
+      / minmax(0, 1fr);
+  }
+
+  .reports { padding-inline: 1rem }
+}

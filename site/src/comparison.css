@@ -3,6 +3,7 @@
 .trial {
   display: flex;
   align-items: center;
+  justify-content: start;
   gap: 0.5rem;
   width: 8.75rem;
   height: 3.5rem;

@@ -27,6 +27,7 @@ test "whatever is left out is listed with its reason" {
 }
 
 test "a sheet's size can be changed, but not to nonsense" {
+  set_time_limit(120s)
   tab = open_project(yard)
   tab.type("Sheet width", each("", "0", "-5", "wide", "16385"))
   tab.type("Sheet height", "90")

@@ -20,7 +20,8 @@ pub fn Sample.project(self) -> Project {
     }
     :interface => Project {
       list: interface_list,
-      sheet_height: 256,
+      sheet_width: 320,
+      sheet_height: 320,
       defaults: Defaults { padding: 1, may_rotate: true },
     }
   }
@@ -67,7 +68,7 @@ const lesson_list = """
   """
 
 const interface_list = """
-  dialog_panel 240x144 pad 4 fixed
+  panel 240x144 pad 4 fixed
   mini_map 128x128 pad 2
   portrait 72x96 fixed x6
   button 120x36 x8

@@ -15,7 +15,7 @@ rect { vector-effect: non-scaling-stroke }
   pointer-events: none;
 }
 
-.space.discarded { fill-opacity: 0.25; stroke-dasharray: 5 4; stroke-width: 2 }
+.space.discarded { stroke-dasharray: 5 4; stroke-width: 2 }
 
 @media (prefers-reduced-motion: no-preference) {
   .sprite.latest, .space.piece {

@@ -1,6 +1,6 @@
 .stage {
   display: grid;
-  grid-template: minmax(0, 1fr) auto / auto minmax(0, 1fr);
+  grid-template: minmax(0, 1fr) / auto minmax(0, 1fr);
   min-height: 0;
   background: var(--well);
 }
@@ -37,8 +37,9 @@
 
 /* The drawing keeps its shape, and is as large as the easel allows. */
 #drawing {
-  width: min(100cqw - 2.5rem, (100cqh - 2.5rem) * var(--shape));
+  width: min(100cqw - 4.5rem, (100cqh - 2.5rem) * var(--shape));
   margin-inline: auto;
+  translate: -1.25rem;
   overflow: visible;
 }
 
@@ -48,4 +49,17 @@
   stroke-width: 2;
   pointer-events: none;
   vector-effect: non-scaling-stroke;
+}
+
+/* In a column, the zoom buttons fit in the margin beside the sheet. */
+.easel :global(:has(> button[aria-label="Zoom in"])) { flex-direction: column }
+
+/* A wide sheet needs the stage's width, so its thumbnails go above it. So do a phone's. */
+.landscape { grid-template: auto minmax(0, 1fr) / minmax(0, 1fr) }
+.landscape .thumbnails { flex-direction: row; padding-bottom: 0 }
+
+@media (width < 44rem) {
+  .stage { grid-template: auto minmax(0, 1fr) / minmax(0, 1fr) }
+  .thumbnails { flex-direction: row; padding-bottom: 0 }
+  .thumbnails button { width: 4rem }
 }

@@ -10,7 +10,11 @@ import ./workbench
 pub view Stage() {
   bounds = workbench.atlas.bounds
 
-  <section class="stage" aria-label="Sheets">
+  <section
+    class="stage"
+    class.landscape={bounds.width() * 4 > bounds.height() * 5}
+    aria-label="Sheets"
+  >
     <Thumbnails/>
     <div class="easel" style.--shape={F64(bounds.width()) / F64(bounds.height())}>
       <Zoomable label="Drawing of sheet {playhead.sheet + 1}" fills most={32.0}>

@@ -11,6 +11,7 @@
 }
 
 .spilled { --tone: var(--bad) }
+.needed { --tone: var(--cut) }
 .snug { --tone: var(--good) }
 
 .sign { color: var(--tone); font-size: 1.5rem }

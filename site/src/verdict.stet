@@ -13,11 +13,14 @@ live last_spill: Spill? = spill_steps(workbench.atlas).last().map(step => {
   explain(workbench.plan.pack_before(step), workbench.atlas.placements[step].sprite)
 })
 
+live needs_every_sheet = sheets_by_area(workbench.atlas) == workbench.atlas.sheet_count()
+
 pub view Verdict() {
   <section
     class="verdict"
     aria-label="Result"
     class.spilled={@last_spill is not none}
+    class.needed={@last_spill is not none and @needs_every_sheet}
     class.snug={workbench.atlas.sheet_count() == 1}
   >
     match @last_spill {
@@ -60,8 +63,8 @@ view Spilled(spill: Spill) {
     </p>
   </div>
   <div class="remedy" role="status">
-    if sheets_by_area(workbench.atlas) == count {
-      "No packing can do better. The padded sprites' area alone needs {sheets(count)}."
+    if @needs_every_sheet {
+      "The padded sprites' area alone needs {sheets(count)}, so no packing can use fewer."
     } else if rescue.search.running {
       <span class="spinner"></span>
       <span aria-hidden="true">"Trying step {rescue.progress + 1}…"</span>

@@ -58,7 +58,7 @@ test "a search that's stopped, or whose list changes, makes no move" {
 test "no search is offered when the area alone needs the sheets" {
   tab = open_project(Project { ..yard, list: "a 100x80\nb 1x1" })
   expect tab.texts(css(".remedy"))
-    == ["No packing can do better. The padded sprites' area alone needs 2 sheets."]
+    == ["The padded sprites' area alone needs 2 sheets, so no packing can use fewer."]
 }
 
 test "a pin whose spot has gone is ignored, and can be forgotten" {

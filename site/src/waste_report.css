@@ -2,6 +2,6 @@
 .padding { color: var(--cut) }
 .gaps { color: var(--free) }
 
-.usage { display: flex; min-width: 6rem; height: 0.75rem; overflow: hidden; border-radius: 3px }
+.usage { display: flex; min-width: 4.5rem; height: 0.75rem; overflow: hidden; border-radius: 3px }
 .usage div { background: currentColor }
 .usage .gaps { opacity: 0.45 }

@@ -12,9 +12,9 @@ pub WasteRow is fields.Fields
 const columns: List<Column> = [
   column("sheet", "Sheet"),
   column("bar", "Use", has_data: false),
-  column("usage.sprite_area", "Sprites"),
-  column("usage.padding_area", "Padding"),
-  column("usage.empty_area", "Empty"),
+  column("usage.sprite_area", "Sprite px²"),
+  column("usage.padding_area", "Padding px²"),
+  column("usage.empty_area", "Empty px²"),
   column("usage.wasted_area", "Wasted"),
 ]
 
@@ -39,7 +39,7 @@ pub view WasteReport() {
       ", " <span class="padding">"padding takes {total.padding_area.with_commas()}"</span>
       ", and " <span class="gaps">"gaps leave {total.empty_area.with_commas()} empty"</span> "."
     </p>
-    <data_table.Table table={@table} label="Waste by sheet" cards={false}>
+    <data_table.Table table={@table} label="Waste by sheet">
       view cell(row, field) {
         usage = row.usage
         match field {
