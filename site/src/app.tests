@@ -1,6 +1,7 @@
-import test_tabs { css, open_tab }
+import test_tabs { css, open_tab, wait }
 import ./helpers { trap }
 import ./page_helpers { headline, open_project }
+import ./project { Project }
 
 with test_tabs
 
@@ -24,4 +25,15 @@ test "a saved project that's damaged gives way to the example" {
 test "clicking and typing at random breaks nothing" {
   set_time_limit(180s)
   open_project(trap).run_random_steps(80)
+}
+
+test "the longest list that's allowed is packed and compared" {
+  set_time_limit(180s)
+  lines = List.filled_by(1000, i => "s{i} {8 + i * 7919 % 113}x{8 + i * i * 31 % 107} 2 rotate")
+  tab = open_project(Project { list: lines.join("\n"), sheet_width: 2048, sheet_height: 2048 })
+  tab.click("Skip to the end")
+  expect tab.is_visible("1,000 sprites on 2 sheets")
+  tab.set_frame_rate(4)
+  wait(3s)
+  expect tab.count(css("button.trial")) == 20
 }

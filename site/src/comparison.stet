@@ -40,7 +40,7 @@ pub view Comparison() {
       for rule in Rule.all {
         project = workbench.project.with_strategy(order, rule)
         @trials[(order, rule)] = try_out(project.plan(workbench.reading.sprites))
-        await sleep(1ms)
+        await workbench.rest()
       }
     }
   }

@@ -24,7 +24,17 @@ p, ol { margin: 0 }
 }
 
 .space-list h3 { margin: 0 0 0.375rem; color: var(--tone); font-size: 0.8rem }
-.space-list ul { display: flex; flex-wrap: wrap; gap: 0.25rem; margin: 0; padding: 0; list-style: none }
+
+.space-list ul {
+  display: flex;
+  flex-wrap: wrap;
+  gap: 0.25rem;
+  max-height: 18rem;
+  margin: 0;
+  padding: 0;
+  overflow: auto;
+  list-style: none;
+}
 
 .space-list li {
   margin: 0;

@@ -15,14 +15,14 @@ pub action search(spill_step: Size) {
 
   for index in reverse 0..spill_step {
     @progress = index
-    await sleep(1ms)
+    await workbench.rest()
     step = Step(workbench.plan, index, workbench.atlas.placements[index])
     for spot in step.spots.filter(spot => not step.is_taken(spot)) {
       if step.sheets_with(workbench.plan, spot) < workbench.atlas.sheet_count() {
         return make_move(step, spot)
       }
 
-      await sleep(1ms)
+      await workbench.rest()
     }
   }
 

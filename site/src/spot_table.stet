@@ -40,7 +40,7 @@ pub view SpotTable(step: Step) {
     await sleep(150ms)
     for spot in step.spots {
       @outcomes.push(step.sheets_with(workbench.plan, spot))
-      await sleep(1ms)
+      await workbench.rest()
     }
   }
 
