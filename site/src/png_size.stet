@@ -10,7 +10,7 @@ pub fn png_line(file_name: Str, header: [u8]) -> Text? {
   if not header[12..].starts_with("IHDR") { return none }
 
   // As a row of cells, the line reads back even if the name has numbers or a size in it.
-  "{sprite_name(file_name)}, {try header.be32(16)}, {try header.be32(20)}"
+  "{sprite_name(file_name)}, {try header.be32(16)}x{try header.be32(20)}"
 }
 
 // Drops the extension, and replaces whatever has a meaning in a list.

@@ -62,15 +62,30 @@ data Parts { name: Text, width: Int, height: Int, options: List<Text> }
 fn parts_of(line: Str) -> Parts? {
   plain = line.replace("\t", ",").replace("\"", "").replace("×", "x")
   cells = plain.split(',').list().map(cell => "{cell.trim()}")
-  if cells is [name, width, height, ..] {
-    if parts([name], width, height, words_of(cells[3..].join(" "))) is some(found) { return found }
-  }
+  if in_cells(cells) is some(found) { return found }
 
   // A size with an "x" in it is preferred to two bare numbers, which may be part of a name.
   words = words_of(plain)
   if around_cross(words) is some(found) { return found }
   if cells.size == 1 { around_numbers(words) } else { none }
 }
+
+// The whole of a row's first cell is its name. Its size has either one cell or two.
+fn in_cells(cells: [Text]) -> Parts? {
+  [name, second, ..] = cells else return none
+  if second.cut('x') is (width, some(height)) {
+    return parts([name], width, height, words_of(cells[2..].join(" ")))
+  }
+
+  // In "64,32,2", there's no telling whether the 64 is a name or a width.
+  if cells.size < 3 or is_number(name) { return none }
+  var options: List<Text> = copy cells[3..]
+  if options is [_, "1", ..] { options[1] = "yes" }
+  if options is [_, "0", ..] { options[1] = "no" }
+  parts([name], second, cells[2], words_of(options.join(" ")))
+}
+
+fn is_number(word: Str) -> Bool { word.to_float() is not none }
 
 fn around_cross(words: [Text]) -> Parts? {
   for at, word in words {
@@ -86,13 +101,9 @@ fn around_cross(words: [Text]) -> Parts? {
 }
 
 fn around_numbers(words: [Text]) -> Parts? {
-  for at in 1..words.size - 1 {
-    if words[at].to_float() is not none {
-      return parts(words[..at], words[at], words[at + 1], words[at + 2..])
-    }
-  }
-
-  none
+  at = try words.find_where(word => is_number(word))
+  if at == 0 or at + 1 == words.size { return none }
+  parts(words[..at], words[at], words[at + 1], words[at + 2..])
 }
 
 fn parts(name: [Text], width: Str, height: Str, options: [Text]) -> Parts? {

@@ -35,6 +35,19 @@ test "a name may look like part of a size" {
   expect sprites_in("tile 1 2,32,16") == [Sprite { name: "tile 1 2", width: 32, height: 16 }]
 }
 
+test "a row's fifth cell is its permission to rotate, even as a digit" {
+  read =
+    sprites_in("a,4,5,2,1\nb,4,5,,1\nc,4,5,1,0").map(sprite => (sprite.padding, sprite.may_rotate))
+  expect read == [(2, true), (0, true), (1, false)]
+}
+
+test "a line that's all numbers is refused, since its first may or may not be a name" {
+  expect problem_with(each("64,32,2", "64 32 2", "64,32,2,yes"))
+    .starts_with("Give a name and a size")
+  expect sprites_in(each("64 32x2", "64, 32x2")) == [Sprite { name: "64", width: 32, height: 2 }]
+  expect sprites_in(each("infinity,32,2", "nan 32 2")).size == 1
+}
+
 test "copies are numbered, and a bare size is named for its line" {
   expect sprites_in("coin 8x8 x2\n16x16").map(sprite => sprite.name)
     == ["coin_1", "coin_2", "sprite_2"]
@@ -57,7 +70,7 @@ expect problem_with("a 4x4 pad -1") == "Padding must be from 0 to 16,384 pixels.
 expect problem_with(each("a 4x4 pad", "a 4x4 pad rotate")) == "Put a number after pad."
 expect problem_with(each("a 4x4 x0", "a 4x4 x99999999999")) == "Ask for 1 to 1,000 copies."
 expect problem_with("a 4x4 spin") == "“spin” isn't an option. Try pad 2, rotate, fixed or x4."
-expect problem_with("a,4,4,2,1") == "The padding is given twice."
+expect problem_with("a 4x4 pad 2 1") == "The padding is given twice."
 
 // If the last word won, this would permit just what it means to forbid.
 expect problem_with("a 4x4 no rotate") == "The rotation is given twice."
