@@ -58,8 +58,8 @@ view Choices(step: Step) {
 
   <SpotTable step={step}/>
   <p class="hint">
-    "The score is {workbench.plan.rule.meaning}. The lowest on the earliest sheet wins, unless you "
-    "use another. Everything after it is then packed afresh."
+    "The score is {workbench.plan.rule.meaning}, and then a number that breaks ties. The lowest on "
+    "the earliest sheet wins. If you use another, everything after it is packed afresh."
   </p>
 }
 

@@ -1,6 +1,7 @@
 rect { vector-effect: non-scaling-stroke }
 
 .sprite { cursor: pointer }
+.name { fill: currentColor; font-family: monospace; font-weight: 700; text-anchor: middle; dominant-baseline: central }
 .pixels { transition: fill-opacity 0.2s }
 .sprite.faded:not(:hover, .culprit) .pixels { fill-opacity: 0.5 }
 .sprite.culprit .padding { stroke: var(--cut); stroke-width: 3 }

@@ -72,14 +72,22 @@ pub view Misfit(sprite: Sprite, miss: NearMiss) {
   </g>
 }
 
+// A sprite that has no picture shows its name, as large as will fit.
 view Picture(name: Str, x: Int, y: Int, width: Int, height: Int, is_rotated: Bool) {
   middle_x = F64(x) + F64(width) / 2.0
   middle_y = F64(y) + F64(height) / 2.0
   turn = if is_rotated { 90 } else { 0 }
-  scale = F64(min(width, height)) * 0.62 / 24.0
+  (along, across) = if is_rotated { (height, width) } else { (width, height) }
 
-  <g transform="translate({middle_x} {middle_y}) rotate({turn}) scale({scale})">
-    <Icon name={picture_of(name)} x="-12" y="-12" width="24" height="24"/>
+  <g transform="translate({middle_x} {middle_y}) rotate({turn})">
+    if picture_of(name) is some(picture) {
+      <g transform="scale({F64(min(width, height)) * 0.62 / 24.0})">
+        <Icon name={picture} x="-12" y="-12" width="24" height="24"/>
+      </g>
+    } else {
+      font_size = min(F64(across) * 0.4, F64(along) * 1.4 / F64(name.char_count()))
+      <text class="name" font-size={font_size}>{name}</text>
+    }
   </g>
 }
 

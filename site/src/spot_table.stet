@@ -8,7 +8,7 @@ import ./step { Step }
 import ./wording { rect_size, sheets }
 import ./workbench
 
-data SpotRow { rank: Int, space: Text, score: Int, ends_with: Int? }
+data SpotRow { rank: Int, space: Text, score: Int, tie_break: Int, ends_with: Int? }
 pub SpotRow is fields.Fields
 
 const columns: List<Column> = [
@@ -26,6 +26,7 @@ pub view SpotTable(step: Step) {
     rank: at + 1,
     space: rect_size(step.spots[at].space),
     score: workbench.plan.rule.score(step.spots[at]).0,
+    tie_break: workbench.plan.rule.score(step.spots[at]).1,
     ends_with: @outcomes.get(at),
   })
 
@@ -74,7 +75,10 @@ view SpotCell(row: SpotRow, field: Str, spot: Spot, step: Step) {
         if step.before.sheet_count() > 1 { " on sheet {spot.sheet + 1}" }
       </small>
     }
-    "score" => "{row.score.with_commas()}"
+    "score" => {
+      "{row.score.with_commas()}"
+      <small>" then {row.tie_break.with_commas()}"</small>
+    }
     "ends_with" => {
       count = row.ends_with else return
       now = workbench.atlas.sheet_count()

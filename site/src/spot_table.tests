@@ -8,8 +8,9 @@ test "each spot has its score, and the sheets that it would end with" {
   tab = open_project(trap)
   tab.type("Step", "2")
   wait(1s)
-  expect cells(tab, ".spots")
-    == ["1", "100×30", "5", "2 sheets", "Taken", "2", "40×80", "20", "1 sheet", "Use"]
+  expect cells(tab, ".spots") == [
+    "1", "100×30", "5 then 80", "2 sheets", "Taken", "2", "40×80", "20 then 55", "1 sheet", "Use",
+  ]
   expect tab.texts(css(".spots .better")) == ["1 sheet"]
   expect draws(tab, ".candidate .box", [(0, 50, 20, 25), (60, 0, 20, 25)])
   tab.hover("Use spot 2")

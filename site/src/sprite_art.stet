@@ -38,24 +38,25 @@ const pictures: List<(Text, Drawing)> = [
   ("wall", icons.brick_wall),
 ]
 
-pub fn picture_of(name: Str) -> Drawing {
+pub fn picture_of(name: Str) -> Drawing? {
   lower = name.lower_ascii()
-  (_, picture) = pictures.first_where(((word, _)) => lower.contains(word)) else return icons.image
+  (_, picture) = try pictures.first_where(((word, _)) => lower.contains(word))
   picture
 }
 
-// Digits are skipped, so that the frames of one animation share a color.
+// Digits are skipped, so that the frames of one animation share a color. The last factor is the
+// golden angle, which puts names that differ by one letter far apart.
 pub fn hue_of(name: Str) -> Int {
   var hue = 0
   for byte in name.bytes {
     if not byte.is_digit() { hue = (hue * 31 + byte) % 360 }
   }
 
-  hue
+  hue * 137 % 360
 }
 
 pub view Swatch(name: Str) {
   <span class="swatch" style.background-color="oklch(0.76 0.11 {hue_of(name)})">
-    <Icon name={picture_of(name)}/>
+    <Icon name={picture_of(name) else icons.image}/>
   </span>
 }

@@ -11,6 +11,7 @@ test "each sheet is drawn with its sprites inside their padding" {
   expect draws(tab, ".padding", [(0, 0, 60, 30), (60, 0, 38, 40), (0, 40, 10, 38)])
   tab.click("Sheet 2")
   expect draws(tab, ".pixels", [(1, 1, 88, 42)])
+  expect tab.texts(css("#drawing .name")) == ["bridge"]
 }
 
 test "clicking a sprite rewinds to just before it was placed" {
