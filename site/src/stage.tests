@@ -19,3 +19,12 @@ test "clicking a sprite rewinds to just before it was placed" {
   tab.click(css(".sprite[data-tip^='crate, 34×36']"))
   expect position(tab) == "Step 2 of 4" and draws(tab, ".pixels", [(0, 0, 60, 30)])
 }
+
+test "the thumbnails have only what's placed so far, and a spill's culprit stands out" {
+  tab = open_project(yard)
+  expect [1, 2].map(sheet => tab.count(css(".thumbnails :nth-child({sheet}) > svg rect"))) == [2, 0]
+  expect draws(tab, ".culprit .padding", [(60, 0, 38, 40)])
+  tab.click("Skip to the end")
+  expect [1, 2].map(sheet => tab.count(css(".thumbnails :nth-child({sheet}) > svg rect"))) == [3, 1]
+  expect draws(tab, ".culprit .padding", [])
+}

@@ -59,3 +59,14 @@ test "moving the slider pauses" {
   wait(10s)
   expect position(tab) == "Step 1 of 4" and tab.is_visible("Play")
 }
+
+test "a click near either edge of a bar goes to that bar's step" {
+  tab = open_project(yard)
+  slot_width = tab.bounding_box(css(".scrubber")).width / 5.0
+  for (slots, step) in [(0.9, 1), (3.1, 4), (1.1, 2), (3.9, 4)] {
+    tab.point_at(css(".scrubber"), slots * slot_width, 20.0)
+    tab.pointer_down()
+    tab.pointer_up()
+    expect position(tab) == "Step {step} of 4"
+  }
+}
