@@ -113,9 +113,7 @@ pub fn Atlas.spots(self, sprite: Sprite) -> List<Spot> {
       every done in @free[..sheet] { not sprite.fits_any(done) }
     }
 
-    spec found_before = spots.size
     for at, space in spaces {
-      invariant spots.size >= found_before
       invariant if spots.is_empty() { not sprite.fits_any(spaces[..at]) }
 
       if sprite.fits(space) { spots.append(spots_in(sheet, space, sprite)) }

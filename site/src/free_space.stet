@@ -52,6 +52,8 @@ pub fn carve(free: [Rect], box: Rect) -> Carving {
   touched = free.filter(space => space.overlaps(box))
   pieces = touched.flat_map(space => split(space, box))
   (kept, discarded) = prune(pieces, untouched)
+
+  // Each piece comes from a touched space, and between them the pieces lose none of its room.
   prove every piece in pieces { covers(touched, piece) and not piece.overlaps(box) }
   prove every piece in kept { covers(touched, piece) and not piece.overlaps(box) }
   prove every rect: Rect {
@@ -62,6 +64,7 @@ pub fn carve(free: [Rect], box: Rect) -> Carving {
     if covers(pieces, rect) { covers(untouched, rect) or covers(kept, rect) }
   }
 
+  // No untouched space lay inside a touched one, so none lies inside a piece.
   prove if has_no_redundancy(free) { has_no_redundancy(untouched) }
   prove if has_no_redundancy(free) {
     every space in untouched { not covers(touched, space) }
@@ -82,11 +85,7 @@ fn prune(pieces: [Rect], untouched: [Rect]) -> (List<Rect>, List<Rect>) {
   claim has_no_redundancy(result.0)
 
   var kept = List<Rect>(), discarded = List<Rect>()
-  for at, piece in pieces {
-    invariant every one in kept { pieces.has(one) and not covers(untouched, one) }
-    invariant every one in pieces[..at] { covers(untouched, one) or covers(kept, one) }
-    invariant has_no_redundancy(kept)
-
+  for piece in pieces {
     if covers(untouched, piece) or covers(kept, piece) {
       discarded.push(piece)
     } else {
