@@ -59,3 +59,13 @@ test "Undo takes a choice back and stays at its step, and a reload keeps it" {
   tab.reload()
   expect position(tab) == "Finished" and tab.is_visible("4 sprites on 1 sheet")
 }
+
+test "the outcomes are worked out afresh for another step" {
+  tab = open_project(trap)
+  tab.type("Step", "1")
+  wait(1s)
+  tab.type("Step", "2")
+  expect tab.texts(css(".spots td:nth-child(4)")) == ["", ""]
+  wait(1s)
+  expect tab.texts(css(".spots td:nth-child(4)")) == ["2 sheets", "1 sheet"]
+}

@@ -77,3 +77,8 @@ test "a list with nothing to pack says why" {
   expect headline(tab) == "Nothing is packed yet" and tab.is_disabled("Play")
   expect tab.is_visible("2 sprites too large, 1 line skipped")
 }
+
+test "of several spills, the verdict is about the last" {
+  tab = open_project(Project { ..yard, list: "a 90x80\nb 60x80\nc 5x5\nd 30x80\ne 15x80" })
+  expect headline(tab) == "e forced sheet 3" and position(tab) == "Step 5 of 5"
+}
