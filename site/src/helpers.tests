@@ -22,3 +22,16 @@ pub fn plan_of(project: Project) -> Plan { project.plan(project.reading().sprite
 // The peg scores best under the wall, where it takes the floor's room. It also fits beside the
 // wall.
 pub const trap = Project { ..yard, list: "wall 60x50\npeg 20x25\nfloor 100x30\ndot 5x5" }
+
+// All that a row's rotation cell may say.
+pub table RotationCell | text: Str | meaning: Bool? {
+  empty | "" | none
+  one | "1" | true
+  zero | "0" | false
+  yes | "yes" | true
+  no | "No" | false
+  upper_true | "TRUE" | true
+  upper_false | "FALSE" | false
+  rotate | "rotate" | true
+  fixed | "fixed" | false
+}

@@ -1,3 +1,5 @@
+import ./helpers { RotationCell }
+
 fn sprites_in(text: Str) -> List<Sprite> {
   reading = read_list(text, Defaults {})
   expect reading.problems == []
@@ -92,4 +94,25 @@ test "the sprite after the limit is refused" {
 test "any text can be read, and gives no name twice" (text: Text) {
   names = read_list(text, Defaults {}).sprites.map(sprite => sprite.name)
   expect Set.of(names).size == names.size
+}
+
+test "a row's padding and permission follow its size, however that's written" (
+  width: Side,
+  height: Side,
+  padding: Padding?,
+  rotation: RotationCell,
+  defaults: Defaults,
+) {
+  separator = each(",", ", ", "\t")
+  size = "{width}{each(separator, "x", "X", "×", " x ")}{height}"
+  row = ["old door", size, padding.map(pixels => "{pixels}") else "", rotation.text].join(separator)
+  expect read_list(row, defaults).sprites == [
+    Sprite {
+      name: "old door",
+      width,
+      height,
+      padding: padding else defaults.padding,
+      may_rotate: rotation.meaning else defaults.may_rotate,
+    },
+  ]
 }
