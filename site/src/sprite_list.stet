@@ -73,16 +73,32 @@ fn parts_of(line: Str) -> Parts? {
 // The whole of a row's first cell is its name. Its size has either one cell or two.
 fn in_cells(cells: [Text]) -> Parts? {
   [name, second, ..] = cells else return none
-  if second.cut('x') is (width, some(height)) {
-    return parts([name], width, height, words_of(cells[2..].join(" ")))
+  if size_in(second) is some(size) {
+    return Parts { ..size, name, options: options_in(cells[2..]) }
   }
 
   // In "64,32,2", there's no telling whether the 64 is a name or a width.
   if cells.size < 3 or is_number(name) { return none }
-  var options: List<Text> = copy cells[3..]
-  if options is [_, "1", ..] { options[1] = "yes" }
-  if options is [_, "0", ..] { options[1] = "no" }
-  parts([name], second, cells[2], words_of(options.join(" ")))
+  found = try parts([name], second, cells[2], [])
+  Parts { ..found, options: options_in(cells[3..]) }
+}
+
+// This is none unless the cell has a size in one piece, and nothing else.
+fn size_in(cell: Str) -> Parts? {
+  found = try around_cross(words_of(cell))
+  if found.name.is_empty() and found.options.is_empty() { found } else { none }
+}
+
+// The two cells after a row's size are its padding and its permission to rotate.
+fn options_in(cells: [Text]) -> List<Text> {
+  var options: List<Text> = copy cells
+  if cells is [padding, rotation, ..] {
+    if rotation is "1" | "0" or (padding.is_empty() and is_number(rotation)) {
+      options[1] = if permission_in(rotation) { "yes" } else { "no" }
+    }
+  }
+
+  words_of(options.join(" "))
 }
 
 fn is_number(word: Str) -> Bool { word.to_float() is not none }
@@ -159,6 +175,12 @@ table permission(word: Str) -> Bool? {
   "rotate" or "yes" or "true" => true
   "fixed" or "no" or "false"  => false
   else                        => none
+}
+
+fn permission_in(cell: Str) -> Bool {
+  if cell is "1" | "0" { return cell == "1" }
+  permission(cell.lower_ascii())
+    else fail BadLine { message: "“{cell}” isn't a rotation. Try yes, no, 1 or 0." }
 }
 
 fn set_once<T>(edit option: T?, take value: T, what: Str) {

@@ -18,6 +18,8 @@ test "a sprite can be written in words, or pasted from a spreadsheet" {
     "  old door 48 × 80 ROTATE pad 2\r\n",
     "old door 48 80 2 yes",
     "old door 48X80, pad 2, rotate",
+    "old door, 48x80, rotate, pad 2",
+    "old door,48,80,rotate,2",
     "Name,Width,Height,Padding,Rotate\n\"old door\",48,80,2,TRUE",
     "# Props\n\nold door\t48\t80\t2\tyes",
   )
@@ -73,6 +75,9 @@ expect problem_with(each("a 4x4 pad", "a 4x4 pad rotate")) == "Put a number afte
 expect problem_with(each("a 4x4 x0", "a 4x4 x99999999999")) == "Ask for 1 to 1,000 copies."
 expect problem_with("a 4x4 spin") == "“spin” isn't an option. Try pad 2, rotate, fixed or x4."
 expect problem_with("a 4x4 pad 2 1") == "The padding is given twice."
+
+// The 2 is in the permission's cell, so it mustn't become a padding.
+expect problem_with(each("a,4,4,,2", "a,4x4,,2")) == "“2” isn't a rotation. Try yes, no, 1 or 0."
 
 // If the last word won, this would permit just what it means to forbid.
 expect problem_with("a 4x4 no rotate") == "The rotation is given twice."
