@@ -121,3 +121,12 @@ test "a row's padding and permission follow its size, however that's written" (
     },
   ]
 }
+
+test "a width of 1,024 is refused, and isn't split in two" {
+  expect problem_with(each("sky\t1,024\t512", "sky,\"1,024\",512"))
+    == "Leave the comma out of “1,024”."
+}
+
+test "a quoted name may have a comma" {
+  expect sprites_in("\"hero, big\",64,90") == [Sprite { name: "hero, big", width: 64, height: 90 }]
+}
