@@ -130,3 +130,21 @@ test "a width of 1,024 is refused, and isn't split in two" {
 test "a quoted name may have a comma" {
   expect sprites_in("\"hero, big\",64,90") == [Sprite { name: "hero, big", width: 64, height: 90 }]
 }
+
+// These are the ways in which a row can keep a comma inside a cell.
+fn guarded_row(cells: [Text]) -> Text {
+  quoted = cells.map(cell => "\"{cell}\"")
+  each(cells.join("\t"), quoted.join(","), quoted.join(", "), quoted.join("\t"))
+}
+
+test "a number with a comma is refused wherever it is" (thousands: u8, units: u8) {
+  number = "{thousands},{units.zero_pad(3)}"
+  layout = each("a|N|4", "a|4|N", "a|4|4|N", "a|4|4||N", "a|Nx4", "a|4 x N", "a|4x4|N", "a 8x8|N|4")
+  row = guarded_row(layout.split('|').list().map(cell => cell.replace("N", number)))
+  expect problem_with(row) == "Leave the comma out of “{number}”."
+}
+
+test "commas in a name never move the cells after it" (pieces: [u8], width: Side, height: Side) {
+  name = "tile" + pieces.map(piece => ",{piece}").join("")
+  expect sprites_in(guarded_row([name, "{width}", "{height}"])) == [Sprite { name, width, height }]
+}
