@@ -23,6 +23,13 @@ It's written in Stet, and runs in the browser with no server. Stet's pages are e
 4. **Try something else.** Each spot says how many sheets it would end with, and using one *pins* the sprite there. You can also have the page search for one move that saves a sheet, drag the sprites into another order, or pick from a table of every order and scoring rule.
 5. **Export** the coordinates and the wasted area, as JSON or CSV.
 
+## Rows from a spreadsheet
+
+- With no heading, the two cells after the size are the padding and the permission to rotate, in `sword,80x20,,0` as in `sword,80,20,,0`.
+- A comma inside quotes, or inside a tab-separated cell, is part of that cell. A number with such a comma is refused.
+- **Any other comma separates cells.** So `sky,1,024,512` is a 1×24 sprite with a padding of 512, and the page can't tell that you meant otherwise. Write `1024`.
+- Quotes are dropped from names, and a cell can't go on to a second line.
+
 ## The rules that it keeps
 
 These are **proved** for every list of sprites, sheet size, order, scoring rule and set of pins.
@@ -63,7 +70,7 @@ The rest is **only tested**:
 
 It's all in site/src.
 
-- **Rules,** with no vars or views: rect, sprite, free_space, atlas, scoring, ordering, plan, project, step, spill, waste, sprite_list, png_size and exporting. Start with atlas.stet.
+- **Rules,** with no vars or views: rect, sprite, free_space, atlas, scoring, ordering, plan, project, step, spill, waste, cells, sprite_list, png_size and exporting. Start with atlas.stet.
 - **State:** workbench has the project, and playhead has the moment that's on screen. edits, rescue and adding_files change them.
 - **Views:** app.stet lays them out, and each one's styles and tests are beside it.
 

@@ -4,6 +4,7 @@
 //     gold coin 16 x 16 pad 1 rotate x8
 //     door,48,80,2,no
 import json { Json }
+import ./cells { cells_of, is_number, is_whole_number, words_of }
 import ./rect { Side }
 import ./sprite { Padding, Sprite }
 
@@ -49,23 +50,17 @@ fn add_all(edit by_name: Map<Text, Sprite>, sprites: [Sprite]) {
 
 // A spreadsheet's first row names its columns.
 fn is_heading(line: Str) -> Bool {
-  words_of(line.lower_ascii()) is [_, "width" | "w", "height" | "h", ..]
+  words_of(cells_of(line.lower_ascii())) is [_, "width" | "w", "height" | "h", ..]
 }
 
-fn words_of(text: Str) -> List<Text> {
-  spaced = text.replace(",", " ")
-  spaced.words().list().map(word => "{word}")
-}
-
-data Parts { name: Text, width: Int, height: Int, options: List<Text> }
+data Parts { name: Text, width: Text, height: Text, options: List<Text> }
 
 fn parts_of(line: Str) -> Parts? {
-  plain = line.replace("\t", ",").replace("\"", "").replace("×", "x")
-  cells = plain.split(',').list().map(cell => "{cell.trim()}")
+  cells = cells_of(line)
   if in_cells(cells) is some(found) { return found }
 
   // A size with an "x" in it is preferred to two bare numbers, which may be part of a name.
-  words = words_of(plain)
+  words = words_of(cells)
   if around_cross(words) is some(found) { return found }
   if cells.size == 1 { around_numbers(words) } else { none }
 }
@@ -85,7 +80,7 @@ fn in_cells(cells: [Text]) -> Parts? {
 
 // This is none unless the cell has a size in one piece, and nothing else.
 fn size_in(cell: Str) -> Parts? {
-  found = try around_cross(words_of(cell))
+  found = try around_cross(words_of([cell]))
   if found.name.is_empty() and found.options.is_empty() { found } else { none }
 }
 
@@ -98,10 +93,8 @@ fn options_in(cells: [Text]) -> List<Text> {
     }
   }
 
-  words_of(options.join(" "))
+  words_of(options)
 }
-
-fn is_number(word: Str) -> Bool { word.to_float() is not none }
 
 fn around_cross(words: [Text]) -> Parts? {
   for at, word in words {
@@ -123,7 +116,8 @@ fn around_numbers(words: [Text]) -> Parts? {
 }
 
 fn parts(name: [Text], width: Str, height: Str, options: [Text]) -> Parts? {
-  Parts { name: name.join(" "), width: try width.to_int(), height: try height.to_int(), options }
+  if not (is_whole_number(width) and is_whole_number(height)) { return none }
+  Parts { name: name.join(" "), width, height, options }
 }
 
 fn read_line(line: Str, line_number: Int, defaults: Defaults) -> List<Sprite> {
@@ -141,23 +135,42 @@ fn read_line(line: Str, line_number: Int, defaults: Defaults) -> List<Sprite> {
   List.filled_by(copies, index => Sprite { ..sprite, name: "{sprite.name}_{index + 1}" })
 }
 
-fn side_of(pixels: Int) -> Side {
-  Side.of(pixels) else fail BadLine { message: "A side must be from 1 to 16,384 pixels." }
+fn side_of(cell: Str) -> Side {
+  Side.of(number_in(cell)) else fail BadLine { message: "A side must be from 1 to 16,384 pixels." }
+}
+
+fn padding_of(cell: Str) -> Padding {
+  Padding.of(number_in(cell))
+    else fail BadLine { message: "Padding must be from 0 to 16,384 pixels." }
+}
+
+fn number_in(cell: Str) -> Int {
+  refuse_comma(cell)
+  cell.to_int() else fail BadLine { message: "“{cell}” isn't a whole number." }
+}
+
+// "1,024" is over a thousand in some countries, and just over one in others.
+fn refuse_comma(cell: Str) {
+  if cell.has(',') and is_number(cell) {
+    fail BadLine { message: "Leave the comma out of “{cell}”." }
+  }
 }
 
 fn read_options(words: [Text]) -> Options {
   var options = Options {}
   for at, word in words {
-    lower = word.lower_ascii()
+    // One cell may list several options, as in "rotate, x4".
+    lower = (word.strip_suffix(",") else word).lower_ascii()
     if lower == "pad" {
-      if words.get(at + 1)?.to_int() is none { fail BadLine { message: "Put a number after pad." } }
+      if at + 1 == words.size or not is_whole_number(words[at + 1]) {
+        fail BadLine { message: "Put a number after pad." }
+      }
     } else if permission(lower) is some(may_rotate) {
       set_once(edit options.may_rotate, may_rotate, "rotation")
-    } else if lower.to_int() is some(pixels) {
-      padding = Padding.of(pixels)
-        else fail BadLine { message: "Padding must be from 0 to 16,384 pixels." }
-      set_once(edit options.padding, padding, "padding")
-    } else if lower.strip_prefix("x")?.to_int() is some(copies) {
+    } else if is_whole_number(word) {
+      set_once(edit options.padding, padding_of(word), "padding")
+    } else if lower.strip_prefix("x") is some(count) and is_whole_number(count) {
+      copies = number_in(count)
       if not (1 <= copies <= max_sprites) {
         fail BadLine { message: "Ask for 1 to {max_sprites.with_commas()} copies." }
       }
@@ -178,6 +191,7 @@ table permission(word: Str) -> Bool? {
 }
 
 fn permission_in(cell: Str) -> Bool {
+  refuse_comma(cell)
   if cell is "1" | "0" { return cell == "1" }
   permission(cell.lower_ascii())
     else fail BadLine { message: "“{cell}” isn't a rotation. Try yes, no, 1 or 0." }

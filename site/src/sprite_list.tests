@@ -20,6 +20,8 @@ test "a sprite can be written in words, or pasted from a spreadsheet" {
     "old door 48X80, pad 2, rotate",
     "old door, 48x80, rotate, pad 2",
     "old door,48,80,rotate,2",
+    "old door\t48x80\trotate, pad 2",
+    "\told door,48,80,2,yes\t",
     "Name,Width,Height,Padding,Rotate\n\"old door\",48,80,2,TRUE",
     "# Props\n\nold door\t48\t80\t2\tyes",
   )
@@ -126,6 +128,10 @@ test "a width of 1,024 is refused, and isn't split in two" {
   expect problem_with(each("sky\t1,024\t512", "sky,\"1,024\",512"))
     == "Leave the comma out of “1,024”."
 }
+
+expect problem_with(
+  each(`sky "1,024" 512 2`, `sky "1,024x512"`, `a 4x4 pad "1,024"`, "a 4x4\tx1,024")
+) == "Leave the comma out of “1,024”."
 
 test "a quoted name may have a comma" {
   expect sprites_in("\"hero, big\",64,90") == [Sprite { name: "hero, big", width: 64, height: 90 }]

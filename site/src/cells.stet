@@ -1,0 +1,56 @@
+// Splits a line of the list into cells and words. Unlike in strict CSV, quotes may be around any
+// of a line's words, and a stray quote is no mistake.
+
+// A tab at either end of a line may only be an indent, or a slip.
+pub fn is_tab_separated(line: Str) -> Bool { split_cells(line.trim(), '\t').size > 1 }
+
+pub fn cells_of(line: Str) -> List<Text> {
+  split_cells(line, if is_tab_separated(line) { '\t' } else { ',' })
+}
+
+pub fn words_of(cells: [Text]) -> List<Text> {
+  spaced = cells.join(" ")
+  spaced.words().list().map(word => "{word}")
+}
+
+// Commas are overlooked here, so that "1,024" is refused as a number and never taken for a name.
+pub fn is_number(cell: Str) -> Bool { cell.replace(",", "").to_float() is not none }
+
+pub fn is_whole_number(cell: Str) -> Bool { cell.replace(",", "").to_int() is not none }
+
+fn split_cells(line: Str, separator: u8) -> List<Text> {
+  var cells = List<Text>(), start = 0, at = 0
+  while at < line.size {
+    if line[at] == separator {
+      cells.push(tidy(line[start..at]))
+      start = at + 1
+    } else if line[at] == '"' and (at == start or line[at - 1].is_space()) {
+      at = closing_quote(line, at) else at
+    }
+
+    at += 1
+  }
+
+  cells.push(tidy(line[start..]))
+  cells
+}
+
+// A doubled quote doesn't close anything.
+fn closing_quote(line: Str, opening: Int) -> Int? {
+  var at = opening + 1
+  while at < line.size {
+    if line[at] == '"' {
+      if line.bytes.get(at + 1) != '"' { return at }
+      at += 1
+    }
+
+    at += 1
+  }
+
+  none
+}
+
+fn tidy(cell: Str) -> Text {
+  plain = cell.replace("\"", "").replace("×", "x")
+  plain.trim()
+}
