@@ -12,3 +12,20 @@ test "a row can forbid rotation after a size in one piece" {
   expect exported("hero,64x90,,0\nsword,80x20,,0", defaults: Defaults { may_rotate: true })
     == ["hero,1,0,0,64,90,false,0", "sword,2,0,0,80,20,false,0"]
 }
+
+test "a heading may put the rotation before the padding" {
+  expect exported("name,width,height,rotate,padding\nhero,64,90,0,1\nsword,80,20,0,1")
+    == ["hero,1,1,1,64,90,false,1", "sword,2,1,1,80,20,false,1"]
+}
+
+test "a rotation column isn't taken for the padding" {
+  list = "name,width,height,rotate\nhero,64,90,0\nsword,80,20,".replace(",", each(",", "\t"))
+  expect exported("{list}1", defaults: Defaults { padding: 2 })
+    == ["hero,1,2,2,64,90,false,2", "sword,1,70,2,20,80,true,2"]
+  expect exported("{list}0", defaults: Defaults { may_rotate: true })
+    == ["hero,1,0,0,64,90,false,0", "sword,2,0,0,80,20,false,0"]
+}
+
+test "a count isn't taken for the padding" {
+  expect exported("name,width,height,count\nhero,64,80,8") == ["hero,1,0,0,64,80,false,0"]
+}
