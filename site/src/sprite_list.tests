@@ -1,3 +1,4 @@
+import random
 import ./helpers { RotationCell }
 
 fn sprites_in(text: Str) -> List<Sprite> {
@@ -153,4 +154,91 @@ test "a number with a comma is refused wherever it is" (thousands: u8, units: u8
 test "commas in a name never move the cells after it" (pieces: [u8], width: Side, height: Side) {
   name = "tile" + pieces.map(piece => ",{piece}").join("")
   expect sprites_in(guarded_row([name, "{width}", "{height}"])) == [Sprite { name, width, height }]
+}
+
+// Each of these names and notes could be mistaken for another part of a list.
+table Label  | text: Str {
+  plain      | "old door"
+  digits     | "1001"
+  size       | "16x16"
+  with_size  | "icon 16x16"
+  with_comma | "hero, big"
+  width      | "w"
+  height     | "H"
+  option     | "rotate"
+  copies     | "x4"
+}
+
+data Row {
+  name: Label,
+  width: Side,
+  height: Side,
+  padding: Padding?,
+  rotation: RotationCell,
+  note: Label?,
+}
+
+// The seed picks the order of the columns and the spelling of their titles.
+data Layout { seed: u32, has_padding: Bool, has_rotation: Bool, has_notes: Bool }
+
+// Writes a heading and one row. `spoiled` has a title, and a cell to put in that column instead.
+fn table_of(row: Row, layout: Layout, spoiled: (Text, Text)? = none) -> Text {
+  var columns: List<(Text, Text)> = [
+    ("name|Name", "{row.name.text}"),
+    ("width|w|WIDTH", "{row.width}"),
+    ("height|H|Height", "{row.height}"),
+  ]
+  if layout.has_padding {
+    columns.push(("padding|Pad", row.padding.map(pixels => "{pixels}") else ""))
+  }
+
+  if layout.has_rotation {
+    columns.push(("rotate|rotation|May Rotate", "{row.rotation.text}"))
+  }
+
+  if layout.has_notes { columns.push(("notes|count|", "{row.note?.text else ""}")) }
+
+  var rng = random.new(layout.seed), titles = List<Text>(), values = List<Text>()
+  rng.shuffle(edit columns)
+  separator = each(",", ", ", "\t")
+  for (choices, cell) in columns {
+    spellings = choices.split('|').list()
+    titles.push(spellings[rng.below(spellings.size)])
+    value = if spoiled is some((title, bad)) and title == spellings[0] { bad } else { cell }
+    values.push(if value.has(',') and separator != "\t" { "\"{value}\"" } else { value })
+  }
+
+  "{titles.join(separator)}\n{values.join(separator)}"
+}
+
+test "a row gives the sprite that it was written from, whatever the order of its columns" (
+  row: Row,
+  layout: Layout,
+  defaults: Defaults,
+) {
+  padding = if layout.has_padding { row.padding } else { none }
+  may_rotate = if layout.has_rotation { row.rotation.meaning } else { none }
+  earlier_heading = each("", "h,rotate,w\n")
+  reading = read_list("{earlier_heading}{table_of(row, layout)}", defaults)
+  expect reading.problems == []
+  expect reading.sprites == [
+    Sprite {
+      name: row.name.text,
+      width: row.width,
+      height: row.height,
+      padding: padding else defaults.padding,
+      may_rotate: may_rotate else defaults.may_rotate,
+    },
+  ]
+}
+
+test "a cell that doesn't suit its column gets its row refused, in any order" (
+  row: Row,
+  seed: u32,
+) {
+  layout = Layout { seed, has_padding: true, has_rotation: true, has_notes: true }
+  title = each("width", "height", "padding", "rotate")
+  cell = each("maybe", "-1", "6.5", "16385", "1,024")
+  reading = read_list(table_of(row, layout, spoiled: ("{title}", "{cell}")), Defaults {})
+  expect reading.sprites == [] and reading.problems.map(problem => problem.line) == [2]
 }
