@@ -25,9 +25,27 @@ It's written in Stet, and runs in the browser with no server. Stet's pages are e
 
 ## Rows from a spreadsheet
 
+A **heading** is a row of titles that include a width and a height, in any order. It decides what each cell means in the rows below it, up to the next heading, even if those rows came from another file.
+
+| Title, in any case | Its cells |
+|-|-|
+| `name` | Any text, even all digits. If no title is `name`, a first column with an unknown title holds the names. A sprite with no name is named for its line. |
+| `width` or `w`, `height` or `h` | A whole number. |
+| `padding` or `pad` | A whole number. If it's empty or missing, the default. |
+| `rotate`, `rotation` or `may rotate` | `rotate`, `yes`, `true` or `1`, or else `fixed`, `no`, `false` or `0`. If it's empty or missing, the default. |
+| Any other | Ignored. |
+
+- A row is refused if a cell doesn't suit its column, or lies past the heading's last column.
+- A heading can't be followed if it names one of the five columns twice, or is separated by spaces alone and departs from `name width height padding rotate`. It's refused, and so is each row that it would govern.
+- A line that has its size in one piece, such as `hero 64x96` or a dropped PNG's line, means the same under any heading. The size has to be in the line's first two cells.
+- A name or a note can look like a size too. It's taken as a name or a note if the row has numbers under the width and the height, as `icon 16x16,32,16` has, or plainly lacks one of them, as `icon 16x16,32,` does. A spoiled row that can't be told from a line with its size in one piece, such as `icon 16x16,32` or `hero,128x128,64,`, is read as that line.
+- A line that begins with `#` and a space is always a comment. With no space it's one too, unless the `#` is a heading's first title, or the line is a row whose first column isn't the names. Put quotes around a name that begins with `#`.
+
+These rules are about **cells**.
+
 - With no heading, the two cells after the size are the padding and the permission to rotate, in `sword,80x20,,0` as in `sword,80,20,,0`.
 - A comma inside quotes, or inside a tab-separated cell, is part of that cell. A number with such a comma is refused.
-- **Any other comma separates cells.** So `sky,1,024,512` is a 1×24 sprite with a padding of 512, and the page can't tell that you meant otherwise. Write `1024`.
+- **Any other comma separates cells.** So with no heading, `sky,1,024,512` is a 1×24 sprite with a padding of 512, and the page can't tell that you meant otherwise. Write `1024`.
 - Quotes are dropped from names, and a cell can't go on to a second line.
 
 ## The rules that it keeps
@@ -70,7 +88,7 @@ The rest is **only tested**:
 
 It's all in site/src.
 
-- **Rules,** with no vars or views: rect, sprite, free_space, atlas, scoring, ordering, plan, project, step, spill, waste, cells, sprite_list, png_size and exporting. Start with atlas.stet.
+- **Rules,** with no vars or views: rect, sprite, free_space, atlas, scoring, ordering, plan, project, step, spill, waste, cells, heading, sprite_list, png_size and exporting. Start with atlas.stet.
 - **State:** workbench has the project, and playhead has the moment that's on screen. edits, rescue and adding_files change them.
 - **Views:** app.stet lays them out, and each one's styles and tests are beside it.
 

@@ -18,7 +18,7 @@ pub fn is_number(cell: Str) -> Bool { cell.replace(",", "").to_float() is not no
 
 pub fn is_whole_number(cell: Str) -> Bool { cell.replace(",", "").to_int() is not none }
 
-fn split_cells(line: Str, separator: u8) -> List<Text> {
+pub fn split_cells(line: Str, separator: u8) -> List<Text> {
   var cells = List<Text>(), start = 0, at = 0
   while at < line.size {
     if line[at] == separator {

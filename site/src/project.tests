@@ -29,3 +29,13 @@ test "a rotation column isn't taken for the padding" {
 test "a count isn't taken for the padding" {
   expect exported("name,width,height,count\nhero,64,80,8") == ["hero,1,0,0,64,80,false,0"]
 }
+
+test "under a heading, a name may come later and be all digits" {
+  expect exported("Height,Width,Name,Bytes\n90,64,1001,8") == ["1001,1,0,0,64,90,false,0"]
+}
+
+test "a rotation of 2 is refused, and an empty one takes the default" {
+  list = "name,width,height,rotate\na,4,4,2\nb,4,4,"
+  expect exported(list, defaults: Defaults { padding: 3 }) == ["b,1,3,3,4,4,false,3"]
+  expect Project { list }.reading().problems.map(problem => problem.line) == [2]
+}

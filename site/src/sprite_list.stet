@@ -3,8 +3,11 @@
 //     hero 64x96
 //     gold coin 16 x 16 pad 1 rotate x8
 //     door,48,80,2,no
+//
+// Under a heading, a row's cells mean what their titles say.
 import json { Json }
 import ./cells { cells_of, is_number, is_whole_number, words_of }
+import ./heading { Heading, heading_in, is_usual_order, usual_order }
 import ./rect { Side }
 import ./sprite { Padding, Sprite }
 
@@ -26,9 +29,16 @@ data Options { padding: Padding? = none, may_rotate: Bool? = none, copies: Int? 
 
 pub fn read_list(text: Str, defaults: Defaults) -> Reading {
   var by_name = Map<Text, Sprite>(), problems = List<Problem>()
+  var heading: Heading? = none
   for index, line in text.lines() {
-    if line.is_blank() or line.trim().starts_with("#") or is_heading(line) { continue }
-    add_all(edit by_name, read_line(line.trim(), index + 1, defaults)) catch bad {
+    if line.is_blank() or is_comment(line, heading) { continue }
+    if next_heading(line, heading else usual_order) is some(next) {
+      if next.fault is some(message) { problems.push(Problem { line: index + 1, message }) }
+      heading = next
+      continue
+    }
+
+    add_all(edit by_name, read_under(heading, line, index + 1, defaults)) catch bad {
       problems.push(Problem { line: index + 1, message: bad.message })
     }
   }
@@ -48,9 +58,105 @@ fn add_all(edit by_name: Map<Text, Sprite>, sprites: [Sprite]) {
   for sprite in sprites { by_name[sprite.name] = sprite }
 }
 
-// A spreadsheet's first row names its columns.
-fn is_heading(line: Str) -> Bool {
-  words_of(cells_of(line.lower_ascii())) is [_, "width" | "w", "height" | "h", ..]
+// A table may begin with a column that's titled "#", or that has colors such as "#ff0000".
+fn is_comment(line: Str, above: Heading?) -> Bool {
+  rest = line.trim().strip_prefix("#") else return false
+  if rest.starts_with(" ") { return true }
+  if heading_in(line) is not none { return cells_of(line)[0] != "#" }
+  heading = above else return true
+  heading.columns[0] == :name or heading.sides(heading.split(line)) is none
+}
+
+// A line that gives a size is no heading, even if its name and its notes are "w" and "h".
+fn next_heading(line: Str, above: Heading) -> Heading? {
+  next = try heading_in(line)
+  cells = above.split(line)
+  if above.finds_size_in(cells) or has_size_in_one_piece(cells, above) { return none }
+  if cells.size == 1 and around_numbers(words_of(cells)) is not none { return none }
+  if cells.any(cell => cell.lower_ascii() == "name") { return next }
+
+  // With half of a size, it's a row that has to be reported.
+  if above.finds_side_in(cells) { none } else { next }
+}
+
+// A name or a note may look like a size too, as in "icon 16x16,32,16", and then it doesn't count.
+fn has_size_in_one_piece(cells: [Text], heading: Heading) -> Bool {
+  if cells.filter(cell => not cell.is_empty()) is [only] { return size_among(only) is not none }
+  [first, second, ..] = cells else return false
+  if size_in(second) is not none {
+    if heading.columns[1] is not :name | :ignored { return true }
+
+    // A line that's longer than "sword,80x20,2,1", and fills the table, is a row even if it's
+    // spoiled.
+    is_full = cells.size > 4 and cells.size == heading.columns.size
+    return not (heading.finds_size_in(cells) or (is_full and heading.finds_side_in(cells)))
+  }
+
+  is_row =
+    heading.sides(cells) is some(sides) and sides.all(side => side.is_empty() or is_number(side))
+  if is_row or usual_order.finds_size_in(cells) { return false }
+  if size_among(first) is not none { return true }
+  found = size_among(second) else return false
+  found.name.is_empty() or (cells.size == 2 and not is_number(first))
+}
+
+fn read_under(above: Heading?, line: Str, line_number: Int, defaults: Defaults) -> List<Sprite> {
+  heading = above else return read_line(line, line_number, defaults)
+  cells = heading.split(line)
+  if has_size_in_one_piece(cells, heading) { return read_line(line, line_number, defaults) }
+  if heading.fault is not none {
+    fail BadLine { message: "The heading above can't be followed." }
+  }
+
+  if cells.size > 1 { return [read_row(heading, cells, line_number, defaults)] }
+
+  // In the usual order, a row of words may also end in options, as in "coin 8 8 pad 1 x4".
+  sprite = read_row(
+    heading,
+    spaced_cells(heading, words_of(cells)),
+    line_number,
+    defaults,
+  ) catch bad {
+    if not is_usual_order(heading.columns) { fail bad }
+    return read_line(line, line_number, defaults)
+  }
+
+  [sprite]
+}
+
+// Each word is a cell, except that a name in the first column runs up to the next number.
+fn spaced_cells(heading: Heading, words: [Text]) -> List<Text> {
+  if heading.columns[0] != :name { return words }
+  at = words.find_where(word => is_number(word)) else return words
+  if at == 0 { words } else { [words[..at].join(" ")] + words[at..] }
+}
+
+fn read_row(heading: Heading, cells: [Text], line_number: Int, defaults: Defaults) -> Sprite {
+  // A cell too many may be the only sign that a comma has split another.
+  if cells.find_last_where(cell => not cell.is_empty()) is some(last)
+      and last >= heading.columns.size {
+    fail BadLine { message: "This row has more cells than its heading has titles." }
+  }
+
+  width = heading.cell(cells, :width) else ""
+  height = heading.cell(cells, :height) else ""
+  padding = heading.cell(cells, :padding) else ""
+  rotation = heading.cell(cells, :rotation) else ""
+  if width.is_empty() or height.is_empty() {
+    fail BadLine { message: "Give a width and a height." }
+  }
+
+  Sprite {
+    name: name_for(heading.cell(cells, :name) else "", line_number),
+    width: side_of(width),
+    height: side_of(height),
+    padding: if padding.is_empty() { defaults.padding } else { padding_of(padding) },
+    may_rotate: if rotation.is_empty() { defaults.may_rotate } else { permission_in(rotation) },
+  }
+}
+
+fn name_for(given: Str, line_number: Int) -> Text {
+  if given.is_empty() { "sprite_{line_number}" } else { given }
 }
 
 data Parts { name: Text, width: Text, height: Text, options: List<Text> }
@@ -78,9 +184,11 @@ fn in_cells(cells: [Text]) -> Parts? {
   Parts { ..found, options: options_in(cells[3..]) }
 }
 
+fn size_among(cell: Str) -> Parts? { around_cross(words_of([cell])) }
+
 // This is none unless the cell has a size in one piece, and nothing else.
 fn size_in(cell: Str) -> Parts? {
-  found = try around_cross(words_of([cell]))
+  found = try size_among(cell)
   if found.name.is_empty() and found.options.is_empty() { found } else { none }
 }
 
@@ -120,11 +228,13 @@ fn parts(name: [Text], width: Str, height: Str, options: [Text]) -> Parts? {
   Parts { name: name.join(" "), width, height, options }
 }
 
+// Reads a line with no regard to any heading.
 fn read_line(line: Str, line_number: Int, defaults: Defaults) -> List<Sprite> {
-  found = parts_of(line) else fail BadLine { message: "Give a name and a size, as in hero 64x96." }
+  found = parts_of(line.trim())
+    else fail BadLine { message: "Give a name and a size, as in hero 64x96." }
   options = read_options(found.options)
   sprite = Sprite {
-    name: if found.name.is_empty() { "sprite_{line_number}" } else { found.name },
+    name: name_for(found.name, line_number),
     width: side_of(found.width),
     height: side_of(found.height),
     padding: options.padding else defaults.padding,

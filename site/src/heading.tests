@@ -1,0 +1,111 @@
+import ./sprite_list { Defaults, read_list }
+
+// A slash separates lines. This lists the sprites, and then the lines that were skipped.
+fn outcome(list: Str) -> Text {
+  reading = read_list(list.replace(" / ", "\n"), Defaults {})
+  sprites = reading.sprites.map(sprite => {
+    padding = if sprite.padding > 0 { " pad {sprite.padding}" } else { "" }
+    "{sprite.name} {sprite.width}x{sprite.height}{padding}{if sprite.may_rotate { " rotate" } else { "" }}"
+  })
+
+  (sprites + reading.problems.map(problem => "skip {problem.line}")).join("; ")
+}
+
+fn messages(list: Str) -> List<Text> {
+  read_list(list, Defaults {}).problems.map(problem => problem.message)
+}
+
+test "a heading governs the rows up to the next one" {
+  expect outcome("name,height,width / a,10,30 / b 20x10 / c, 15x10 / file,w,h / d,10,5")
+    == "a 30x10; b 20x10; c 15x10; d 10x5"
+  expect outcome("name,w,h,w / a,1,2,3 / name,h,w / b,1,2") == "b 2x1; skip 1; skip 2"
+}
+
+test "only a first column can hold the names without being titled so" {
+  expect outcome(each("file,h,w / a,1,2", "\th\tw / a\t1\t2", "id,h,w,name / 7,1,2,a")) == "a 2x1"
+  expect outcome(each("h,w / 1,2", "h,w,file / 1,2,a", "name\th\tw / \t1\t2")) == "sprite_2 2x1"
+}
+
+test "a heading that can't be followed is refused, with its rows" {
+  start = each(
+    "name,width,height,w / a,1,2,3",
+    "name width height rotate / a 4 4 1",
+    "name width height count / a 4 4 8",
+    "name height width / a,4,5",
+    "w,name,h,NAME / 32,icon 16x16,16",
+  )
+  expect outcome("{start} / b 4x4") == "b 4x4; skip 1; skip 2"
+}
+
+test "a heading in the usual order needs only spaces" {
+  expect outcome("File W H Pad May  Rotate / old door 4 5 2 1 / 1001 4 5")
+    == "old door 4x5 pad 2 rotate; 1001 4x5"
+  expect outcome("name width height / coin 8 8 pad 1 x2") == "coin_1 8x8 pad 1; coin_2 8x8 pad 1"
+}
+
+test "a row of words follows its heading too" {
+  expect outcome("name,h,w,rotate / old door 4 5 1 / b 4 5 2") == "old door 5x4 rotate; skip 3"
+  expect outcome("h,w,name / 4 5 a") == "a 5x4"
+}
+
+test "a size in one piece means the same under any heading" {
+  line = each(
+    "hero 64x96",
+    "\thero 64 × 96 pad 2 x2",
+    "hero 64x96,,",
+    "hero 64x96, 2, yes",
+    "hero, 64x96 pad 2, rotate",
+    "hero, big 64x96",
+    "big w h 64x96",
+    "1001, 64x96",
+    "icon 16x16, 300x20",
+    "sword,80x20,,1",
+    "sword\t80x20\t2\t1",
+  )
+  heading = each("name,w,h,rotate,pad", "h,w,name", "w\tname\th", "name,pad,w,h", "w,h", "name w h")
+  expect not outcome(line).contains("skip")
+  expect outcome("{heading} / {line}") == outcome(line)
+  expect outcome("name,w,h,h / {line}") == "{outcome(line)}; skip 1"
+}
+
+test "a size in a name or a note doesn't stand in for one that's missing" {
+  row = each(
+    "icon 16x16,32,",
+    "icon 16x16,,,8",
+    "a,64,,128x128",
+    "a,,,128x128",
+    "a,64px,9px,was 8x8",
+    "a,4",
+    ",,",
+  )
+  expect outcome("name,w,h,notes / {row}") == "skip 2"
+  expect outcome(each("name,pad,w,h / icon 16x16,2,32", "w,name,h / 32,icon 16x16")) == "skip 2"
+  expect outcome("w,name,h,rotate,pad / maybe,16x16,1,rotate,") == "skip 2"
+  expect outcome("name,source,w,h,pad / hero,128x128,64,,") == "skip 2"
+}
+
+test "a first column may have a # in it, and comments are still comments" {
+  expect outcome(each("#,name,h,w / 1,a,4,5", "color,name,h,w / #ff0000,a,4,5")) == "a 5x4"
+  expect outcome("w,h,name / #N/A,4,a") == "skip 2"
+  expect outcome("name,w,h / #b,4,5 / #name,h,w / # name,h,w / a,5,4") == "a 5x4"
+  expect outcome("id,name,w,h / #props / # 1,b,4,5 / 2,a,5,4") == "a 5x4"
+}
+
+test "a row isn't taken for a heading, but a title may be a number" {
+  expect outcome("name,w,h,notes / w,5,4,h / h,maybe,4,w / w h 2 3") == "w 5x4; w h 2x3; skip 3"
+  expect outcome("name,2026,h,w / a,1,4,5") == "a 5x4"
+}
+
+test "empty cells past the last title are harmless" {
+  expect outcome(each("name,w,h / a,5,4,,", "name,w,h / a,5,4\t", "name\tw\th / a\t5\t4\t"))
+    == "a 5x4"
+}
+
+test messages {
+  "w,h,pad,padding\n1,2"        => ["This heading names the padding column twice.", "The heading above can't be followed."]
+  "name h w"                    => ["Put commas or tabs between the titles, or order them name width height padding rotate."]
+  "name,w,h\nsky,1,024,512"     => ["This row has more cells than its heading has titles."]
+  "name,w,h\nsky,\"1,024\",512" => ["Leave the comma out of “1,024”."]
+  "name,w,h,pad\na,4,4,yes"     => ["“yes” isn't a whole number."]
+  "w\th\n1,024\t"               => ["Give a width and a height."]
+}
