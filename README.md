@@ -33,7 +33,7 @@ A **heading** is a row of titles that include a width and a height, in any order
 | `width` or `w`, `height` or `h` | A whole number. |
 | `padding` or `pad` | A whole number. If it's empty or missing, the default. |
 | `rotate`, `rotation` or `may rotate` | `rotate`, `yes`, `true` or `1`, or else `fixed`, `no`, `false` or `0`. If it's empty or missing, the default. |
-| Any other | Ignored. |
+| Any other | Ignored. The page names the column beside the list, and no line counts as skipped. |
 
 - A row is refused if a cell doesn't suit its column, or lies past the heading's last column.
 - A heading can't be followed if it names one of the five columns twice, or is separated by spaces alone and departs from `name width height padding rotate`. It's refused, and so is each row that it would govern.

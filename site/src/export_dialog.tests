@@ -38,6 +38,16 @@ test "an export that leaves something out says so, on the page and in the JSON" 
   expect report.at("skipped_lines").decode<List<Int>>() == [3]
 }
 
+test "a refused heading and its rows count as skipped, but an ignored column doesn't" {
+  list = "name,width,height,w\na,1,2,3\nb 4x4\nname,w,h,Bytes\nc,4,4,8"
+  tab = open_project(Project { ..yard, list })
+  tab.click("Export")
+  expect tab.is_visible("This export is incomplete: 2 lines skipped.")
+  tab.click("Download atlas.json")
+  text = tab.downloads()[0].text()
+  expect json.parse(text).at("skipped_lines").decode<List<Int>>() == [1, 2]
+}
+
 test "there's nothing to export from an empty list" {
   expect open_project(Project {}).is_disabled("Export")
 }

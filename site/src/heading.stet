@@ -4,7 +4,12 @@ import ./cells { cells_of, is_number, is_tab_separated, split_cells, words_of }
 pub type Column = name | width | height | padding | rotation | ignored
 
 // A heading with a fault can't be followed.
-pub data Heading { columns: List<Column>, has_tabs: Bool = false, fault: Text? = none }
+pub data Heading {
+  columns: List<Column>,
+  ignored: List<Text> = [],
+  has_tabs: Bool = false,
+  fault: Text? = none,
+}
 
 pub const usual_order = Heading { columns: [:name, :width, :height, :padding, :rotation] }
 
@@ -25,7 +30,19 @@ pub fn heading_in(line: Str) -> Heading? {
   var columns = titles.map(title => column_titled(title.lower_ascii()))
   if not (columns.has(:width) and columns.has(:height)) { return none }
   if columns[0] == :ignored and not columns.has(:name) { columns[0] = :name }
-  Heading { columns, has_tabs: is_tab_separated(line), fault: fault_in(columns, is_spaced) }
+
+  var ignored = List<Text>()
+  for at, title in titles {
+    if columns[at] != :ignored { continue }
+    ignored.push(if title.is_empty() { "untitled column {at + 1}" } else { title })
+  }
+
+  Heading {
+    columns,
+    ignored,
+    has_tabs: is_tab_separated(line),
+    fault: fault_in(columns, is_spaced),
+  }
 }
 
 fn spaced_titles(cells: [Text]) -> List<Text> {

@@ -25,13 +25,13 @@ pub const trap = Project { ..yard, list: "wall 60x50\npeg 20x25\nfloor 100x30\nd
 
 // All that a row's rotation cell may say.
 pub table RotationCell | text: Str | meaning: Bool? {
-  empty | "" | none
-  one | "1" | true
-  zero | "0" | false
-  yes | "yes" | true
-  no | "No" | false
-  upper_true | "TRUE" | true
-  upper_false | "FALSE" | false
-  rotate | "rotate" | true
-  fixed | "fixed" | false
+  empty                | ""        | none
+  one                  | "1"       | true
+  zero                 | "0"       | false
+  yes                  | "yes"     | true
+  no                   | "No"      | false
+  upper_true           | "TRUE"    | true
+  upper_false          | "FALSE"   | false
+  rotate               | "rotate"  | true
+  fixed                | "fixed"   | false
 }

@@ -1,6 +1,6 @@
 import test_tabs { css, open_tab }
 import ./helpers { yard }
-import ./page_helpers { draws, open_project, position }
+import ./page_helpers { draws, open_project, paste_list, position }
 
 with test_tabs
 
@@ -24,6 +24,19 @@ test "whatever is left out is listed with its reason" {
   tab.click("Allow rotation unless a line says fixed")
   expect tab.count(css(".left-out li")) == 1
   expect draws(tab, ".pixels", [(0, 0, 10, 20), (11, 1, 79, 10)])
+}
+
+test "ignored columns are named beside the list, once each" {
+  set_time_limit(120s)
+  tab = open_project(yard)
+  expect tab.count(css(".ignored")) == 0
+  paste_list(tab, "Height,Width,Name,Bytes\n70,64,1001,8")
+  expect tab.texts(css(".ignored")) == ["This column is ignored: Bytes"]
+  expect tab.count(css(".left-out")) == 0 and draws(tab, ".pixels", [(0, 0, 64, 70)])
+  paste_list(tab, "file\tw\th\tBytes\t\tBytes\nid,name,w,h,Bytes\nname,w,h,w,Notes")
+  expect tab.texts(css(".ignored")) == ["These columns are ignored: Bytes, untitled column 5, id"]
+  expect tab.texts(css(".left-out li"))
+    == ["Line 3 is skipped. This heading names the width column twice."]
 }
 
 test "a sheet's size can be changed, but not to nonsense" {

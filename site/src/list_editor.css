@@ -12,7 +12,7 @@
 p { margin: 0; font-size: 0.78rem; line-height: 1.6 }
 code { white-space: nowrap }
 
-.left-out {
+.left-out, .ignored {
   flex: none;
   max-height: 8rem;
   margin: 0;
@@ -26,3 +26,4 @@ code { white-space: nowrap }
 }
 
 .left-out b { color: var(--bad) }
+.ignored { max-height: 4rem; background: color-mix(in srgb, currentColor 7%, transparent) }

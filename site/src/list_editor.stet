@@ -41,6 +41,7 @@ pub view ListEditor() {
       />
     </div>
     <LeftOut/>
+    <IgnoredColumns/>
     <p class="muted">
       "Write "
       <code>"hero 64x96"</code>
@@ -52,7 +53,7 @@ pub view ListEditor() {
       <code>"x4"</code>
       " for copies. Rows such as "
       <code>"hero,64,96,2,yes"</code>
-      " work too."
+      " work too, and a heading can put their columns in any order."
     </p>
     <div class="buttons">
       <uploads.FileButton
@@ -65,6 +66,19 @@ pub view ListEditor() {
       <button class="small ghost" on.click={edits.clear_list()}>"Clear"</button>
     </div>
   </uploads.DropZone>
+}
+
+view IgnoredColumns() {
+  titles = workbench.reading.ignored_columns
+
+  if titles.is_empty() { return }
+
+  <p class="ignored" tabindex="0">
+    <b>
+      if titles.size == 1 { "This column is ignored:" } else { "These columns are ignored:" }
+    </b>
+    " {titles.join(", ")}"
+  </p>
 }
 
 view LeftOut() {

@@ -21,7 +21,7 @@ pub Defaults is Json
 // Lines count from 1. A line with a problem adds no sprites.
 pub data Problem { key line: Size, message: Text }
 
-pub data Reading { sprites: List<Sprite>, problems: List<Problem> }
+pub data Reading { sprites: List<Sprite>, problems: List<Problem>, ignored_columns: List<Text> }
 
 type BadLine { message: Text }
 
@@ -29,11 +29,16 @@ data Options { padding: Padding? = none, may_rotate: Bool? = none, copies: Int? 
 
 pub fn read_list(text: Str, defaults: Defaults) -> Reading {
   var by_name = Map<Text, Sprite>(), problems = List<Problem>()
-  var heading: Heading? = none
+  var heading: Heading? = none, ignored = Set<Text>()
   for index, line in text.lines() {
     if line.is_blank() or is_comment(line, heading) { continue }
     if next_heading(line, heading else usual_order) is some(next) {
-      if next.fault is some(message) { problems.push(Problem { line: index + 1, message }) }
+      if next.fault is some(message) {
+        problems.push(Problem { line: index + 1, message })
+      } else {
+        for title in next.ignored { ignored.add(title) }
+      }
+
       heading = next
       continue
     }
@@ -43,7 +48,7 @@ pub fn read_list(text: Str, defaults: Defaults) -> Reading {
     }
   }
 
-  Reading { sprites: by_name.values(), problems }
+  Reading { sprites: by_name.values(), problems, ignored_columns: ignored.keys() }
 }
 
 fn add_all(edit by_name: Map<Text, Sprite>, sprites: [Sprite]) {
