@@ -1,5 +1,5 @@
 import test_tabs { css }
-import ./page_helpers { headline, open_project }
+import ./page_helpers { draws, headline, open_project }
 import ./project { Project }
 
 with test_tabs
@@ -31,4 +31,13 @@ test "a list that's cleared can be brought back" {
   expect tab.value("Sprite list") == "" and headline(tab) == "Nothing is packed yet"
   tab.click("Undo")
   expect tab.value("Sprite list") == "old 5x5"
+}
+
+test "a dropped table keeps its empty first title, and a PNG below it keeps its size" {
+  tab = open_project(Project {})
+  tab.add_file("sizes.tsv", "text/plain", "\n\theight\twidth\r\ndoor\t9\t8\r\n".bytes)
+  tab.add_file("1001.png", "image/png", png(300, 20))
+  tab.drop_files(css(".list-editor"), ["sizes.tsv", "1001.png"])
+  expect tab.count(css(".left-out")) == 0
+  expect draws(tab, ".pixels", [(0, 0, 300, 20), (300, 0, 8, 9)])
 }
