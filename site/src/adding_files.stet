@@ -7,6 +7,9 @@ import ./workbench
 // This is many times the size of the longest list that can be packed.
 const max_list_bytes = 500_000
 
+// A tab isn't trimmed, since it may mark an empty cell.
+const margins = ascii_set(" \r\n")
+
 // Adds a line to the list for each PNG, and the lines of each text file.
 pub action add(files: List<File>) {
   queue if running
@@ -14,7 +17,7 @@ pub action add(files: List<File>) {
   var added = List<Text>(), unread = List<Text>()
   for file in files {
     match await lines_for(file) {
-      some(lines) => added.push(lines.trim())
+      some(lines) => added.push(lines.trim_chars(margins))
       none => unread.push(Files.name(file))
     }
   }
