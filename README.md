@@ -60,13 +60,14 @@ These are **proved** for every list of sprites, sheet size, order, scoring rule 
 | Only a sprite that may rotate is rotated. | atlas.stet |
 | A new sheet opens only when the sprite has no room at any position on the open ones. No sheet is empty. | atlas.stet |
 | Each free rectangle is empty, each empty rectangle lies inside a free one, and no free one lies inside another. | atlas.stet, free_space.stet |
+| When a row's cells are read under a heading, the sprite has the name, size, padding and permission that they give, or the row is refused. An empty or missing padding or permission is the default. | sprite_list.stet, heading.stet |
 | An exported frame's position and size, with its padding, are those of the box that was packed. | exporting.stet |
 
 A proof covers a packing that finishes, so it doesn't rule out a panic.
 
 The rest is **only tested**:
 
-- Reading the list and PNGs, including which padding and permission each line gives.
+- The rest of reading the list and PNGs: splitting a line into cells, what each title means, telling rows from headings and other lines, and reading those others. Generated tables check that a good row is accepted, that a spoiled one is reported, and that the order of the columns changes no sprite.
 - The scores, that every possible spot is listed, and that the best or the pinned one is taken. Generated lists are also checked against a slow model that paints pixels.
 - The culprit, the nearest miss, the least number of sheets by area, and the search for a move.
 - The waste figures, a frame's other fields, and the text of the JSON and the CSV.

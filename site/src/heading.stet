@@ -3,13 +3,16 @@ import ./cells { cells_of, is_number, is_tab_separated, split_cells, words_of }
 
 pub type Column = name | width | height | padding | rotation | ignored
 
-// A heading with a fault can't be followed.
-pub data Heading {
-  columns: List<Column>,
-  ignored: List<Text> = [],
+// A heading with a fault can't be followed. Any other names each column at most once.
+pub type Heading {
+  pub readonly columns: List<Column>,
+  pub readonly ignored: List<Text> = [],
   has_tabs: Bool = false,
-  fault: Text? = none,
+  pub readonly fault: Text? = none,
 }
+  claim if @fault is none {
+    every at, column in @columns { column == :ignored or not @columns[..at].has(column) }
+  }
 
 pub const usual_order = Heading { columns: [:name, :width, :height, :padding, :rotation] }
 

@@ -7,7 +7,7 @@
 // Under a heading, a row's cells mean what their titles say.
 import json { Json }
 import ./cells { cells_of, is_number, is_whole_number, words_of }
-import ./heading { Heading, heading_in, is_usual_order, usual_order }
+import ./heading { Column, Heading, heading_in, is_usual_order, usual_order }
 import ./rect { Side }
 import ./sprite { Padding, Sprite }
 
@@ -136,7 +136,32 @@ fn spaced_cells(heading: Heading, words: [Text]) -> List<Text> {
   if at == 0 { words } else { [words[..at].join(" ")] + words[at..] }
 }
 
+// Whether the sprite is as one of its row's cells says.
+spec fn obeys(sprite: Sprite, column: Column, cell: Str, defaults: Defaults) -> Bool {
+  match column {
+    :name => cell.is_empty() or sprite.name == cell
+    :width => cell.to_int() == some(sprite.width)
+    :height => cell.to_int() == some(sprite.height)
+    :padding if cell.is_empty() => sprite.padding == defaults.padding
+    :padding => cell.to_int() == some(sprite.padding)
+    :rotation if cell.is_empty() => sprite.may_rotate == defaults.may_rotate
+    :rotation if sprite.may_rotate => cell == "1" or cell.lower_ascii() is "rotate" | "yes" | "true"
+    :rotation => cell == "0" or cell.lower_ascii() is "fixed" | "no" | "false"
+    :ignored => true
+  }
+}
+
 fn read_row(heading: Heading, cells: [Text], line_number: Int, defaults: Defaults) -> Sprite {
+  proved require heading.fault is none
+  claim if succeeds {
+    every at, column in heading.columns { obeys(result, column, cells.get(at) else "", defaults) }
+  }
+
+  claim if succeeds and not heading.columns.has(:padding) { result.padding == defaults.padding }
+  claim if succeeds and not heading.columns.has(:rotation) {
+    result.may_rotate == defaults.may_rotate
+  }
+
   // A cell too many may be the only sign that a comma has split another.
   if cells.find_last_where(cell => not cell.is_empty()) is some(last)
       and last >= heading.columns.size {
