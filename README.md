@@ -36,6 +36,7 @@ A **heading** is a row of titles that include a width and a height, in any order
 | Any other | Ignored. The page names the column beside the list, and no line counts as skipped. |
 
 - A row is refused if a cell doesn't suit its column, or lies past the heading's last column.
+- In a row that has only spaces, each word is a cell, except that a name in the first column runs up to the next number.
 - A heading can't be followed if it names one of the five columns twice, or is separated by spaces alone and departs from `name width height padding rotate`. It's refused, and so is each row that it would govern.
 - A line that has its size in one piece, such as `hero 64x96` or a dropped PNG's line, means the same under any heading. The size has to be in the line's first two cells.
 - A name or a note can look like a size too. It's taken as a name or a note if the row has numbers under the width and the height, as `icon 16x16,32,16` has, or plainly lacks one of them, as `icon 16x16,32,` does. A spoiled row that can't be told from a line with its size in one piece, such as `icon 16x16,32` or `hero,128x128,64,`, is read as that line.
@@ -43,7 +44,7 @@ A **heading** is a row of titles that include a width and a height, in any order
 
 These rules are about **cells**.
 
-- With no heading, the two cells after the size are the padding and the permission to rotate, in `sword,80x20,,0` as in `sword,80,20,,0`.
+- With no heading, the two cells after the size are the padding and the permission to rotate, in `sword,80x20,,0` as in `sword,80,20,,0`. That needs the name in a cell of its own: after `sword 80x20`, any bare number is a padding.
 - A comma inside quotes, or inside a tab-separated cell, is part of that cell. A number with such a comma is refused.
 - **Any other comma separates cells.** So with no heading, `sky,1,024,512` is a 1×24 sprite with a padding of 512, and the page can't tell that you meant otherwise. Write `1024`.
 - Quotes are dropped from names, and a cell can't go on to a second line.
@@ -60,7 +61,7 @@ These are **proved** for every list of sprites, sheet size, order, scoring rule 
 | Only a sprite that may rotate is rotated. | atlas.stet |
 | A new sheet opens only when the sprite has no room at any position on the open ones. No sheet is empty. | atlas.stet |
 | Each free rectangle is empty, each empty rectangle lies inside a free one, and no free one lies inside another. | atlas.stet, free_space.stet |
-| When a row's cells are read under a heading, the sprite has the name, size, padding and permission that they give, or the row is refused. An empty or missing padding or permission is the default. | sprite_list.stet, heading.stet |
+| Once a line with commas or tabs is taken for a row under a heading, its sprite has the name, size, padding and permission that its cells give, or the row is refused. An empty or missing padding or permission is the default. | sprite_list.stet, heading.stet |
 | An exported frame's position and size, with its padding, are those of the box that was packed. | exporting.stet |
 
 A proof covers a packing that finishes, so it doesn't rule out a panic.
