@@ -86,6 +86,24 @@ pub spec fn is_on_offer(atlas: Atlas, sprite: Sprite, spot: Spot) -> Bool {
     }
 }
 
+// The spots that a step has to score: each way that the sprite can lie in the top left corner of
+// each free rectangle, or of a new sheet if there's none. A square isn't rotated.
+pub spec fn is_candidate(atlas: Atlas, sprite: Sprite, spot: Spot) -> Bool {
+  is_in_corner(sprite, spot)
+    and if spot.sheet < atlas.free.size {
+      atlas.free[spot.sheet].has(spot.space)
+    } else {
+      spot.sheet == atlas.free.size and spot.space == atlas.bounds and not atlas.has_room(sprite)
+    }
+}
+
+spec fn is_in_corner(sprite: Sprite, spot: Spot) -> Bool {
+  is_box_for(sprite, spot.box, spot.is_rotated)
+    and not (spot.is_rotated and sprite.width == sprite.height)
+    and spot.space.contains(spot.box)
+    and (spot.box.left, spot.box.top) == (spot.space.left, spot.space.top)
+}
+
 pub fn Atlas.new(bounds: Rect) -> Atlas { Atlas { bounds } }
 
 pub fn Atlas.sheet_count(self) -> Size { @free.size }
@@ -96,7 +114,7 @@ pub fn Atlas.on_sheet(self, sheet: Int) -> List<Placement> {
 
 // Whether a free rectangle on an open sheet can take the sprite.
 pub fn Atlas.has_room(self, sprite: Sprite) -> Bool {
-  claim if not result { has_no_room(@placements, @bounds, @free.size, sprite) }
+  claim result == not has_no_room(@placements, @bounds, @free.size, sprite)
 
   @free.any(spaces => sprite.fits_any(spaces))
 }
@@ -105,15 +123,29 @@ pub fn Atlas.has_room(self, sprite: Sprite) -> Bool {
 pub fn Atlas.spots(self, sprite: Sprite) -> List<Spot> {
   claim every spot in result { is_on_offer(self, sprite, spot) }
   claim if sprite.fits(@bounds) { not result.is_empty() }
+  claim every spot: Spot { result.has(spot) == is_candidate(self, sprite, spot) }
 
   if not @has_room(sprite) { return spots_in(@free.size, @bounds, sprite) }
   var spots = List<Spot>()
   for sheet, spaces in @free {
+    invariant every spot: Spot {
+      spots.has(spot) == (spot.sheet < sheet and is_candidate(self, sprite, spot))
+    }
+
     invariant if spots.is_empty() {
       every done in @free[..sheet] { not sprite.fits_any(done) }
     }
 
+    spec earlier = spots
     for at, space in spaces {
+      invariant every spot: Spot {
+        spots.has(spot)
+          == (earlier.has(spot)
+            or (spot.sheet == sheet
+              and spaces[..at].has(spot.space)
+              and is_in_corner(sprite, spot)))
+      }
+
       invariant if spots.is_empty() { not sprite.fits_any(spaces[..at]) }
 
       if sprite.fits(space) { spots.append(spots_in(sheet, space, sprite)) }
@@ -124,6 +156,10 @@ pub fn Atlas.spots(self, sprite: Sprite) -> List<Spot> {
 }
 
 fn spots_in(sheet: Size, space: Rect, sprite: Sprite) -> List<Spot> {
+  claim every spot: Spot {
+    result.has(spot) == (spot.sheet == sheet and spot.space == space and is_in_corner(sprite, spot))
+  }
+
   [false, true].filter_map(is_rotated => {
     Spot { sheet, space, box: try sprite.box_in(space, is_rotated), is_rotated }
   })

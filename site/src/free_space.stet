@@ -23,9 +23,21 @@ pub spec fn has_no_redundancy(spaces: [Rect]) -> Bool {
   }
 }
 
-// The whole of the space to the left of the box, to its right, above it and below it.
+// A piece is the whole of the space to the left of the box, to its right, above it or below it.
+spec fn is_piece(piece: Rect, space: Rect, box: Rect) -> Bool {
+  edges = (piece.left, piece.top, piece.right, piece.bottom)
+  edges == (space.left, space.top, box.left, space.bottom)
+    or edges == (box.right, space.top, space.right, space.bottom)
+    or edges == (space.left, space.top, space.right, box.top)
+    or edges == (space.left, box.bottom, space.right, space.bottom)
+}
+
 fn split(space: Rect, box: Rect) -> List<Rect> {
   require space.overlaps(box)
+  claim every piece: Rect {
+    result.count_of(piece) == if is_piece(piece, space, box) { 1 } else { 0 }
+  }
+
   claim every piece in result { space.contains(piece) and not piece.overlaps(box) }
   claim every rect: Rect {
     if space.contains(rect) and not rect.overlaps(box) { covers(result, rect) }
@@ -39,6 +51,14 @@ fn split(space: Rect, box: Rect) -> List<Rect> {
   pieces
 }
 
+proof fn counts_pieces(spaces: [Rect], box: Rect, piece: Rect) {
+  require every space in spaces { space.overlaps(box) }
+  claim spaces.flat_map(space => split(space, box)).count_of(piece)
+    == spaces.count(space => is_piece(piece, space, box))
+
+  if spaces.size > 0 { counts_pieces(spaces[..spaces.size - 1], box, piece) }
+}
+
 pub fn carve(free: [Rect], box: Rect) -> Carving {
   // Just the box is taken away. Whatever had room and is clear of the box still has room.
   claim every space in result.free() { covers(free, space) and not space.overlaps(box) }
@@ -48,10 +68,27 @@ pub fn carve(free: [Rect], box: Rect) -> Carving {
 
   claim if has_no_redundancy(free) { has_no_redundancy(result.free()) }
 
+  // Each piece of each touched rectangle is either kept or discarded, and is discarded only if it
+  // lies inside a rectangle that's still free.
+  claim result.untouched == free.filter(space => not space.overlaps(box))
+  claim result.touched == free.filter(space => space.overlaps(box))
+  claim every piece: Rect {
+    result.kept.count_of(piece) + result.discarded.count_of(piece)
+      == result.touched.count(space => is_piece(piece, space, box))
+  }
+
+  claim every piece in result.discarded { covers(result.free(), piece) }
+
   untouched = free.filter(space => not space.overlaps(box))
   touched = free.filter(space => space.overlaps(box))
   pieces = touched.flat_map(space => split(space, box))
   (kept, discarded) = prune(pieces, untouched)
+
+  prove every piece: Rect {
+    pieces.count_of(piece) == touched.count(space => is_piece(piece, space, box))
+  } by {
+    counts_pieces(touched, box, piece)
+  }
 
   // Each piece comes from a touched space, and between them the pieces lose none of its room.
   prove every piece in pieces { covers(touched, piece) and not piece.overlaps(box) }
@@ -83,6 +120,9 @@ fn prune(pieces: [Rect], untouched: [Rect]) -> (List<Rect>, List<Rect>) {
   claim every piece in result.0 { pieces.has(piece) and not covers(untouched, piece) }
   claim every piece in pieces { covers(untouched, piece) or covers(result.0, piece) }
   claim has_no_redundancy(result.0)
+  claim every piece: Rect {
+    result.0.count_of(piece) + result.1.count_of(piece) == pieces.count_of(piece)
+  }
 
   var kept = List<Rect>(), discarded = List<Rect>()
   for piece in pieces {

@@ -24,6 +24,8 @@ pub fn Project.reading(self) -> Reading { read_list(@list, @defaults) }
 
 pub fn Project.plan(self, sprites: [Sprite]) -> Plan {
   claim is_permutation(result.sprites, sprites)
+  claim result.bounds == Rect { left: 0, top: 0, right: @sheet_width, bottom: @sheet_height }
+  claim result.rule == @rule and identical(result.pins, @pins)
 
   Plan {
     bounds: Rect.sized(@sheet_width, @sheet_height),
