@@ -1,10 +1,12 @@
 // Packs a whole list. An earlier step is seen by packing only the sprites before it, so rewinding
 // needs no history.
 import json { Json }
-import ./atlas { Atlas, Placement, Spot }
+import ./atlas { Atlas, Placement, Spot, is_candidate }
 import ./rect { Coordinate, Rect }
 import ./scoring { Rule }
 import ./sprite { Sprite }
+
+part proofs/plan
 
 // A spot that someone chose by hand. It's followed only if it's on offer when its sprite's turn
 // comes.
@@ -23,10 +25,13 @@ pub fn Plan.pack(self) -> Atlas {
   claim result.placements.map(placed => placed.sprite)
     == @sprites.filter(sprite => sprite.fits(@bounds))
   claim result.bounds == @bounds
+  claim packed(self, @placeable()) == some(result)
 
   var atlas = Atlas(@bounds)
-  for sprite in @sprites {
-    if not sprite.fits(@bounds) { continue }
+  sprites = @placeable()
+  for step, sprite in sprites {
+    invariant packed(self, sprites[..step]) == some(atlas)
+
     atlas.place(sprite, choose(atlas.spots(sprite), @rule, @pins.get(sprite.name)))
   }
 
@@ -49,22 +54,53 @@ fn choose(spots: [Spot], rule: Rule, pin: Pin?) -> Spot {
 // The sprites that get a step each.
 pub fn Plan.placeable(self) -> List<Sprite> { @sprites.filter(sprite => sprite.fits(@bounds)) }
 
-pub fn Plan.too_large(self) -> List<Sprite> { @sprites.filter(sprite => not sprite.fits(@bounds)) }
+pub fn Plan.too_large(self) -> List<Sprite> {
+  // No sprite goes missing without being named.
+  claim is_permutation(@placeable() + result, @sprites)
+
+  @sprites.filter(sprite => not sprite.fits(@bounds))
+}
 
 // The atlas as it was when this step began. Steps count from 0.
 pub fn Plan.pack_before(self, step: Size) -> Atlas {
-  Plan { ..self, sprites: @placeable()[..step] }.pack()
+  claim step <= @placeable().size and packed(self, @placeable()[..step]) == some(result)
+
+  earlier = Plan { ..self, sprites: @placeable()[..step] }
+  proof filter_all(earlier.sprites, sprite => sprite.fits(@bounds))
+  proof packs_alike(self, earlier, earlier.sprites)
+  earlier.pack()
 }
 
 // Rewinds to a step, and takes another spot there. Later pins are dropped, since they were chosen
 // on sheets that will now look different.
 pub fn Plan.with_pin(self, step: Size, spot: Spot) -> Plan {
+  claim step < @placeable().size and identical(result, Plan { ..self, pins: result.pins })
+  claim every name: Text {
+    result.pins.get(name)
+      == if name == @placeable()[step].name {
+        some(Pin.at(spot))
+      } else if @placeable()[..step].any(sprite => sprite.name == name) {
+        @pins.get(name)
+      } else {
+        none
+      }
+  }
+
   var pins = @pins_before(step)
   pins[@placeable()[step].name] = Pin.at(spot)
   Plan { ..self, pins }
 }
 
 pub fn Plan.pins_before(self, step: Size) -> Map<Text, Pin> {
+  claim every name: Text {
+    result.get(name)
+      == if @placeable()[..step].any(sprite => sprite.name == name) {
+        @pins.get(name)
+      } else {
+        none
+      }
+  }
+
   var pins = Map<Text, Pin>()
   for sprite in @placeable()[..step] {
     if @pins.get(sprite.name) is some(pin) { pins[sprite.name] = pin }
@@ -84,4 +120,55 @@ pub fn Plan.pinned_steps(self, atlas: Atlas) -> List<Size> {
   }
 
   steps
+}
+
+// Of all the spots that there are, a step takes the pinned one, or else one of the best.
+pub spec fn is_choice(before: Atlas, sprite: Sprite, rule: Rule, pin: Pin?, chosen: Spot) -> Bool {
+  is_candidate(before, sprite, chosen)
+    and (Pin.at(chosen) == pin or every other: Spot {
+      if is_candidate(before, sprite, other) {
+        Pin.at(other) != pin and rule.rank(chosen) <= rule.rank(other)
+      }
+    })
+}
+
+// What a rewind shows is just the start of what's exported, and the step that follows it takes the
+// pinned spot or the best one.
+pub proof fn rewinds_to_a_prefix(plan: Plan, step: Size) {
+  claim if plan.pack() returns whole
+      and step <= whole.placements.size
+      and plan.pack_before(step) returns before {
+    before.placements == whole.placements[..step]
+      and before.bounds == whole.bounds
+      and if whole.placements.get(step) is some(next) {
+        is_choice(before, next.sprite, plan.rule, plan.pins.get(next.sprite.name), next.spot)
+      }
+  }
+
+  sprites = plan.sprites.filter(sprite => sprite.fits(plan.bounds))
+  if step <= sprites.size { later_steps_only_add(plan, sprites, step) }
+  if step < sprites.size { later_steps_only_add(plan, sprites, step + 1) }
+}
+
+// Using a spot leaves the earlier steps and their sheets as they were, and puts the sprite there.
+pub proof fn a_move_is_followed(plan: Plan, step: Size, spot: Spot) {
+  require plan.sprites.all_distinct(sprite => sprite.name)
+  claim if plan.pack_before(step) returns before
+      and plan.with_pin(step, spot) returns moved
+      and moved.pack() returns whole {
+    step < whole.placements.size
+      and before.placements == whole.placements[..step]
+      and before.sheet_count() <= whole.sheet_count()
+      and if is_candidate(before, whole.placements[step].sprite, spot) {
+        Spot { ..whole.placements[step].spot, space: spot.space } == spot
+      }
+  }
+
+  sprites = plan.sprites.filter(sprite => sprite.fits(plan.bounds))
+  if plan.with_pin(step, spot) returns moved {
+    prove sprites.all_distinct(sprite => sprite.name)
+    packs_alike(plan, moved, sprites[..step])
+    later_steps_only_add(moved, sprites, step)
+    later_steps_only_add(moved, sprites, step + 1)
+  }
 }
