@@ -1,59 +1,51 @@
+import ./drawn_plans { Shape, drawn_plan }
 import ./helpers { rect_at }
+import ./pixel_model { model_rank, painted }
 
-type Small = Int where 1 <= it <= 7
-type Thin = Int where 0 <= it <= 1
-data Shape { width: Small, height: Small, padding: Thin, may_rotate: Bool }
-
-// A slow model that knows nothing of free rectangles. It has a (sheet, x, y) for each pixel in use.
-type Pixels = Set<(Int, Int, Int)>
-
-const sheet_width = 8
-const sheet_height = 6
-
-fn is_blank(pixels: Pixels, sheet: Int, left: Int, top: Int, width: Int, height: Int) -> Bool {
-  for x in left..left + width {
-    for y in top..top + height {
-      if x >= sheet_width or y >= sheet_height or pixels.has((sheet, x, y)) { return false }
-    }
-  }
-
-  true
-}
-
-fn has_gap(pixels: Pixels, sheet: Int, sprite: Sprite) -> Bool {
-  (width, height) = (sprite.width + 2 * sprite.padding, sprite.height + 2 * sprite.padding)
-  for x in 0..sheet_width {
-    for y in 0..sheet_height {
-      if is_blank(pixels, sheet, x, y, width, height) { return true }
-      if sprite.may_rotate and is_blank(pixels, sheet, x, y, height, width) { return true }
-    }
-  }
-
-  false
-}
-
-test "each sprite goes on the first sheet where the pixels have a gap" (
+test "each sprite that isn't pinned goes on the first sheet where the pixels have a gap" (
   shapes: [Shape; 12],
   rule: Rule,
 ) {
-  var sprites = List<Sprite>()
-  for at, shape in shapes {
-    Shape { width, height, padding, may_rotate } = shape
-    sprites.push(Sprite { name: "s{at}", width, height, padding, may_rotate })
-  }
-
-  atlas = Plan { bounds: Rect.sized(sheet_width, sheet_height), sprites, rule }.pack()
-  var pixels: Pixels = Set()
+  pinned = drawn_plan(shapes, rule)
+  plan = if each(false, true) { pinned } else { Plan { ..pinned, pins: Map() } }
+  atlas = plan.pack()
   expect atlas.placements.map(placed => placed.sprite)
-    == sprites.filter(sprite => has_gap(pixels, 0, sprite))
-  for placed in atlas.placements {
+    == plan.sprites.filter(sprite => painted([]).has_gap(0, sprite))
+  for step, placed in atlas.placements {
     Spot { sheet, box, .. } = placed.spot
-    for earlier in 0..sheet { expect not has_gap(pixels, earlier, placed.sprite) }
-    expect is_blank(pixels, sheet, box.left, box.top, box.width(), box.height())
-    for x in box.left..box.right {
-      for y in box.top..box.bottom { pixels.add((sheet, x, y)) }
+    pixels = painted(atlas.placements[..step])
+    expect pixels.is_blank(sheet, box.left, box.top, box.width(), box.height())
+
+    // A pin may pass over a gap, but not to open a sheet.
+    if plan.is_pinned(placed) and sheet < pixels.sheets { continue }
+    for earlier in 0..sheet { expect not pixels.has_gap(earlier, placed.sprite) }
+  }
+}
+
+test "of the spots that the pixels offer, each step takes the pinned one or else the best" (
+  shapes: [Shape; 12],
+  rule: Rule,
+) {
+  plan = drawn_plan(shapes, rule)
+  atlas = plan.pack()
+  var followed = List<Size>()
+  for step, placed in atlas.placements {
+    spots = painted(atlas.placements[..step]).spots(placed.sprite)
+    pinned = spots.filter(spot => {
+      Spot { sheet, box, is_rotated, .. } = spot
+      plan.pins.get(placed.sprite.name) == Pin { sheet, left: box.left, top: box.top, is_rotated }
+    })
+
+    if pinned.is_empty() {
+      expect spots.has(placed.spot)
+      expect spots.all(other => model_rank(rule, placed.spot) <= model_rank(rule, other))
+    } else {
+      expect pinned.has(placed.spot)
+      followed.push(step)
     }
   }
+
+  expect plan.pinned_steps(atlas) == followed
 }
 
 const three = Plan {
