@@ -34,6 +34,9 @@ data Report {
 Report is Json
 
 pub fn frame_of(placed: Placement) -> Frame {
+  claim result.name == placed.sprite.name and result.padding == placed.sprite.padding
+  claim result.sheet == placed.spot.sheet + 1 and result.rotated == placed.spot.is_rotated
+
   // With its padding put back on each side, a frame is exactly the box that was packed.
   spec box = placed.spot.box
   claim result.x - result.padding == box.left and result.y - result.padding == box.top
@@ -56,8 +59,16 @@ pub fn frame_of(placed: Placement) -> Frame {
 }
 
 // The report names what was left out, so that a build can refuse an atlas that's incomplete.
-pub fn to_json(atlas: Atlas, too_large: [Sprite], problems: [Problem]) -> Text {
-  json.pretty(json.encode(Report {
+fn report_of(atlas: Atlas, too_large: [Sprite], problems: [Problem]) -> Report {
+  claim result.sheet_width == atlas.bounds.right - atlas.bounds.left
+  claim result.sheet_height == atlas.bounds.bottom - atlas.bounds.top
+  claim result.total == total_usage(atlas) and result.sheets.size == atlas.free.size
+  claim every sheet, usage in result.sheets { usage == sheet_usage(atlas, sheet) }
+  claim result.too_large == too_large.map(sprite => sprite.name)
+  claim result.skipped_lines == problems.map(problem => Int(problem.line))
+  claim result.frames == atlas.placements.map(frame_of)
+
+  Report {
     sheet_width: atlas.bounds.width(),
     sheet_height: atlas.bounds.height(),
     total: total_usage(atlas),
@@ -65,41 +76,95 @@ pub fn to_json(atlas: Atlas, too_large: [Sprite], problems: [Problem]) -> Text {
     too_large: too_large.map(sprite => sprite.name),
     skipped_lines: problems.map(problem => problem.line),
     frames: atlas.placements.map(frame_of),
-  }))
+  }
+}
+
+pub fn to_json(atlas: Atlas, too_large: [Sprite], problems: [Problem]) -> Text {
+  claim json.means(result, report_of(atlas, too_large, problems))
+
+  json.pretty(json.encode(report_of(atlas, too_large, problems)))
 }
 
 pub fn frames_csv(atlas: Atlas) -> Text {
-  var writer = csv.Writer.for_programs(',', line_ending: :lf)
-  writer.write_row(["name", "sheet", "x", "y", "width", "height", "rotated", "padding"])
-  for placed in atlas.placements {
-    Frame { name, sheet, x, y, width, height, rotated, padding } = frame_of(placed)
-    writer.write_row([
-      name,
-      "{sheet}",
-      "{x}",
-      "{y}",
-      "{width}",
-      "{height}",
-      "{rotated}",
-      "{padding}",
-    ])
-  }
+  spec rows = csv.rows(result, ',')
+  claim rows.size == atlas.placements.size + 1
+  claim rows[0] is ["name", "sheet", "x", "y", "width", "height", "rotated", "padding"]
+  claim every at, placed in atlas.placements { spells_frame(rows[at + 1], frame_of(placed)) }
 
-  writer.take_text()
+  titles: List<Text> = ["name", "sheet", "x", "y", "width", "height", "rotated", "padding"]
+  csv_of([titles] + atlas.placements.map(placed => frame_row(frame_of(placed))))
+}
+
+spec fn spells_frame(cells: [Text], frame: Frame) -> Bool {
+  cells is [name, sheet, x, y, width, height, rotated, padding]
+    and name == frame.name
+    and parsed_int(sheet) == some(frame.sheet)
+    and (parsed_int(x), parsed_int(y)) == (some(frame.x), some(frame.y))
+    and (parsed_int(width), parsed_int(height)) == (some(frame.width), some(frame.height))
+    and rotated == (if frame.rotated { "true" } else { "false" })
+    and parsed_int(padding) == some(frame.padding)
+}
+
+fn frame_row(frame: Frame) -> List<Text> {
+  claim spells_frame(result, frame)
+
+  Frame { name, sheet, x, y, width, height, rotated, padding } = frame
+  [name, "{sheet}", "{x}", "{y}", "{width}", "{height}", "{rotated}", "{padding}"]
 }
 
 pub fn waste_csv(atlas: Atlas) -> Text {
-  var writer = csv.Writer.for_programs(',', line_ending: :lf)
-  writer.write_row(["sheet", "sprites", "sprite_area", "padding_area", "empty_area", "wasted_area"])
-  for sheet in 0..atlas.sheet_count() {
-    writer.write_row(waste_row("{sheet + 1}", sheet_usage(atlas, sheet)))
+  spec rows = csv.rows(result, ',')
+  claim rows.size == atlas.free.size + 2
+  claim rows[0] is ["sheet", "sprites", "sprite_area", "padding_area", "empty_area", "wasted_area"]
+  claim every sheet in 1..=atlas.free.size {
+    spells_usage(rows[sheet], sheet_usage(atlas, sheet - 1))
+      and parsed_int(rows[sheet][0]) == some(sheet)
   }
 
-  writer.write_row(waste_row("total", total_usage(atlas)))
-  writer.take_text()
+  claim spells_usage(rows[rows.size - 1], total_usage(atlas)) and rows[rows.size - 1][0] == "total"
+
+  titles: List<Text> = [
+    "sheet", "sprites", "sprite_area", "padding_area", "empty_area", "wasted_area",
+  ]
+  sheets = List.filled_by(
+    atlas.sheet_count(),
+    sheet => waste_row("{sheet + 1}", sheet_usage(atlas, sheet)),
+  )
+  csv_of([titles] + sheets + [waste_row("total", total_usage(atlas))])
+}
+
+spec fn spells_usage(cells: [Text], usage: Usage) -> Bool {
+  cells is [_, sprites, sprite_area, padding_area, empty_area, wasted_area]
+    and parsed_int(sprites) == some(usage.sprites)
+    and parsed_int(sprite_area) == some(usage.sprite_area)
+    and parsed_int(padding_area) == some(usage.padding_area)
+    and parsed_int(empty_area) == some(usage.empty_area)
+    and parsed_int(wasted_area) == some(usage.wasted_area)
 }
 
 fn waste_row(label: Str, usage: Usage) -> List<Text> {
+  claim spells_usage(result, usage) and result[0] == label
+
   Usage { sprites, sprite_area, padding_area, empty_area, wasted_area } = usage
   [label, "{sprites}", "{sprite_area}", "{padding_area}", "{empty_area}", "{wasted_area}"]
+}
+
+fn csv_of(rows: [List<Text>]) -> Text {
+  proved require every row in rows { not row.is_empty() }
+
+  // A reader finds just these cells, whatever commas, quotes or line breaks they have.
+  claim csv.rows(result, ',') == rows
+
+  var writer = csv.Writer.for_programs(',', line_ending: :lf)
+  for at, row in rows {
+    invariant csv.is_written_table(writer.pending_text(), rows[..at], ',', false)
+    invariant not writer.escapes_formulas() and writer.separator_byte() == ','
+
+    spec before = writer.pending_text()
+    writer.write_row(row)
+    proof csv.written_table_grows(writer.pending_text(), before, rows, at, writer)
+  }
+
+  proof csv.written_table_reads_back(writer.pending_text(), rows, ',', false)
+  writer.take_text()
 }

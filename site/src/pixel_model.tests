@@ -23,7 +23,10 @@ pub fn painted(placements: [Placement]) -> Pixels {
 }
 
 pub fn Pixels.is_blank(self, sheet: Int, left: Int, top: Int, width: Int, height: Int) -> Bool {
-  if left < 0 or top < 0 or left + width > sheet_width or top + height > sheet_height { return false }
+  if left < 0 or top < 0 or left + width > sheet_width or top + height > sheet_height {
+    return false
+  }
+
   for x in left..left + width {
     for y in top..top + height {
       if @used.has((sheet, x, y)) { return false }
@@ -33,7 +36,8 @@ pub fn Pixels.is_blank(self, sheet: Int, left: Int, top: Int, width: Int, height
   true
 }
 
-// The width and the height of the sprite's box each way that it may lie, and whether that's rotated.
+// The width and the height of the sprite's box each way that it may lie, and whether that's
+// rotated.
 pub fn ways_to_lie(sprite: Sprite) -> List<(Int, Int, Bool)> {
   (width, height) = (sprite.width + 2 * sprite.padding, sprite.height + 2 * sprite.padding)
   var ways: List<(Int, Int, Bool)> = [(width, height, false)]
@@ -81,7 +85,12 @@ pub fn Pixels.spots(self, sprite: Sprite) -> List<Spot> {
     for space in @free(sheet) {
       for (width, height, is_rotated) in ways_to_lie(sprite) {
         if space.left + width > space.right or space.top + height > space.bottom { continue }
-        spots.push(Spot { sheet, space, box: rect_at(space.left, space.top, width, height), is_rotated })
+        spots.push(Spot {
+          sheet,
+          space,
+          box: rect_at(space.left, space.top, width, height),
+          is_rotated,
+        })
       }
     }
   }
