@@ -1,5 +1,6 @@
 // Explains a spill, which is a step that had to open a sheet after the first.
 import ./atlas { Atlas, Placement }
+import ./coverage { is_packing, sheets_hold_their_boxes }
 import ./free_space { carve }
 import ./rect { Rect }
 import ./sprite { Sprite }
@@ -71,7 +72,35 @@ fn miss(sprite: Sprite, sheet: Size, space: Rect, is_rotated: Bool) -> NearMiss 
   }
 }
 
-// No packing could use fewer sheets than it takes to hold the boxes' area.
-pub fn sheets_by_area(atlas: Atlas) -> Int {
+fn sheets_by_area(atlas: Atlas) -> Int {
+  spec area = atlas.placements.sum(placed => placed.spot.box.area())
+  claim (result - 1) * atlas.bounds.area() < area <= result * atlas.bounds.area()
+
   atlas.placements.sum(placed => placed.spot.box.area()).ceil_div(atlas.bounds.area())
+}
+
+// Whether the padded sprites' area is too much for one sheet fewer.
+pub fn needs_every_sheet(atlas: Atlas) -> Bool {
+  spec area = atlas.placements.map(placed => placed.sprite).sum(sprite => sprite.box_area())
+  claim result == (area > (atlas.free.size - 1) * atlas.bounds.area())
+
+  proof sheets_hold_their_boxes(atlas.placements, atlas.bounds, atlas.free.size)
+  sheets_by_area(atlas) == atlas.sheet_count()
+}
+
+// When the page says so, no packing of these sprites by any method has fewer sheets.
+pub proof fn no_packing_can_use_fewer(atlas: Atlas, other: [Placement], sheets: Size) {
+  require is_packing(other, atlas.bounds, sheets)
+  require is_permutation(
+    other.map(placed => placed.sprite),
+    atlas.placements.map(placed => placed.sprite),
+  )
+  claim if needs_every_sheet(atlas) returns true { sheets >= atlas.sheet_count() }
+
+  sheets_hold_their_boxes(other, atlas.bounds, sheets)
+  permutation_sum(
+    other.map(placed => placed.sprite),
+    atlas.placements.map(placed => placed.sprite),
+    sprite => sprite.box_area(),
+  )
 }

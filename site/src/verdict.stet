@@ -3,7 +3,7 @@ import icons { Icon }
 import ./edits
 import ./playhead
 import ./rescue
-import ./spill { Spill, explain, sheets_by_area, spill_steps }
+import ./spill { Spill, explain, needs_every_sheet, spill_steps }
 import ./step_link { StepLink }
 import ./waste { total_usage }
 import ./wording { left_out, percent, sheets, sprites }
@@ -13,14 +13,14 @@ live last_spill: Spill? = spill_steps(workbench.atlas).last().map(step => {
   explain(workbench.plan.pack_before(step), workbench.atlas.placements[step].sprite)
 })
 
-live needs_every_sheet = sheets_by_area(workbench.atlas) == workbench.atlas.sheet_count()
+live is_fewest = needs_every_sheet(workbench.atlas)
 
 pub view Verdict() {
   <section
     class="verdict"
     aria-label="Result"
     class.spilled={@last_spill is not none}
-    class.needed={@last_spill is not none and @needs_every_sheet}
+    class.needed={@last_spill is not none and @is_fewest}
     class.snug={workbench.atlas.sheet_count() == 1}
   >
     match @last_spill {
@@ -63,7 +63,7 @@ view Spilled(spill: Spill) {
     </p>
   </div>
   <div class="remedy" role="status">
-    if @needs_every_sheet {
+    if @is_fewest {
       "The padded sprites' area alone needs {sheets(count)}, so no packing can use fewer."
     } else if rescue.search.running {
       <span class="spinner"></span>
