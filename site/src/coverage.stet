@@ -114,6 +114,12 @@ pub proof fn boxes_and_blanks_fill_a_sheet(
   pixels_are_covered_or_blank(placements, bounds, sheets, sheet, bounds)
 }
 
+pub spec fn blank_pixels_on(placements: [Placement], sheets: Int, bounds: Rect) -> Int {
+  claim result >= 0
+
+  range_list(0, sheets).sum(sheet => blank_pixels(placements, sheet, bounds))
+}
+
 proof fn first_sheets_hold_their_boxes(
   placements: [Placement],
   bounds: Rect,
@@ -121,7 +127,8 @@ proof fn first_sheets_hold_their_boxes(
   end: Int,
 ) {
   require is_packing(placements, bounds, sheets) and end >= 0
-  claim area_on(placements, 0, end) <= end * bounds.area()
+  claim area_on(placements, 0, end) + blank_pixels_on(placements, end, bounds)
+    == end * bounds.area()
 
   if end > 0 {
     first_sheets_hold_their_boxes(placements, bounds, sheets, end - 1)
@@ -135,7 +142,7 @@ pub proof fn sheets_hold_their_boxes(placements: [Placement], bounds: Rect, shee
   require is_packing(placements, bounds, sheets)
 
   spec area = placements.sum(placed => placed.spot.box.area())
-  claim area <= sheets * bounds.area()
+  claim area + blank_pixels_on(placements, sheets, bounds) == sheets * bounds.area()
   claim area == placements.map(placed => placed.sprite).sum(sprite => sprite.box_area())
 
   prove every placed in placements { placed.spot.box.area() == placed.sprite.box_area() }

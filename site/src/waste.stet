@@ -2,6 +2,10 @@
 import fields
 import json { Json }
 import ./atlas { Atlas, Placement }
+import ./coverage {
+  blank_pixels, blank_pixels_on, boxes_and_blanks_fill_a_sheet, sheets_hold_their_boxes,
+}
+import ./sprite { Sprite, is_box_for }
 
 pub data Usage {
   sprites: Int,
@@ -16,15 +20,60 @@ pub Usage is fields.Fields
 
 pub fn Usage.area(self) -> Int { @sprite_area + @wasted_area }
 
+// The figures follow from the sprites as they were listed, and from a count of the blank pixels.
+spec fn accounts_for(figures: Usage, placements: [Placement], blank: Int) -> Bool {
+  figures.sprites == placements.size
+    and figures.sprite_area == placements.sum(placed => placed.sprite.width * placed.sprite.height)
+    and figures.padding_area == placements.sum(placed => padding_around(placed.sprite))
+    and figures.empty_area == blank
+    and figures.wasted_area == figures.padding_area + blank
+}
+
+// There's a strip along each side, and a square at each corner.
+spec fn padding_around(sprite: Sprite) -> Int {
+  2 * sprite.padding * (sprite.width + sprite.height) + 4 * sprite.padding * sprite.padding
+}
+
 pub fn sheet_usage(atlas: Atlas, sheet: Int) -> Usage {
+  claim accounts_for(
+    result,
+    atlas.placements.filter(placed => placed.spot.sheet == sheet),
+    blank_pixels(atlas.placements, sheet, atlas.bounds),
+  )
+  claim result.area() == atlas.bounds.area()
+
+  proof boxes_and_blanks_fill_a_sheet(atlas.placements, atlas.bounds, atlas.free.size, sheet)
+  proof filter_sum(
+    atlas.placements,
+    placed => placed.spot.sheet == sheet,
+    placed => placed.spot.box.area(),
+  )
   usage(atlas.on_sheet(sheet), atlas.bounds.area())
 }
 
 pub fn total_usage(atlas: Atlas) -> Usage {
+  claim accounts_for(
+    result,
+    atlas.placements,
+    blank_pixels_on(atlas.placements, atlas.free.size, atlas.bounds),
+  )
+  claim result.area() == atlas.free.size * atlas.bounds.area()
+
+  proof sheets_hold_their_boxes(atlas.placements, atlas.bounds, atlas.free.size)
   usage(atlas.placements, atlas.sheet_count() * atlas.bounds.area())
 }
 
 fn usage(placements: [Placement], area: Int) -> Usage {
+  proved require every placed in placements {
+    is_box_for(placed.sprite, placed.spot.box, placed.spot.is_rotated)
+  }
+
+  claim accounts_for(result, placements, area - placements.sum(placed => placed.spot.box.area()))
+
+  prove every placed in placements {
+    placed.spot.box.area() == placed.sprite.area() + padding_around(placed.sprite)
+  }
+
   sprite_area = placements.sum(placed => placed.sprite.area())
   box_area = placements.sum(placed => placed.spot.box.area())
   Usage {
