@@ -1,5 +1,5 @@
 // One step of a packing, taken apart into the phases that the page shows.
-import ./atlas { Atlas, Placement, Spot }
+import ./atlas { Atlas, Placement, Spot, is_candidate }
 import ./free_space { Carving, carve }
 import ./plan { Pin, Plan }
 import ./rect { Rect }
@@ -39,6 +39,11 @@ pub data Step {
 
 // `placed` is what the plan's finished atlas has at this index.
 pub fn Step.new(plan: Plan, index: Size, placed: Placement) -> Step {
+  claim result.before == plan.pack_before(index) and result.chosen == placed.spot
+  claim every other: Spot {
+    result.spots.has(other) == is_candidate(result.before, placed.sprite, other)
+  }
+
   Placement { sprite, spot } = placed
   before = plan.pack_before(index)
   is_spill = spot.sheet > 0 and spot.sheet == before.sheet_count()

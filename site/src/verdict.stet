@@ -72,7 +72,7 @@ view Spilled(spill: Spill) {
     } else if rescue.found_nothing {
       "No single move saves a sheet. Try another order."
     } else {
-      <button class="primary" on.click={rescue.search(spill.step)}>
+      <button class="primary" on.click={rescue.search()}>
         <Icon name={icons.wand_sparkles}/>"Find a move that saves a sheet"
       </button>
     }
