@@ -27,31 +27,134 @@ type BadLine { message: Text }
 
 data Options { padding: Padding? = none, may_rotate: Bool? = none, copies: Int? = none }
 
+// What a line holds, if it's neither blank nor a comment.
+type Entry = heading(Heading) | sprites(List<Sprite>) | unreadable(message: Text)
+
 pub fn read_list(text: Str, defaults: Defaults) -> Reading {
+  // Each line gives its sprites, is reported once, or is a blank, a comment or a heading.
+  spec lines = text.lines()
+  claim result.sprites == sprites_before(lines, lines.size, defaults)
+  claim result.problems.map(problem => problem.line - 1)
+    == range_list(0, lines.size).filter(index => is_refused(lines, index, defaults))
+  claim result.sprites.all_distinct(sprite => sprite.name) and result.sprites.size <= 1000
+
   var by_name = Map<Text, Sprite>(), problems = List<Problem>()
   var heading: Heading? = none, ignored = Set<Text>()
   for index, line in text.lines() {
-    if line.is_blank() or is_comment(line, heading) { continue }
-    if next_heading(line, heading else usual_order) is some(next) {
-      if next.fault is some(message) {
-        problems.push(Problem { line: index + 1, message })
-      } else {
-        for title in next.ignored { ignored.add(title) }
+    invariant heading == heading_above(lines, index, defaults)
+    invariant by_name.values() == sprites_before(lines, index, defaults)
+    invariant by_name.size <= max_sprites and every name, sprite in by_name { sprite.name == name }
+    invariant problems.map(problem => problem.line - 1)
+      == range_list(0, index).filter(earlier => is_refused(lines, earlier, defaults))
+
+    entry = entry_in(line, index + 1, heading, defaults) else continue
+    match entry {
+      :heading(next) => {
+        if next.fault is some(message) {
+          problems.push(Problem { line: index + 1, message })
+        } else {
+          for title in next.ignored { ignored.add(title) }
+        }
+
+        heading = next
       }
-
-      heading = next
-      continue
-    }
-
-    add_all(edit by_name, read_under(heading, line, index + 1, defaults)) catch bad {
-      problems.push(Problem { line: index + 1, message: bad.message })
+      :sprites(sprites) => add_all(edit by_name, sprites) catch bad {
+        problems.push(Problem { line: index + 1, message: bad.message })
+      }
+      :unreadable(message) => problems.push(Problem { line: index + 1, message })
     }
   }
 
   Reading { sprites: by_name.values(), problems, ignored_columns: ignored.keys() }
 }
 
+spec fn heading_above(lines: [Str], index: Int, defaults: Defaults) -> Heading? {
+  require 0 <= index <= lines.size
+
+  if index == 0 { return none }
+  above = heading_above(lines, index - 1, defaults)
+  if entry_in(lines[index - 1], index, above, defaults) is some(:heading(next)) {
+    next
+  } else {
+    above
+  }
+}
+
+spec fn entry_at(lines: [Str], index: Int, defaults: Defaults) -> Entry? {
+  require 0 <= index < lines.size
+
+  entry_in(lines[index], index + 1, heading_above(lines, index, defaults), defaults)
+}
+
+// A line gives either all of its sprites or none.
+spec fn sprites_before(lines: [Str], index: Int, defaults: Defaults) -> [Sprite] {
+  require 0 <= index <= lines.size
+
+  if index == 0 { return [] }
+  earlier = sprites_before(lines, index - 1, defaults)
+  match entry_at(lines, index - 1, defaults) {
+    some(:sprites(more)) if is_allowed(earlier + more) => earlier + more
+    else => earlier
+  }
+}
+
+spec fn is_allowed(sprites: [Sprite]) -> Bool {
+  sprites.size <= max_sprites and sprites.all_distinct(sprite => sprite.name)
+}
+
+spec fn is_refused(lines: [Str], index: Int, defaults: Defaults) -> Bool {
+  0 <= index < lines.size and match entry_at(lines, index, defaults) {
+    none => false
+    some(:heading(heading)) => heading.fault is not none
+    some(:sprites(more)) => not is_allowed(sprites_before(lines, index, defaults) + more)
+    some(:unreadable(_)) => true
+  }
+}
+
+fn entry_in(line: Str, line_number: Int, above: Heading?, defaults: Defaults) -> Entry? {
+  claim match result {
+    none => line.is_blank() or line.trim().starts_with("#")
+    some(:heading(next)) => heading_in(line) == next
+    some(:sprites(sprites)) =>
+      not sprites.is_empty() and sprites.all_distinct(sprite => sprite.name)
+    some(:unreadable(_)) => true
+  }
+
+  // Under a heading, only a line with its size in one piece gets round the titles.
+  claim if above is some(heading) and result is some(:sprites(sprites)) {
+    cells = heading.split(line)
+    has_size_in_one_piece(cells, heading)
+      or (heading.fault is none
+        and if cells.size > 1 {
+          sprites is [only] and obeys_row(only, heading, cells, defaults)
+        })
+  }
+
+  // A row that has numbers under the width and the height is never lost by passing for a heading.
+  claim if above is some(heading) and result is some(:heading(_)) {
+    not heading.finds_size_in(heading.split(line))
+  }
+
+  if line.is_blank() or is_comment(line, above) { return none }
+  if next_heading(line, above else usual_order) is some(next) { return :heading(next) }
+  sprites = read_under(above, line, line_number, defaults) catch bad {
+    return :unreadable(bad.message)
+  }
+
+  :sprites(sprites)
+}
+
 fn add_all(edit by_name: Map<Text, Sprite>, sprites: [Sprite]) {
+  proved require every name, sprite in by_name { sprite.name == name }
+  proved require sprites.all_distinct(sprite => sprite.name)
+  claim every name, sprite in by_name { sprite.name == name }
+  claim succeeds == is_allowed((old by_name).values() + sprites)
+  claim if succeeds {
+    by_name.values() == (old by_name).values() + sprites
+  } else {
+    identical(by_name, old by_name)
+  }
+
   if by_name.size + sprites.size > max_sprites {
     fail BadLine { message: "A list can have at most {max_sprites.with_commas()} sprites." }
   }
@@ -151,16 +254,17 @@ spec fn obeys(sprite: Sprite, column: Column, cell: Str, defaults: Defaults) -> 
   }
 }
 
+spec fn obeys_row(sprite: Sprite, heading: Heading, cells: [Text], defaults: Defaults) -> Bool {
+  (heading.columns.has(:padding) or sprite.padding == defaults.padding)
+    and (heading.columns.has(:rotation) or sprite.may_rotate == defaults.may_rotate)
+    and every at, column in heading.columns {
+      obeys(sprite, column, cells.get(at) else "", defaults)
+    }
+}
+
 fn read_row(heading: Heading, cells: [Text], line_number: Int, defaults: Defaults) -> Sprite {
   proved require heading.fault is none
-  claim if succeeds {
-    every at, column in heading.columns { obeys(result, column, cells.get(at) else "", defaults) }
-  }
-
-  claim if succeeds and not heading.columns.has(:padding) { result.padding == defaults.padding }
-  claim if succeeds and not heading.columns.has(:rotation) {
-    result.may_rotate == defaults.may_rotate
-  }
+  claim if succeeds { obeys_row(result, heading, cells, defaults) }
 
   // A cell too many may be the only sign that a comma has split another.
   if cells.find_last_where(cell => not cell.is_empty()) is some(last)
@@ -260,6 +364,10 @@ fn parts(name: [Text], width: Str, height: Str, options: [Text]) -> Parts? {
 
 // Reads a line with no regard to any heading.
 fn read_line(line: Str, line_number: Int, defaults: Defaults) -> List<Sprite> {
+  claim if succeeds {
+    not result.is_empty() and result.all_distinct(sprite => sprite.name)
+  }
+
   found = parts_of(line.trim())
     else fail BadLine { message: "Give a name and a size, as in hero 64x96." }
   options = read_options(found.options)
@@ -272,7 +380,13 @@ fn read_line(line: Str, line_number: Int, defaults: Defaults) -> List<Sprite> {
   }
 
   copies = options.copies else return [sprite]
-  List.filled_by(copies, index => Sprite { ..sprite, name: "{sprite.name}_{index + 1}" })
+  copies_of(sprite, copies)
+}
+
+fn copies_of(sprite: Sprite, count: Int) -> List<Sprite> {
+  claim result.size == count and result.all_distinct(one => one.name)
+
+  List.filled_by(count, index => Sprite { ..sprite, name: "{sprite.name}_{index + 1}" })
 }
 
 fn side_of(cell: Str) -> Side {
@@ -297,6 +411,8 @@ fn refuse_comma(cell: Str) {
 }
 
 fn read_options(words: [Text]) -> Options {
+  claim if succeeds and result.copies is some(copies) { copies >= 1 }
+
   var options = Options {}
   for at, word in words {
     // One cell may list several options, as in "rotate, x4".
