@@ -1,5 +1,6 @@
 // Everything that a person has entered or chosen. The rest of the page is worked out from this.
 import json { Json }
+import ./exporting { Frame, frame_of }
 import ./ordering { Order }
 import ./plan { Pin, Plan }
 import ./rect { Rect, Side }
@@ -43,4 +44,59 @@ pub fn Project.with_strategy(self, order: Order, rule: Rule) -> Project {
 // An order by hand is on offer once there is one.
 pub fn Project.orders(self) -> List<Order> {
   Order.all.filter(order => order != :by_hand or not @hand_order.is_empty())
+}
+
+// This is what a build relies on, in terms of just what was entered and what's exported. No sprite
+// is lost, repeated, resized or turned against its wish, and none is cut off or bleeds into
+// another.
+pub proof fn frames_are_safe_to_use(project: Project, sprites: [Sprite]) {
+  claim if project.plan(sprites) returns plan and plan.pack() returns atlas {
+    is_permutation(
+      atlas.placements.map(placed => placed.sprite),
+      sprites.filter(sprite => fits_a_sheet(sprite, project)),
+    )
+      and every at, placed in atlas.placements {
+        frame = frame_of(placed)
+        is_frame_for(frame, placed.sprite)
+          and is_inside(frame, project)
+          and 1 <= frame.sheet <= atlas.sheet_count()
+          and every earlier in atlas.placements[..at] { are_apart(frame_of(earlier), frame) }
+      }
+  }
+
+  if project.plan(sprites) returns plan {
+    filter_same(
+      sprites,
+      sprite => sprite.fits(plan.bounds),
+      sprite => fits_a_sheet(sprite, project),
+    )
+    permutation_filter(plan.sprites, sprites, sprite => sprite.fits(plan.bounds))
+  }
+}
+
+spec fn fits_a_sheet(sprite: Sprite, project: Project) -> Bool {
+  across = project.sheet_width - 2 * sprite.padding
+  down = project.sheet_height - 2 * sprite.padding
+  (sprite.width <= across and sprite.height <= down)
+    or (sprite.may_rotate and sprite.height <= across and sprite.width <= down)
+}
+
+spec fn is_frame_for(frame: Frame, sprite: Sprite) -> Bool {
+  upright = if frame.rotated { (frame.height, frame.width) } else { (frame.width, frame.height) }
+  frame.name == sprite.name
+    and frame.padding == sprite.padding
+    and upright.0 == sprite.width
+    and upright.1 == sprite.height
+    and (sprite.may_rotate or not frame.rotated)
+}
+
+spec fn is_inside(frame: Frame, project: Project) -> Bool {
+  frame.padding <= frame.x <= project.sheet_width - frame.padding - frame.width
+    and frame.padding <= frame.y <= project.sheet_height - frame.padding - frame.height
+}
+
+spec fn are_apart(a: Frame, b: Frame) -> Bool {
+  gap_across = max(b.x - (a.x + a.width), a.x - (b.x + b.width))
+  gap_down = max(b.y - (a.y + a.height), a.y - (b.y + b.height))
+  a.sheet != b.sheet or max(gap_across, gap_down) >= a.padding + b.padding
 }
