@@ -51,6 +51,6 @@ fn closing_quote(line: Str, opening: Int) -> Int? {
 }
 
 fn tidy(cell: Str) -> Text {
-  plain = cell.replace("\"", "").replace("×", "x")
+  plain = cell.replace("\"", "")
   plain.trim()
 }

@@ -1,5 +1,8 @@
-// Follows a pasted list all the way to the rows of coordinates.csv.
-import ./exporting { frames_csv }
+// Follows a pasted list all the way to the files that are exported.
+import csv
+import json
+import ./drawn_lists { Few, Length, Line, drawn_list }
+import ./exporting { frames_csv, to_json, waste_csv }
 import ./helpers { plan_of }
 
 fn exported(list: Str, defaults: Defaults = Defaults {}) -> List<Text> {
@@ -38,4 +41,117 @@ test "a rotation of 2 is refused, and an empty one takes the default" {
   list = "name,width,height,rotate\na,4,4,2\nb,4,4,"
   expect exported(list, defaults: Defaults { padding: 3 }) == ["b,1,3,3,4,4,false,3"]
   expect Project { list }.reading().problems.map(problem => problem.line) == [2]
+}
+
+// These are the files as a build would declare them, so that renaming a field fails a test.
+data ReadFrame {
+  name: Text,
+  sheet: Int,
+  x: Int,
+  y: Int,
+  width: Int,
+  height: Int,
+  rotated: Bool,
+  padding: Int,
+}
+
+data ReadUsage {
+  sprites: Int,
+  sprite_area: Int,
+  padding_area: Int,
+  empty_area: Int,
+  wasted_area: Int,
+}
+
+data ReadReport {
+  sheet_width: Int,
+  sheet_height: Int,
+  total: ReadUsage,
+  sheets: List<ReadUsage>,
+  too_large: List<Text>,
+  skipped_lines: List<Int>,
+  frames: List<ReadFrame>,
+}
+
+ReadFrame is Json
+ReadFrame is csv.Csv
+ReadUsage is Json
+ReadUsage is csv.Csv
+ReadReport is Json
+
+// Paints the frames, and counts the pixels. None may be painted twice, or lie off its sheet.
+fn painted_usage(frames: [ReadFrame], sheets: Int, width: Int, height: Int) -> ReadUsage {
+  var painted = Set<(Int, Int, Int)>(), sprite_area = 0
+  for frame in frames {
+    for x in frame.x - frame.padding..frame.x + frame.width + frame.padding {
+      for y in frame.y - frame.padding..frame.y + frame.height + frame.padding {
+        expect 0 <= x < width and 0 <= y < height and not painted.has((frame.sheet, x, y))
+        painted.add((frame.sheet, x, y))
+        if 0 <= x - frame.x < frame.width and 0 <= y - frame.y < frame.height { sprite_area += 1 }
+      }
+    }
+  }
+
+  ReadUsage {
+    sprites: frames.size,
+    sprite_area,
+    padding_area: painted.size - sprite_area,
+    empty_area: sheets * width * height - painted.size,
+    wasted_area: sheets * width * height - sprite_area,
+  }
+}
+
+data Settings {
+  width: Length,
+  height: Length,
+  padding: Few,
+  may_rotate: Bool,
+  order: Order,
+  rule: Rule,
+}
+
+test "the exports of a drawn list read back as the text that was pasted" (
+  lines: [Line; 14],
+  settings: Settings,
+) {
+  Settings { padding, may_rotate, order, rule, .. } = settings
+  (width, height) = (settings.width + 12, settings.height + 12)
+  defaults = Defaults { padding, may_rotate }
+  list = drawn_list(lines, defaults, each("\n", "\r\n"))
+  project = Project {
+    list: list.text,
+    sheet_width: width,
+    sheet_height: height,
+    defaults,
+    order,
+    rule,
+  }
+
+  plan = plan_of(project)
+  atlas = plan.pack()
+  report = json.decode<ReadReport>(to_json(atlas, plan.too_large(), project.reading().problems))
+  expect csv.decode<ReadFrame>(frames_csv(atlas), ',') == report.frames
+  expect csv.decode<ReadUsage>(waste_csv(atlas), ',') == report.sheets + [report.total]
+
+  expect (report.sheet_width, report.sheet_height) == (width, height)
+  expect report.skipped_lines == list.skipped_lines
+  expect (report.frames.map(frame => frame.name) + report.too_large).sorted()
+    == list.sprites.map(sprite => sprite.name).sorted()
+  for sprite in list.sprites {
+    (across, down) = (sprite.width + 2 * sprite.padding, sprite.height + 2 * sprite.padding)
+    fits = (across <= width and down <= height)
+      or (sprite.may_rotate and down <= width and across <= height)
+    expect report.too_large.has(sprite.name) == not fits
+    frame = report.frames.first_where(frame => frame.name == sprite.name) else continue
+    upright = if frame.rotated { (frame.height, frame.width) } else { (frame.width, frame.height) }
+    expect upright.0 == sprite.width and upright.1 == sprite.height
+    expect frame.padding == sprite.padding and (sprite.may_rotate or not frame.rotated)
+  }
+
+  expect report.total == painted_usage(report.frames, report.sheets.size, width, height)
+  expect report.total.sprites == report.sheets.sum(usage => usage.sprites)
+  for at, usage in report.sheets {
+    expect usage
+      == painted_usage(report.frames.filter(frame => frame.sheet == at + 1), 1, width, height)
+  }
 }

@@ -340,16 +340,19 @@ fn options_in(cells: [Text]) -> List<Text> {
 
 fn around_cross(words: [Text]) -> Parts? {
   for at, word in words {
-    lower = word.lower_ascii()
+    lower = plain_spelling(word)
     if lower.cut('x') is (width, some(height)) {
       if parts(words[..at], width, height, words[at + 1..]) is some(found) { return found }
-    } else if words[at..] is [width, "x", height, ..] {
+    } else if words[at..] is [width, "x" | "×", height, ..] {
       if parts(words[..at], width, height, words[at + 3..]) is some(found) { return found }
     }
   }
 
   none
 }
+
+// This is only for sizes and options. A name has to be exported as it was written.
+fn plain_spelling(word: Str) -> Text { word.lower_ascii().replace("×", "x") }
 
 fn around_numbers(words: [Text]) -> Parts? {
   at = try words.find_where(word => is_number(word))
@@ -416,7 +419,7 @@ fn read_options(words: [Text]) -> Options {
   var options = Options {}
   for at, word in words {
     // One cell may list several options, as in "rotate, x4".
-    lower = (word.strip_suffix(",") else word).lower_ascii()
+    lower = plain_spelling(word.strip_suffix(",") else word)
     if lower == "pad" {
       if at + 1 == words.size or not is_whole_number(words[at + 1]) {
         fail BadLine { message: "Put a number after pad." }

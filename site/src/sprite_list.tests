@@ -42,6 +42,12 @@ test "a name may look like part of a size" {
   expect sprites_in("tile 1 2,32,16") == [Sprite { name: "tile 1 2", width: 32, height: 16 }]
 }
 
+test "a × stays in a name, and means x in a size or a count" {
+  line = each("close× 4×5", "close× 4 × 5", "close×,4,5", "h,name,w\n5,close×,4")
+  expect sprites_in("closex 1x1 ×2\nclosex 1x1\n{line}").map(sprite => sprite.name)
+    == ["closex_1", "closex_2", "closex", "close×"]
+}
+
 test "a row's fifth cell is its permission to rotate, even as a digit" {
   read =
     sprites_in("a,4,5,2,1\nb,4,5,,1\nc,4,5,1,0").map(sprite => (sprite.padding, sprite.may_rotate))
