@@ -32,7 +32,10 @@ fn lines_for(file: File) -> Text? {
   header = try await Files.read_bytes(Files.slice(file, 0, header_size))
   if png_line(Files.name(file), header) is some(line) { return line }
   if Files.size(file) > max_list_bytes { return none }
-  await Files.read_text(file)
+  text = try await Files.read_text(file)
+
+  // A lone CR ends no line of a list, so a whole file could pass for one comment or heading.
+  text.replace("\r\n", "\n").replace("\r", "\n")
 }
 
 fn append_lines(lines: Str) {

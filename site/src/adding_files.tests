@@ -1,5 +1,5 @@
 import test_tabs { css }
-import ./page_helpers { draws, headline, open_project }
+import ./page_helpers { draws, headline, open_project, paste_list }
 import ./project { Project }
 
 with test_tabs
@@ -40,4 +40,19 @@ test "a dropped table keeps its empty first title, and a PNG below it keeps its 
   tab.drop_files(css(".list-editor"), ["sizes.tsv", "1001.png"])
   expect tab.count(css(".left-out")) == 0
   expect draws(tab, ".pixels", [(0, 0, 300, 20), (300, 0, 8, 9)])
+}
+
+// Excel still offers this line ending, as "CSV (Macintosh)".
+test "a list whose lines end in a lone CR loses no sprite, whether dropped or pasted" {
+  list = each("# Props\rdoor 8x9\rkey 3x2\r", "name,w,h,notes\rdoor,8,9,old\r\nkey,3,2,new")
+  tab = open_project(Project {})
+  tab.add_file("props.csv", "text/csv", list.bytes)
+  if each(true, false) {
+    tab.drop_files(css(".list-editor"), ["props.csv"])
+  } else {
+    paste_list(tab, list)
+  }
+
+  expect headline(tab) == "One sheet holds 2 sprites" and tab.count(css(".left-out")) == 0
+  expect tab.value("Sprite list").lines().size == 3
 }
