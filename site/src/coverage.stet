@@ -88,6 +88,7 @@ proof fn pixels_are_covered_or_blank(
     pixels_are_covered_or_blank(placements, bounds, sheets, sheet, first)
     pixels_are_covered_or_blank(placements, bounds, sheets, sheet, rest)
   } else {
+    // This is where it matters that no two boxes overlap.
     a_pixel_is_covered_once(placements, bounds, sheets, sheet, region)
   }
 }
@@ -114,6 +115,7 @@ pub proof fn boxes_and_blanks_fill_a_sheet(
   pixels_are_covered_or_blank(placements, bounds, sheets, sheet, bounds)
 }
 
+// Counts the blank pixels on all of the sheets.
 pub spec fn blank_pixels_on(placements: [Placement], sheets: Int, bounds: Rect) -> Int {
   claim result >= 0
 
@@ -133,8 +135,6 @@ proof fn first_sheets_hold_their_boxes(
   if end > 0 {
     first_sheets_hold_their_boxes(placements, bounds, sheets, end - 1)
     boxes_and_blanks_fill_a_sheet(placements, bounds, sheets, end - 1)
-    prove area_on(placements, 0, end)
-      == area_on(placements, 0, end - 1) + area_on(placements, end - 1, end)
   }
 }
 

@@ -47,7 +47,9 @@ pub fn drawn_list(lines: [Line], defaults: Defaults, line_ending: Str) -> DrawnL
         written = as_words(drawn, if has_cross { "×" } else { "x" })
         sprite = sprite_of(drawn, defaults)
         if copies == 0 { sprites.push(sprite) } else { written.add(" x{copies}") }
-        for number in 1..=copies { sprites.push(Sprite { ..sprite, name: "{sprite.name}_{number}" }) }
+        for number in 1..=copies {
+          sprites.push(Sprite { ..sprite, name: "{sprite.name}_{number}" })
+        }
       }
       :row(drawn) => {
         cells = as_cells(drawn)
@@ -95,7 +97,10 @@ fn written_name(drawn: Drawn) -> Text {
 fn as_words(drawn: Drawn, cross: Str) -> Text {
   var line = "{written_name(drawn)} {drawn.width}{cross}{drawn.height}"
   if drawn.padding is some(padding) { line.add(" pad {padding}") }
-  if drawn.may_rotate is some(may_rotate) { line.add(if may_rotate { " rotate" } else { " fixed" }) }
+  if drawn.may_rotate is some(may_rotate) {
+    line.add(if may_rotate { " rotate" } else { " fixed" })
+  }
+
   line
 }
 

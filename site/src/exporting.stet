@@ -158,7 +158,6 @@ fn csv_of(rows: [List<Text>]) -> Text {
   var writer = csv.Writer.for_programs(',', line_ending: :lf)
   for at, row in rows {
     invariant csv.is_written_table(writer.pending_text(), rows[..at], ',', false)
-    invariant not writer.escapes_formulas() and writer.separator_byte() == ','
 
     spec before = writer.pending_text()
     writer.write_row(row)

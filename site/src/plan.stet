@@ -66,6 +66,8 @@ pub fn Plan.pack_before(self, step: Size) -> Atlas {
   claim step <= @placeable().size and packed(self, @placeable()[..step]) == some(result)
 
   earlier = Plan { ..self, sprites: @placeable()[..step] }
+
+  // The shorter plan leaves none of these out, and has the same rule and pins for them.
   proof filter_all(earlier.sprites, sprite => sprite.fits(@bounds))
   proof packs_alike(self, earlier, earlier.sprites)
   earlier.pack()
@@ -146,7 +148,6 @@ pub proof fn rewinds_to_a_prefix(plan: Plan, step: Size) {
   }
 
   sprites = plan.sprites.filter(sprite => sprite.fits(plan.bounds))
-  if step <= sprites.size { later_steps_only_add(plan, sprites, step) }
   if step < sprites.size { later_steps_only_add(plan, sprites, step + 1) }
 }
 

@@ -70,7 +70,6 @@ pub proof fn frames_are_safe_to_use(project: Project, sprites: [Sprite]) {
       sprite => sprite.fits(plan.bounds),
       sprite => fits_a_sheet(sprite, project),
     )
-    permutation_filter(plan.sprites, sprites, sprite => sprite.fits(plan.bounds))
   }
 }
 

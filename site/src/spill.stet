@@ -26,11 +26,9 @@ pub fn spill_steps(atlas: Atlas) -> List<Size> {
   var steps = List<Size>()
   for step, placed in atlas.placements {
     invariant every earlier in atlas.placements[..step] { earlier.spot.sheet <= steps.size }
-    invariant every at, spill in steps { opens(atlas.placements, spill, at + 1) }
 
     // No sheet is passed over, since the sprite would have had room on it.
     prove is_clear(atlas.placements[..step], steps.size + 1, placed.spot.box)
-    prove placed.spot.sheet <= steps.size + 1
     if placed.spot.sheet > steps.size { steps.push(step) }
   }
 
