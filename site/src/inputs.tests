@@ -1,5 +1,5 @@
 import test_tabs { css, open_tab }
-import ./helpers { yard }
+import ./helpers { trap, yard }
 import ./page_helpers { draws, open_project, paste_list, position }
 
 with test_tabs
@@ -57,6 +57,17 @@ test "the order and the rule change the packing" {
   expect draws(tab, ".pixels", [(0, 0, 60, 30), (62, 2, 34, 36), (0, 30, 38, 10)])
   tab.type("Order by", "Largest area")
   expect draws(tab, ".pixels", [(1, 1, 88, 42), (0, 44, 60, 30), (90, 0, 10, 38)])
+}
+
+test "a pin outlasts a change of size, but not of order or rule" {
+  tab = open_project(trap)
+  tab.type("Step", "2")
+  tab.click("Use spot 2")
+  tab.type("Sheet width", "101")
+  tab.press("enter")
+  expect tab.texts(css(".pins")) == ["Pinned at step 2"]
+  if each(true, false) { tab.type("Score by", "Best area") } else { tab.type("Order by", "Widest") }
+  expect tab.count(css(".pins")) == 0
 }
 
 test "a run of typing is one undo, and so is opening an example" {

@@ -1,6 +1,7 @@
 import test_tabs { BrowserTab, css }
 import ./helpers { trap }
 import ./page_helpers { headline, open_project }
+import ./project { Project }
 
 with test_tabs
 
@@ -31,4 +32,14 @@ test "a move keeps the pins before it, and drops the rest" {
   expect tab.texts(css(".pins")) == ["Pinned at step 2"]
   move_up(tab, 3)
   expect tab.count(css(".pins")) == 0
+}
+
+test "a sprite that's too large has no row, and shifts neither a move nor the pins that it drops" {
+  tab = open_project(Project { ..trap, list: "sky 200x1\n{trap.list}" })
+  tab.type("Step", "2")
+  tab.click("Use spot 2")
+  tab.click("Order")
+  move_up(tab, 4)
+  expect tab.texts(css(".order .name")) == ["wall", "peg", "dot", "floor"]
+  expect tab.texts(css(".pins")) == ["Pinned at step 2"]
 }

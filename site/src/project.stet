@@ -28,6 +28,11 @@ pub fn Project.plan(self, sprites: [Sprite]) -> Plan {
   claim result.bounds == Rect { left: 0, top: 0, right: @sheet_width, bottom: @sheet_height }
   claim result.rule == @rule and identical(result.pins, @pins)
 
+  // The claims about moves need this, since pins are keyed by name.
+  claim if sprites.all_distinct(sprite => sprite.name) {
+    result.sprites.all_distinct(sprite => sprite.name)
+  }
+
   Plan {
     bounds: Rect.sized(@sheet_width, @sheet_height),
     sprites: @order.arrange(sprites, @hand_order),
