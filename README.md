@@ -48,31 +48,53 @@ These rules are about **cells**.
 - A comma inside quotes, or inside a tab-separated cell, is part of that cell. A number with such a comma is refused.
 - **Any other comma separates cells.** So with no heading, `sky,1,024,512` is a 1×24 sprite with a padding of 512, and the page can't tell that you meant otherwise. Write `1024`.
 - Quotes are dropped from names, and a cell can't go on to a second line.
+- In a size or a number of copies, `×` means `x`. In a name it stays as it is.
 
 ## The rules that it keeps
 
 These are **proved** for every list of sprites, sheet size, order, scoring rule and set of pins.
 
-| Rule | Where |
+| Packing | Where |
 |-|-|
-| Every sprite that fits a sheet is placed exactly once, and no other is. Ordering the list drops and repeats nothing. | plan.stet, ordering.stet |
+| Every sprite that fits a sheet is placed exactly once, and every other is listed as too large. Ordering the list drops and repeats nothing. The sheets have the size that was set. | plan.stet, ordering.stet, project.stet |
 | Each sprite has its padding on all four sides, and is inside the sheet's edges with it. | atlas.stet |
 | No two sprites overlap, and nor does their padding. | atlas.stet |
 | Only a sprite that may rotate is rotated. | atlas.stet |
 | A new sheet opens only when the sprite has no room at any position on the open ones. No sheet is empty. | atlas.stet |
 | Each free rectangle is empty, each empty rectangle lies inside a free one, and no free one lies inside another. | atlas.stet, free_space.stet |
-| Once a line with commas or tabs is taken for a row under a heading, its sprite has the name, size, padding and permission that its cells give, or the row is refused. An empty or missing padding or permission is the default. | sprite_list.stet, heading.stet |
-| An exported frame's position and size, with its padding, are those of the box that was packed. | exporting.stet |
+| Each piece of a rectangle that's split is kept or discarded, and a discarded one lies inside a rectangle that's still free. | free_space.stet |
+| A step's spots are all the ways that its sprite may lie in a free rectangle's top left corner, and no others. A square is never rotated. | atlas.stet, step.stet |
+| Each step takes its pinned spot if that's on offer, and otherwise one that no other outranks. The ranking itself is only tested. | plan.stet |
 
-A proof covers a packing that finishes, so it doesn't rule out a panic.
+| Rewinding, and the verdict | Where |
+|-|-|
+| Rewinding to a step gives just the placements that the exported packing has before that step. | plan.stet |
+| Using another spot puts the sprite there, keeps the earlier steps and their pins, and drops the other pins. | plan.stet |
+| There's one spill for each sheet after the first, at the first step that uses it. | spill.stet |
+| A sprite that found no room still had some just before its culprit's step, and had none just after. | spill.stet |
+| "No packing can use fewer" is the answer just when the padded area is too much for one sheet fewer. Then no packing that keeps the rules has fewer, by any method. | spill.stet, coverage.stet |
+| A move that the search finds saves a sheet. If it finds none, no other spot at any step would. A *move* is what the Use button does, so it drops the later pins and packs the rest afresh. | move_search.stet |
+
+| Reading and exporting | Where |
+|-|-|
+| Each line gives all of its sprites, and at least one, or is reported once by its number, or is blank, begins with `#` or is a heading. Which `#` lines are comments, and which titles make a heading, is only tested. | sprite_list.stet |
+| A list gives no name twice, and at most 1,000 sprites. A line whose sprites can be read is refused only to keep to that. The two rules about moves rely on the names being distinct. | sprite_list.stet, project.stet |
+| Under a heading, a line of several cells gives one sprite with the name, size, padding and permission in them, or none, unless it's taken to have its size in one piece. An empty or missing padding or permission is the default. | sprite_list.stet, heading.stet |
+| A frame has its sprite's name, size and padding, and the sheet, position and rotation that were packed. Frames keep their padding from each other and from the edges. | exporting.stet, project.stet |
+| For each sheet and in all, the areas of sprites and padding follow from the listed sizes, the empty area is the number of pixels in no box, and the waste is the padding plus the empty area. | waste.stet, coverage.stet |
+| The JSON and the two CSV files read back as just those frames and figures. The JSON also has the sheet's size, and the names and lines that it's told were left out. | exporting.stet |
+
+A proof covers calls that finish, including those that a claim makes, so it doesn't rule out a panic. It takes the claims of Stet's own libraries, such as json and csv, on trust. No proof covers the page's state or its views.
+
+These are **checked at run time**, wherever the compiler can't show them: that each side, padding and rectangle is in range, including in a saved project, and that a spill has a culprit at all.
 
 The rest is **only tested**:
 
-- The rest of reading the list and PNGs: splitting a line into cells, what each title means, telling rows from headings and other lines, and reading those others. Generated tables check that a good row is accepted, that a spoiled one is reported, and that the order of the columns changes no sprite.
-- The scores, that every possible spot is listed, and that the best or the pinned one is taken. Generated lists are also checked against a slow model that paints pixels.
-- The culprit, the nearest miss, the least number of sheets by area, and the search for a move.
-- The waste figures, a frame's other fields, and the text of the JSON and the CSV.
-- All that the page draws and says. Page tests read it back, and compare it with packings that were worked out by hand.
+- The rest of reading the list, dropped files and PNGs: splitting a line into cells, what each title means, telling rows from other lines, reading those others, and that a good line is accepted. Generated tables check that a spoiled row is reported, and that the order of the columns changes no sprite.
+- The whole way from text to files. Generated lists that mix words, rows, headings, comments, mistakes and odd names are exported, read back and compared with what was written. That also holds the JSON to its field names.
+- The scores, the order of a step's spots, the free rectangles that a step shows, and the nearest miss. Generated plans with pins are compared with a slow model that paints pixels, which checks the culprit and the search too.
+- What each order sorts by, which of several moves the search picks, and which pins an edit or a drag drops.
+- All that the page draws and says, including its percentages, and that it hands the right values to the proved functions. Page tests read it back, and compare it with packings that were worked out by hand.
 
 ## Choices where the brief is silent
 
@@ -90,7 +112,9 @@ The rest is **only tested**:
 
 It's all in site/src.
 
-- **Rules,** with no vars or views: rect, sprite, free_space, atlas, scoring, ordering, plan, project, step, spill, waste, cells, heading, sprite_list, png_size and exporting. Start with atlas.stet.
+- **Rules,** with no vars or views: rect, sprite, free_space, atlas, scoring, ordering, plan, project, step, spill, move_search, waste, cells, heading, sprite_list, png_size and exporting. Start with atlas.stet.
+- **For proofs only:** coverage ties areas to pixels, and proofs/plan relates a packing to its earlier steps.
+- **For tests only:** drawn_lists and drawn_plans generate inputs, and pixel_model is the slow model.
 - **State:** workbench has the project, and playhead has the moment that's on screen. edits, rescue and adding_files change them.
 - **Views:** app.stet lays them out, and each one's styles and tests are beside it.
 
