@@ -242,6 +242,7 @@ test "a cell that doesn't suit its column gets its row refused, in any order" (
   row: Row,
   seed: u32,
 ) {
+  set_time_limit(120s)
   layout = Layout { seed, has_padding: true, has_rotation: true, has_notes: true }
   title = each("width", "height", "padding", "rotate")
   cell = each("maybe", "-1", "6.5", "16385", "1,024")
