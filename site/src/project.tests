@@ -16,6 +16,17 @@ test "a row can forbid rotation after a size in one piece" {
     == ["hero,1,0,0,64,90,false,0", "sword,2,0,0,80,20,false,0"]
 }
 
+test "a row can forbid rotation when its name and its size share a cell" {
+  defaults = Defaults { padding: 1, may_rotate: true }
+  expect exported("hero 64x90,,0\nsword 80x20,,0", defaults: defaults)
+    == ["hero,1,1,1,64,90,false,1", "sword,2,1,1,80,20,false,1"]
+}
+
+test "a number past the permission's cell isn't taken for the padding" {
+  list = each("# Props\nsword,80,20,,,8", "name,w,h,pad,rotate\nsword,80x20,,,0")
+  expect Project { list }.reading().problems.map(problem => problem.line) == [2]
+}
+
 test "a heading may put the rotation before the padding" {
   expect exported("name,width,height,rotate,padding\nhero,64,90,0,1\nsword,80,20,0,1")
     == ["hero,1,1,1,64,90,false,1", "sword,2,1,1,80,20,false,1"]
