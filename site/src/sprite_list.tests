@@ -131,6 +131,34 @@ test "a row's padding and permission follow its size, however that's written" (
   ]
 }
 
+// These are the ways to write a name and a size, with or without a cell for each.
+fn row_start(width: Side, height: Side) -> Text {
+  each("a|W|H", "a|WxH", "a WxH", "a W x H", "WxH", "a|WxH x2", "a|big WxH")
+    .replace("W", "{width}")
+    .replace("H", "{height}")
+}
+
+test "an empty cell after a size is the default padding, and only a permission may follow it" (
+  width: Side,
+  height: Side,
+  rotation: RotationCell,
+  stray: Padding,
+  defaults: Defaults,
+) {
+  separator = each(",", "\t")
+  row = "{row_start(width, height)}||{rotation.text}".replace("|", separator)
+  [sprite, ..] = read_list(row, defaults).sprites else panic("the row was refused")
+  expect sprite == Sprite {
+    name: sprite.name,
+    width,
+    height,
+    padding: defaults.padding,
+    may_rotate: rotation.meaning else defaults.may_rotate,
+  }
+
+  expect problem_with("{row}{separator}{stray}").starts_with("“{stray}” is past")
+}
+
 test "a width of 1,024 is refused, and isn't split in two" {
   expect problem_with(each("sky\t1,024\t512", "sky,\"1,024\",512"))
     == "Leave the comma out of “1,024”."
