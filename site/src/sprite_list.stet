@@ -300,7 +300,8 @@ fn parts_of(line: Str) -> Parts? {
   if in_cells(cells) is some(found) { return found }
 
   // A size with an "x" in it is preferred to two bare numbers, which may be part of a name.
-  words = words_of(cells)
+  end = cells.find_where(cell => size_among(cell) is not none).map(at => at + 1) else cells.size
+  words = words_of(cells[..end]) + options_in(cells[end..])
   if around_cross(words) is some(found) { return found }
   if cells.size == 1 { around_numbers(words) } else { none }
 }
@@ -332,6 +333,10 @@ fn options_in(cells: [Text]) -> List<Text> {
   if cells is [padding, rotation, ..] {
     if rotation is "1" | "0" or (padding.is_empty() and is_number(rotation)) {
       options[1] = if permission_in(rotation) { "yes" } else { "no" }
+    }
+
+    if padding.is_empty() and cells[2..].first_where(cell => is_number(cell)) is some(stray) {
+      fail BadLine { message: "“{stray}” is past the cells for the padding and the rotation." }
     }
   }
 
