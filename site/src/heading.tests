@@ -48,6 +48,11 @@ test "a row of words follows its heading too" {
   expect outcome("h,w,name / 4 5 a") == "a 5x4"
 }
 
+test "a row of words can't have a number that its heading has no column for" {
+  expect outcome(each("name width height / walk 2 32 16", "name,w,h / hero 64 90 0")) == "skip 2"
+  expect outcome("name w h pad rotate / hero 64 90 no 1") == "skip 2"
+}
+
 test "a size in one piece means the same under any heading" {
   line = each(
     "hero 64x96",
