@@ -1,4 +1,5 @@
 import random
+import ./drawn_lists { Few }
 import ./helpers { RotationCell }
 
 fn sprites_in(text: Str) -> List<Sprite> {
@@ -276,4 +277,24 @@ test "a cell that doesn't suit its column gets its row refused, in any order" (
   cell = each("maybe", "-1", "6.5", "16385", "1,024")
   reading = read_list(table_of(row, layout, spoiled: ("{title}", "{cell}")), Defaults {})
   expect reading.sprites == [] and reading.problems.map(problem => problem.line) == [2]
+}
+
+test "a row of words is read as the same row with commas, and options after it change no number" (
+  numbers: [Few; 5],
+  defaults: Defaults,
+) {
+  heading = ["name", "w", "h", "pad", "rotate"][..each(3..=5)].join(each(",", " "))
+  cells = ["old door"] + numbers[..each(2..=5)].map(number => "{number}")
+  expected = read_list("{heading}\n{cells.join(",")}", defaults).sprites
+  expect read_list("{heading}\n{cells.join(" ")}", defaults).sprites == expected
+
+  // Options can only follow the size or the padding.
+  at = each(3..=cells.size)
+  words = cells[..at] + ["x1"] + cells[at..]
+  copies = read_list("{heading}\n{words.join(" ")}", defaults).sprites
+  if at == cells.size <= 4 {
+    expect copies == expected.map(sprite => Sprite { ..sprite, name: "old door_1" })
+  } else {
+    expect copies == []
+  }
 }
