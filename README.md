@@ -36,7 +36,7 @@ A **heading** is a row of titles that include a width and a height, in any order
 | Any other | Ignored. The page names the column beside the list, and no line counts as skipped. |
 
 - A row is refused if a cell doesn't suit its column, or lies past the heading's last column.
-- In a row that has only spaces, each word is a cell, except that a name in the first column runs up to the next number.
+- In a row that has only spaces, each word is a cell, except that a name in the first column runs up to the next number. If the titles are in the usual order, it may end in options such as `pad 1 x4`, but a bare number needs a column.
 - A heading can't be followed if it names one of the five columns twice, or is separated by spaces alone and departs from `name width height padding rotate`. It's refused, and so is each row that it would govern.
 - A line that has its size in one piece, such as `hero 64x96` or a dropped PNG's line, means the same under any heading. The size has to be in the line's first two cells.
 - A name or a note can look like a size too. It's taken as a name or a note if the row has numbers under the width and the height, as `icon 16x16,32,16` has, or plainly lacks one of them, as `icon 16x16,32,` does. A spoiled row that can't be told from a line with its size in one piece, such as `icon 16x16,32` or `hero,128x128,64,`, is read as that line.

@@ -219,17 +219,23 @@ fn read_under(above: Heading?, line: Str, line_number: Int, defaults: Defaults) 
   if cells.size > 1 { return [read_row(heading, cells, line_number, defaults)] }
 
   // In the usual order, a row of words may also end in options, as in "coin 8 8 pad 1 x4".
-  sprite = read_row(
-    heading,
-    spaced_cells(heading, words_of(cells)),
-    line_number,
-    defaults,
-  ) catch bad {
-    if not is_usual_order(heading.columns) { fail bad }
+  spaced = spaced_cells(heading, words_of(cells))
+  sprite = read_row(heading, spaced, line_number, defaults) catch bad {
+    if not is_usual_order(heading.columns) or has_stray_number(heading, spaced) { fail bad }
     return read_line(line, line_number, defaults)
   }
 
   [sprite]
+}
+
+// Among options any bare number is a padding, but under a heading it needs a column for that.
+fn has_stray_number(heading: Heading, cells: [Text]) -> Bool {
+  for at in 1..cells.size {
+    if heading.columns.get(at) is some(:width | :height | :padding) { continue }
+    if is_number(cells[at]) and cells[at - 1].lower_ascii() != "pad" { return true }
+  }
+
+  false
 }
 
 // Each word is a cell, except that a name in the first column runs up to the next number.
