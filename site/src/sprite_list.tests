@@ -173,6 +173,10 @@ test "a quoted name may have a comma" {
   expect sprites_in("\"hero, big\",64,90") == [Sprite { name: "hero, big", width: 64, height: 90 }]
 }
 
+test "a quoted name may end in a number, in a row of words too" {
+  expect sprites_in(`"walk 2" 32 16`) == [Sprite { name: "walk 2", width: 32, height: 16 }]
+}
+
 // These are the ways in which a row can keep a comma inside a cell.
 fn guarded_row(cells: [Text]) -> Text {
   quoted = cells.map(cell => "\"{cell}\"")
