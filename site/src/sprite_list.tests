@@ -195,6 +195,17 @@ test "commas in a name never move the cells after it" (pieces: [u8], width: Side
   expect sprites_in(guarded_row([name, "{width}", "{height}"])) == [Sprite { name, width, height }]
 }
 
+test "numbers in a quoted name never move the words after it" (
+  pieces: [u8],
+  width: Side,
+  height: Side,
+) {
+  name = "walk" + pieces.map(piece => " {piece}").join("")
+  layout = each("N W H", `N "W" "H"`, "name w h pad\nN W H", "h,name,w,notes\nH N W")
+  list = layout.replace("W", "{width}").replace("H", "{height}").replace("N", "\"{name}\"")
+  expect sprites_in(list) == [Sprite { name, width, height }]
+}
+
 // Each of these names and notes could be mistaken for another part of a list.
 table Label  | text: Str {
   plain      | "old door"
