@@ -48,6 +48,7 @@ These rules are about **cells**.
 - Two cells of numbers just after a name are its size, even if the name has one too. So `sword 80x20,2,1` is a 2×1 sprite, just as `icon 16x16,32,16` is a 32×16 one. Write `sword,80x20,2,1`.
 - A comma inside quotes, or inside a tab-separated cell, is part of that cell. A number with such a comma is refused.
 - **Any other comma separates cells.** So with no heading, `sky,1,024,512` is a 1×24 sprite with a padding of 512, and the page can't tell that you meant otherwise. Write `1024`.
+- In a line that has only spaces, quotes keep a name together. `"walk 2" 32 16` is 32×16, but with no heading `walk 2 32 16` is 2×32 with a padding of 16.
 - Quotes are dropped from names, and a cell can't go on to a second line.
 - In a size or a number of copies, `×` means `x`. In a name it stays as it is.
 

@@ -13,6 +13,13 @@ pub fn words_of(cells: [Text]) -> List<Text> {
   spaced.words().list().map(word => "{word}")
 }
 
+// The words of a line that has one cell. Quotes keep words together, unless they're around them
+// all.
+pub fn quoted_words_of(line: Str) -> List<Text> {
+  words = split_cells(line, ' ').filter(word => not word.is_empty())
+  if words.size == 1 { words_of(words) } else { words }
+}
+
 // Commas are overlooked here, so that "1,024" is refused as a number and never taken for a name.
 pub fn is_number(cell: Str) -> Bool { cell.replace(",", "").to_float() is not none }
 

@@ -17,3 +17,8 @@ test "stray and doubled quotes are dropped, and move no cell" {
   expect cells_of(`"a,4,5`) == ["a", "4", "5"]
   expect cells_of(`"the ""big"", red one","",4`) == ["the big, red one", "", "4"]
 }
+
+test "quotes keep words together, unless they're around the whole line" {
+  expect quoted_words_of("\t\"walk 2\"  32 16\t") == ["walk 2", "32", "16"]
+  expect quoted_words_of(`"walk 32 16"`) == ["walk", "32", "16"]
+}

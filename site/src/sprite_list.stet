@@ -6,7 +6,7 @@
 //
 // Under a heading, a row's cells mean what their titles say.
 import json { Json }
-import ./cells { cells_of, is_number, is_whole_number, words_of }
+import ./cells { cells_of, is_number, is_whole_number, quoted_words_of, words_of }
 import ./heading { Column, Heading, heading_in, is_usual_order, usual_order }
 import ./rect { Side }
 import ./sprite { Padding, Sprite }
@@ -180,7 +180,7 @@ fn next_heading(line: Str, above: Heading) -> Heading? {
   next = try heading_in(line)
   cells = above.split(line)
   if above.finds_size_in(cells) or has_size_in_one_piece(cells, above) { return none }
-  if cells.size == 1 and around_numbers(words_of(cells)) is not none { return none }
+  if cells.size == 1 and around_numbers(quoted_words_of(line)) is not none { return none }
   if cells.any(cell => cell.lower_ascii() == "name") { return next }
 
   // With half of a size, it's a row that has to be reported.
@@ -219,7 +219,7 @@ fn read_under(above: Heading?, line: Str, line_number: Int, defaults: Defaults) 
   if cells.size > 1 { return [read_row(heading, cells, line_number, defaults)] }
 
   // In the usual order, a row of words may also end in options, as in "coin 8 8 pad 1 x4".
-  spaced = spaced_cells(heading, words_of(cells))
+  spaced = spaced_cells(heading, quoted_words_of(line))
   sprite = read_row(heading, spaced, line_number, defaults) catch bad {
     if not is_usual_order(heading.columns) or has_stray_number(heading, spaced) { fail bad }
     return read_line(line, line_number, defaults)
@@ -309,7 +309,7 @@ fn parts_of(line: Str) -> Parts? {
   end = cells.find_where(cell => size_among(cell) is not none).map(at => at + 1) else cells.size
   words = words_of(cells[..end]) + options_in(cells[end..])
   if around_cross(words) is some(found) { return found }
-  if cells.size == 1 { around_numbers(words) } else { none }
+  if cells.size == 1 { around_numbers(quoted_words_of(line)) } else { none }
 }
 
 // The whole of a row's first cell is its name. Its size has either one cell or two.
