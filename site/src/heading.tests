@@ -101,6 +101,10 @@ test "a row isn't taken for a heading, but a title may be a number" {
   expect outcome("name,2026,h,w / a,1,4,5") == "a 5x4"
 }
 
+test "a row whose note goes on to a second line isn't read without its later cells" {
+  expect outcome(`name,w,h,notes,pad / a,4,5,"see bug / #12",3 / b,6,7,,1`) == "b 6x7 pad 1; skip 2"
+}
+
 test "empty cells past the last title are harmless" {
   expect outcome(each("name,w,h / a,5,4,,", "name,w,h / a,5,4\t", "name\tw\th / a\t5\t4\t"))
     == "a 5x4"
