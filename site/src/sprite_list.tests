@@ -313,3 +313,13 @@ test "a row of words is read as the same row with commas, and options after it c
     expect copies == []
   }
 }
+
+test "a row with a line break in a cell is reported, whatever the order of its columns" (
+  row: Row,
+  seed: u32,
+) {
+  layout = Layout { seed, has_padding: true, has_rotation: true, has_notes: true }
+  cell = each("\"old\n#12\"", "\"\nwas 8x8\"", "\"the \"\"old\"\"\none\"")
+  list = table_of(row, layout, spoiled: ("{each("notes", "name")}", "{cell}"))
+  expect read_list(list, Defaults {}).problems.first()?.line == 2
+}
