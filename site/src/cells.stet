@@ -1,11 +1,19 @@
 // Splits a line of the list into cells and words. Unlike in strict CSV, quotes may be around any
-// of a line's words, and a stray quote is no mistake.
+// of a line's words, and a stray quote is dropped.
 
 // A tab at either end of a line may only be an indent, or a slip.
 pub fn is_tab_separated(line: Str) -> Bool { split_cells(line.trim(), '\t').size > 1 }
 
-pub fn cells_of(line: Str) -> List<Text> {
-  split_cells(line, if is_tab_separated(line) { '\t' } else { ',' })
+fn separator_in(line: Str) -> u8 {
+  if is_tab_separated(line) { '\t' } else { ',' }
+}
+
+pub fn cells_of(line: Str) -> List<Text> { split_cells(line, separator_in(line)) }
+
+// This is how a row ends when a spreadsheet has a line break in one of its cells.
+pub fn has_unclosed_cell(line: Str) -> Bool {
+  cells_as_written(line, separator_in(line))
+    .any(cell => { cell.starts_with("\"") and closing_quote(cell, 0) is none })
 }
 
 pub fn words_of(cells: [Text]) -> List<Text> {
@@ -26,10 +34,14 @@ pub fn is_number(cell: Str) -> Bool { cell.replace(",", "").to_float() is not no
 pub fn is_whole_number(cell: Str) -> Bool { cell.replace(",", "").to_int() is not none }
 
 pub fn split_cells(line: Str, separator: u8) -> List<Text> {
-  var cells = List<Text>(), start = 0, at = 0
+  cells_as_written(line, separator).map(cell => tidy(cell))
+}
+
+fn cells_as_written(line: Str, separator: u8) -> List<Str> {
+  var cells = List<Str>(), start = 0, at = 0
   while at < line.size {
     if line[at] == separator {
-      cells.push(tidy(line[start..at]))
+      cells.push(line[start..at].trim())
       start = at + 1
     } else if line[at] == '"' and (at == start or line[at - 1].is_space()) {
       at = closing_quote(line, at) else at
@@ -38,7 +50,7 @@ pub fn split_cells(line: Str, separator: u8) -> List<Text> {
     at += 1
   }
 
-  cells.push(tidy(line[start..]))
+  cells.push(line[start..].trim())
   cells
 }
 

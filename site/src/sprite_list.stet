@@ -6,7 +6,9 @@
 //
 // Under a heading, a row's cells mean what their titles say.
 import json { Json }
-import ./cells { cells_of, is_number, is_whole_number, quoted_words_of, words_of }
+import ./cells {
+  cells_of, has_unclosed_cell, is_number, is_whole_number, quoted_words_of, words_of,
+}
 import ./heading { Column, Heading, heading_in, is_usual_order, usual_order }
 import ./rect { Side }
 import ./sprite { Padding, Sprite }
@@ -137,6 +139,10 @@ fn entry_in(line: Str, line_number: Int, above: Heading?, defaults: Defaults) ->
 
   if line.is_blank() or is_comment(line, above) { return none }
   if next_heading(line, above else usual_order) is some(next) { return :heading(next) }
+  if has_unclosed_cell(line) {
+    return :unreadable("Close the quotes. A cell can't go on to a second line.")
+  }
+
   sprites = read_under(above, line, line_number, defaults) catch bad {
     return :unreadable(bad.message)
   }
