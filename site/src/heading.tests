@@ -96,6 +96,11 @@ test "a first column may have a # in it, and comments are still comments" {
   expect outcome("id,name,w,h / #props / # 1,b,4,5 / 2,a,5,4") == "a 5x4"
 }
 
+test "a row whose name begins with # isn't lost as a comment" {
+  expect outcome("name,w,h / #1 trophy,4,5 / b,6,7") == "b 6x7; skip 2"
+  expect outcome(`name,w,h / "#1 trophy",4,5 / # b,6,7`) == "#1 trophy 4x5"
+}
+
 test "a row isn't taken for a heading, but a title may be a number" {
   expect outcome("name,w,h,notes / w,5,4,h / h,maybe,4,w / w h 2 3") == "w 5x4; w h 2x3; skip 3"
   expect outcome("name,2026,h,w / a,1,4,5") == "a 5x4"
