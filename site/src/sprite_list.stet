@@ -137,6 +137,11 @@ fn entry_in(line: Str, line_number: Int, above: Heading?, defaults: Defaults) ->
     not heading.finds_size_in(heading.split(line))
   }
 
+  // Nor is it lost by passing for a comment, unless its # has a space after it.
+  claim if above is some(heading) and result is none and not line.is_blank() {
+    line.trim().starts_with("# ") or not heading.finds_size_in(heading.split(line))
+  }
+
   if line.is_blank() or is_comment(line, above) { return none }
   if next_heading(line, above else usual_order) is some(next) { return :heading(next) }
   if has_unclosed_cell(line) {
