@@ -92,7 +92,7 @@ test "a size in a name or a note doesn't stand in for one that's missing" {
 test "a first column may have a # in it, and comments are still comments" {
   expect outcome(each("#,name,h,w / 1,a,4,5", "color,name,h,w / #ff0000,a,4,5")) == "a 5x4"
   expect outcome("w,h,name / #N/A,4,a") == "skip 2"
-  expect outcome("name,w,h / #b,4,5 / #name,h,w / # name,h,w / a,5,4") == "a 5x4"
+  expect outcome("name,w,h / #b,4,5 / #name,h,w / # name,h,w / #c 4x5 / a,5,4") == "a 5x4; skip 2"
   expect outcome("id,name,w,h / #props / # 1,b,4,5 / 2,a,5,4") == "a 5x4"
 }
 

@@ -179,8 +179,10 @@ fn add_all(edit by_name: Map<Text, Sprite>, sprites: [Sprite]) {
 
 // A table may begin with a column that's titled "#", or that has colors such as "#ff0000".
 fn is_comment(line: Str, above: Heading?) -> Bool {
-  rest = line.trim().strip_prefix("#") else return false
-  if rest.starts_with(" ") { return true }
+  trimmed = line.trim()
+  if not trimmed.starts_with("#") { return false }
+  if trimmed.starts_with("# ") { return true }
+  if above is some(heading) and heading.finds_size_in(heading.split(line)) { return false }
   if heading_in(line) is not none { return cells_of(line)[0] != "#" }
   heading = above else return true
   heading.columns[0] == :name or heading.sides(heading.split(line)) is none
@@ -221,6 +223,12 @@ fn has_size_in_one_piece(cells: [Text], heading: Heading) -> Bool {
 
 fn read_under(above: Heading?, line: Str, line_number: Int, defaults: Defaults) -> List<Sprite> {
   heading = above else return read_line(line, line_number, defaults)
+
+  // There's no telling whether this is a name, or a row that was commented out.
+  if heading.columns[0] == :name and line.trim().starts_with("#") {
+    fail BadLine { message: "Put a space after the # of a comment, or quotes around a name." }
+  }
+
   cells = heading.split(line)
   if has_size_in_one_piece(cells, heading) { return read_line(line, line_number, defaults) }
   if heading.fault is not none {
