@@ -123,3 +123,19 @@ test messages {
   "name,w,h,pad\na,4,4,yes"     => ["“yes” isn't a whole number."]
   "w\th\n1,024\t"               => ["Give a width and a height."]
 }
+
+// A byte order mark begins a line wherever two of Excel's files were joined, and a table that's
+// copied from a web page has no-break spaces.
+test "an unseen space around a cell changes nothing" {
+  list = each(
+    "_rotate,w,h / yes,4,5",
+    "name,w,h,_pad_ / _b_,4,5,2",
+    "_b,_4_,5,_",
+    `_"b, c",4,5`,
+    "_# old 4x4",
+    "name,w,h / _#b,4,5",
+  )
+  unseen = each("\u{feff}", "\u{a0}")
+  expect outcome("a 1x1 / {list.replace("_", unseen)}")
+    == outcome("a 1x1 / {list.replace("_", "")}")
+}
