@@ -1,5 +1,6 @@
 // Splits a line of the list into cells and words. Unlike in strict CSV, quotes may be around any
 // of a line's words, and a stray quote is dropped.
+import unicode
 
 // A tab at either end of a line may only be an indent, or a slip.
 pub fn is_tab_separated(line: Str) -> Bool { split_cells(line.trim(), '\t').size > 1 }
@@ -41,16 +42,16 @@ fn cells_as_written(line: Str, separator: u8) -> List<Str> {
   var cells = List<Str>(), start = 0, at = 0
   while at < line.size {
     if line[at] == separator {
-      cells.push(line[start..at].trim())
+      cells.push(unicode.trim(line[start..at]))
       start = at + 1
-    } else if line[at] == '"' and (at == start or line[at - 1].is_space()) {
+    } else if line[at] == '"' and (line[start..at].is_blank() or line[at - 1].is_space()) {
       at = closing_quote(line, at) else at
     }
 
     at += 1
   }
 
-  cells.push(line[start..].trim())
+  cells.push(unicode.trim(line[start..]))
   cells
 }
 
@@ -71,5 +72,5 @@ fn closing_quote(line: Str, opening: Int) -> Int? {
 
 fn tidy(cell: Str) -> Text {
   plain = cell.replace("\"", "")
-  plain.trim()
+  unicode.trim(plain)
 }

@@ -6,6 +6,7 @@
 //
 // Under a heading, a row's cells mean what their titles say.
 import json { Json }
+import unicode
 import ./cells {
   cells_of, has_unclosed_cell, is_number, is_whole_number, quoted_words_of, words_of,
 }
@@ -115,7 +116,7 @@ spec fn is_refused(lines: [Str], index: Int, defaults: Defaults) -> Bool {
 
 fn entry_in(line: Str, line_number: Int, above: Heading?, defaults: Defaults) -> Entry? {
   claim match result {
-    none => line.is_blank() or line.trim().starts_with("#")
+    none => line.is_blank() or unicode.trim(line).starts_with("#")
     some(:heading(next)) => heading_in(line) == next
     some(:sprites(sprites)) =>
       not sprites.is_empty() and sprites.all_distinct(sprite => sprite.name)
@@ -139,7 +140,7 @@ fn entry_in(line: Str, line_number: Int, above: Heading?, defaults: Defaults) ->
 
   // Nor is it lost by passing for a comment, unless its # has a space after it.
   claim if above is some(heading) and result is none and not line.is_blank() {
-    line.trim().starts_with("# ") or not heading.finds_size_in(heading.split(line))
+    unicode.trim(line).starts_with("# ") or not heading.finds_size_in(heading.split(line))
   }
 
   if line.is_blank() or is_comment(line, above) { return none }
@@ -179,7 +180,7 @@ fn add_all(edit by_name: Map<Text, Sprite>, sprites: [Sprite]) {
 
 // A table may begin with a column that's titled "#", or that has colors such as "#ff0000".
 fn is_comment(line: Str, above: Heading?) -> Bool {
-  trimmed = line.trim()
+  trimmed = unicode.trim(line)
   if not trimmed.starts_with("#") { return false }
   if trimmed.starts_with("# ") { return true }
   if above is some(heading) and heading.finds_size_in(heading.split(line)) { return false }
@@ -225,7 +226,7 @@ fn read_under(above: Heading?, line: Str, line_number: Int, defaults: Defaults) 
   heading = above else return read_line(line, line_number, defaults)
 
   // There's no telling whether this is a name, or a row that was commented out.
-  if heading.columns[0] == :name and line.trim().starts_with("#") {
+  if heading.columns[0] == :name and unicode.trim(line).starts_with("#") {
     fail BadLine { message: "Put a space after the # of a comment, or quotes around a name." }
   }
 
