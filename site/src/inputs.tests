@@ -85,6 +85,15 @@ test "a run of typing is one undo, and so is opening an example" {
   expect draws(tab, ".pixels", [(0, 0, 2, 3)])
 }
 
+test "Undo brings back a list that was pasted over, even if it was itself pasted" {
+  tab = open_project(yard)
+  paste_list(tab, "mine 4x4")
+  tab.click("Previous phase")
+  paste_list(tab, "oops")
+  tab.click("Undo")
+  expect tab.value("Sprite list") == "mine 4x4"
+}
+
 test "a finished packing stays finished when Undo makes the list longer" {
   tab = open_project(yard)
   tab.type("Sprite list", "a 2x3")
