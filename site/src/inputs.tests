@@ -94,6 +94,30 @@ test "Undo brings back a list that was pasted over, even if it was itself pasted
   expect tab.value("Sprite list") == "mine 4x4"
 }
 
+test "a run of typing ends when the person does anything else" {
+  set_time_limit(120s)
+  tab = open_project(yard)
+  tab.type("Sprite list", "mine 4x4")
+  match each("rewind", "export", "order", "paste") {
+    "rewind" => tab.click("Rewind to the start")
+    "export" => {
+      tab.click("Export")
+      tab.press("escape")
+    }
+    "order" => {
+      tab.click("Order")
+      tab.click("Sprites")
+    }
+    else => paste_list(tab, "other 5x5")
+  }
+
+  tab.type("Sprite list", "oops")
+  tab.click("Undo")
+  expect tab.value("Sprite list") == "mine 4x4"
+  tab.click("Undo")
+  expect tab.value("Sprite list") == yard.list and tab.is_disabled("Undo")
+}
+
 test "a finished packing stays finished when Undo makes the list longer" {
   tab = open_project(yard)
   tab.type("Sprite list", "a 2x3")
