@@ -108,7 +108,7 @@ The rest is **only tested**:
 - A line that's all numbers, such as `64,32,2`, is refused as ambiguous. Write `64x32 pad 2`.
 - Exports count sheets from 1. A rotated sprite is turned 90° clockwise, and has its width and height swapped. The CSV is for programs, so names aren't escaped against a spreadsheet's formulas.
 - A list has at most 1,000 sprites, and a side at most 16,384 pixels. The longest lists take a second or two to open, and a search through one can take a very long time, so it has a Stop button.
-- The project is saved in the browser. Undo's history isn't, and it's cleared when another tab makes a change.
+- The project is saved in the browser. Undo's history isn't, and it's cleared when another tab makes a change. Typing in the list is undone back to the last paste, or to when you last came to the field.
 - Sprites' colors and pictures are made up from their names. The page reads no pixels, and exports no image.
 
 ## The code

@@ -32,7 +32,7 @@ pub view ListEditor() {
   }
 
   <uploads.DropZone class="list-editor" on.files={adding_files.add(value)}>
-    <div class="field">
+    <div class="field" on.focusin={workbench.break_typing()} on.paste={workbench.break_typing()}>
       <CodeField
         aria-label="Sprite list"
         placeholder="Paste one sprite on each line"

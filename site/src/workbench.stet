@@ -26,6 +26,8 @@ pub fn save(next: Project, is_typing: Bool = false) {
   @saved.set(next)
 }
 
+pub fn break_typing() { @was_typing = false }
+
 pub fn undo() {
   var restored = copy @project
   @history.undo(edit restored)
