@@ -25,6 +25,16 @@ test "dropped PNGs and lists are added as one change, and a damaged file is name
   expect tab.value("Sprite list") == "old 5x5"
 }
 
+test "a PNG is exported under its own name" {
+  tab = open_project(Project {})
+  tab.add_file("key_c#.png", "image/png", png(8, 9))
+  tab.drop_files(css(".list-editor"), ["key_c#.png"])
+  tab.click("Export")
+  tab.click("Coordinates")
+  tab.click("Download coordinates.csv")
+  expect tab.downloads()[0].text().lines()[1..] == ["key_c#,1,0,0,8,9,false,0"]
+}
+
 test "a list that's cleared can be brought back" {
   tab = open_project(Project { list: "old 5x5" })
   tab.click("Clear")
