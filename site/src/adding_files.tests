@@ -1,16 +1,9 @@
 import test_tabs { css }
+import ./helpers { png }
 import ./page_helpers { draws, headline, open_project, paste_list }
 import ./project { Project }
 
 with test_tabs
-
-fn png(width: u32, height: u32) -> List<u8> {
-  var bytes: List<u8> = [0x89, 0x50, 0x4e, 0x47, 0x0d, 0x0a, 0x1a, 0x0a, 0, 0, 0, 13]
-  bytes.extend("IHDR")
-  bytes.put_be32(width)
-  bytes.put_be32(height)
-  bytes
-}
 
 test "dropped PNGs and lists are added as one change, and a damaged file is named" {
   tab = open_project(Project { list: "old 5x5" })

@@ -35,3 +35,12 @@ pub table RotationCell | text: Str | meaning: Bool? {
   rotate               | "rotate"  | true
   fixed                | "fixed"   | false
 }
+
+// This is as much of a PNG file as has its size.
+pub fn png(width: u32, height: u32) -> List<u8> {
+  var bytes: List<u8> = [0x89, 0x50, 0x4e, 0x47, 0x0d, 0x0a, 0x1a, 0x0a, 0, 0, 0, 13]
+  bytes.extend("IHDR")
+  bytes.put_be32(width)
+  bytes.put_be32(height)
+  bytes
+}

@@ -1,0 +1,27 @@
+import ./helpers { png }
+import ./rect { Side }
+import ./sprite { Sprite }
+import ./sprite_list { Defaults, read_list }
+
+// Each of these has a meaning in a list.
+table Piece | text: Str {
+  hash      | "#"
+  comment   | "# old"
+  comma     | ","
+  size      | "16x16"
+  digit     | "7"
+  titles    | "w h"
+  option    | "x4"
+}
+
+test "a PNG's line reads back as its name and its size, under any heading" (
+  first: Piece,
+  rest: [Piece],
+  width: Side,
+  height: Side,
+) {
+  name = first.text + rest.map(piece => piece.text).join("")
+  line = png_line("{name}.png", png(u32(width), u32(height))) else panic("it's a PNG")
+  heading = each("", "name,h,w", "w\th", "id,pad,w,h,name")
+  expect read_list("{heading}\n{line}", Defaults {}).sprites == [Sprite { name, width, height }]
+}
