@@ -106,6 +106,7 @@ The rest is **only tested**:
 - Using another spot drops the later pins, and dragging a sprite drops those from the first step that changes. Choosing another order or rule drops them all. After any other change, a pin is followed if its spot is still on offer, and is otherwise reported.
 - A sprite that's too large, a line that can't be read and a repeated name are left out. The page and the JSON say so, but the CSV files have no place to.
 - A line that's all numbers, such as `64,32,2`, is refused as ambiguous. Write `64x32 pad 2`.
+- A PNG's sprite has the file's name, without its extension or any quotes, and with `_` for a tab or a line break.
 - Exports count sheets from 1. A rotated sprite is turned 90° clockwise, and has its width and height swapped. The CSV is for programs, so names aren't escaped against a spreadsheet's formulas.
 - A list has at most 1,000 sprites, and a side at most 16,384 pixels. The longest lists take a second or two to open, and a search through one can take a very long time, so it has a Stop button.
 - The project is saved in the browser. Undo's history isn't, and it's cleared when another tab makes a change. Typing in the list is undone back to the last paste, or to when you last came to the field.

@@ -11,7 +11,8 @@ test "dropped PNGs and lists are added as one change, and a damaged file is name
   tab.add_file("more.csv", "text/csv", "name,width,height\ndoor,8,9\n".bytes)
   tab.add_file("cut.png", "image/png", png(1, 1)[..20])
   tab.drop_files(css(".list-editor"), ["#1, icon 16x16.png", "cut.png", "more.csv"])
-  expect tab.value("Sprite list") == "old 5x5\n_1_ icon 16x16, 300x20\nname,width,height\ndoor,8,9"
+  expect tab.value("Sprite list")
+    == "old 5x5\n\"#1, icon 16x16\", 300x20\nname,width,height\ndoor,8,9"
   expect headline(tab) == "One sheet holds 3 sprites"
   expect tab.is_visible("Only PNGs and text lists can be added, and not cut.png.")
   tab.click("Undo")

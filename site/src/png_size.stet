@@ -10,12 +10,12 @@ pub fn png_line(file_name: Str, header: [u8]) -> Text? {
   if not header[12..].starts_with("IHDR") { return none }
 
   // As a row of cells, the line reads back even if the name has numbers or a size in it.
-  "{sprite_name(file_name)}, {try header.be32(16)}x{try header.be32(20)}"
+  "{name_cell(file_name)}, {try header.be32(16)}x{try header.be32(20)}"
 }
 
-// Drops the extension, and replaces whatever has a meaning in a list.
-fn sprite_name(file_name: Str) -> Text {
-  var name: Text = file_name.cut_last('.').0
-  for special in [",", "\t", "\n", "#"] { name = name.replace(special, "_") }
-  name
+// Drops the extension. A name in a list can't have a quote, a tab or a line break.
+fn name_cell(file_name: Str) -> Text {
+  var name = file_name.cut_last('.').0.replace("\"", "")
+  for special in ["\t", "\n", "\r"] { name = name.replace(special, "_") }
+  if name.has(',') or name.has('#') { "\"{name}\"" } else { name }
 }

@@ -25,3 +25,5 @@ test "a PNG's line reads back as its name and its size, under any heading" (
   heading = each("", "name,h,w", "w\th", "id,pad,w,h,name")
   expect read_list("{heading}\n{line}", Defaults {}).sprites == [Sprite { name, width, height }]
 }
+
+expect png_line("\"a\tb\r\n.png", png(4, 5)) == "a_b__, 4x5"
