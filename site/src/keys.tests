@@ -45,3 +45,18 @@ test "the keys undo and redo" {
   tab.press("ctrl+shift+z")
   expect headline(tab) == "One sheet holds 4 sprites"
 }
+
+test "someone with only a keyboard is told what Padding means" {
+  tab = open_project(trap)
+  tab.press_in("Sheet height", "tab")
+  wait(1s)
+  expect tab.is_visible("Pixels on each side of a sprite, unless its line has its own pad")
+}
+
+test "the list keeps Tab for itself, so the page says how to get past it" {
+  tab = open_project(trap)
+  expect tab.has_text(css(".list-editor"), "To leave the list, press Esc and then Tab.")
+  tab.press_in("Sprite list", "escape")
+  tab.press("tab")
+  expect tab.is_focused("Add PNGs or a list") and tab.value("Sprite list") == trap.list
+}
