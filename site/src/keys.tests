@@ -60,3 +60,11 @@ test "the list keeps Tab for itself, so the page says how to get past it" {
   tab.press("tab")
   expect tab.is_focused("Add PNGs or a list") and tab.value("Sprite list") == trap.list
 }
+
+// A sprite's tip is left out, since the timeline leads to the same facts.
+test "every other tip is on something that takes the focus" {
+  tab = open_project(trap)
+  tab.type("Step", "2")
+  expect tab.count(css("button[data-tip]")) > 0
+  expect tab.count(css("[data-tip]:not(button):not(input):not(.sprite)")) == 0
+}
