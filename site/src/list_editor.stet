@@ -54,6 +54,7 @@ pub view ListEditor() {
       " for copies. Rows such as "
       <code>"hero,64,96,2,yes"</code>
       " work too, and a heading can put their columns in any order."
+      " To leave the list, press Esc and then Tab."
     </p>
     <div class="buttons">
       <uploads.FileButton

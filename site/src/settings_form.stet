@@ -26,9 +26,10 @@ pub view SettingsForm() {
         on.change={repack(Project { ..@project, sheet_height: value })}
       />
     </label>
-    <label data-tip="Pixels on each side of a sprite, unless its line has its own pad">
+    <label>
       "Padding"
       <input
+        data-tip="Pixels on each side of a sprite, unless its line has its own pad"
         inputmode="numeric"
         value={@project.defaults.padding}
         on.change={set_defaults(Defaults { ..@project.defaults, padding: value })}
