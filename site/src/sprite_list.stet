@@ -101,8 +101,9 @@ spec fn sprites_before(lines: [Str], index: Int, defaults: Defaults) -> [Sprite]
   }
 }
 
+// The owner's limit is written out, so that a slip in max_sprites can't change the claims too.
 spec fn is_allowed(sprites: [Sprite]) -> Bool {
-  sprites.size <= max_sprites and sprites.all_distinct(sprite => sprite.name)
+  sprites.size <= 1000 and sprites.all_distinct(sprite => sprite.name)
 }
 
 spec fn is_refused(lines: [Str], index: Int, defaults: Defaults) -> Bool {

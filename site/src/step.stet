@@ -69,6 +69,12 @@ pub fn Step.is_taken(self, spot: Spot) -> Bool { Pin.at(spot) == Pin.at(@chosen)
 
 // The plan in which this step takes the spot. If it already does, the later pins can stay.
 pub fn Step.plan_with(self, plan: Plan, spot: Spot) -> Plan {
+  claim if Pin.at(spot) == Pin.at(@chosen) {
+    identical(result, plan)
+  } else {
+    identical(result, plan.with_pin(@index, spot))
+  }
+
   if @is_taken(spot) { plan } else { plan.with_pin(@index, spot) }
 }
 
