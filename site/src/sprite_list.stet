@@ -327,10 +327,18 @@ fn parts_of(line: Str) -> Parts? {
   if in_cells(cells) is some(found) { return found }
 
   // A size with an "x" in it is preferred to two bare numbers, which may be part of a name.
-  end = cells.find_where(cell => size_among(cell) is not none).map(at => at + 1) else cells.size
-  words = words_of(cells[..end]) + options_in(cells[end..])
-  if around_cross(words) is some(found) { return found }
+  if around_cross(words_of_row(cells)) is some(found) { return found }
   if cells.size == 1 { around_numbers(quoted_words_of(line)) } else { none }
+}
+
+// As words alone, "sword 80x20,,0" would lose the empty cell that makes its 0 a permission.
+fn words_of_row(cells: [Text]) -> List<Text> {
+  if cells.find_where(cell => size_among(cell) is not none) is some(at)
+      and cells.get(at + 1) == "" {
+    return words_of(cells[..at + 1]) + options_in(cells[at + 1..])
+  }
+
+  words_of(cells)
 }
 
 // The whole of a row's first cell is its name. Its size has either one cell or two.

@@ -160,6 +160,11 @@ test "an empty cell after a size is the default padding, and only a permission m
   expect problem_with("{row}{separator}{stray}").starts_with("“{stray}” is past")
 }
 
+test "a 1 among the options after hero 8x9 is a padding, and permits nothing" {
+  sprite = sprites_in(each("hero 8x9, x2, 1", "hero 8x9, pad, 1", "hero 8x9, fixed, 1"))[0]
+  expect sprite.padding == 1 and not sprite.may_rotate
+}
+
 test "a width of 1,024 is refused, and isn't split in two" {
   expect problem_with(each("sky\t1,024\t512", "sky,\"1,024\",512"))
     == "Leave the comma out of “1,024”."
