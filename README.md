@@ -9,6 +9,16 @@ It's written in Stet, and runs in the browser with no server. Stet's pages are e
     stet test           # needs Node 22.15 or later, and Chromium
     stet release        # writes the site to site/dist
 
+## Open questions
+
+Each of these can give a wrong export with no warning, or lose work, and needs the owner's choice.
+
+1. **Should a line that has two readings be refused?** `sword 80x20,2,1` is a 2×1 sprite, and `walk 2 32 16` is 2×32 with a padding of 16. Spoiled rows such as `icon 16x16,32` and `hero,128x128,64,` get a side as their padding. Refusing them would also refuse good lines of the same shape.
+2. **Should a `#` need a space after it to begin a comment?** With no heading, `#1 trophy,4,5` is left out, and under any heading so is `#1 trophy 4x5`. A heading such as `#id,h,w` is passed over, which swaps its rows' sides.
+3. **Should names be exported exactly, or safely?** `5" disk` loses its quote, and `=1+1` is a formula to a spreadsheet that opens the CSV.
+4. **Should an example ask before it replaces a project?** Only Undo brings the project back, and a reload clears that. A saved project that's damaged also gives way to an example, with no notice.
+5. **Should a sprite need a name?** One that has none is named for its line, so adding a line above it renames it, and can pass its pin to another sprite.
+
 ## Using it
 
 1. **Paste your sprites,** or drop PNGs on the list to read their sizes.
@@ -93,7 +103,7 @@ These are **checked at run time**, wherever the compiler can't show them: that e
 
 The rest is **only tested**:
 
-- The rest of reading the list, dropped files and PNGs: splitting a line into cells, what each title means, telling rows from other lines, reading those others, and that a good line is accepted. Generated tables check that a spoiled row is reported, and that the order of the columns changes no sprite.
+- The rest of reading the list, dropped files and PNGs: splitting a line into cells, what each title means, telling rows from other lines, reading those others, how many copies a line gives, and that a good line is accepted. So no proof ties the size, padding or permission of `hero 64x96 fixed`, or of a row of words, to what was written. Generated rows of words are compared with the same rows with commas. Generated tables check that a spoiled row is reported, and that the order of the columns changes no sprite.
 - The whole way from text to files. Generated lists that mix words, rows, headings, comments, mistakes and odd names are exported, read back and compared with what was written. That also holds the JSON to its field names.
 - The scores, the order of a step's spots, the free rectangles that a step shows, and the nearest miss. Generated plans with pins are compared with a slow model that paints pixels, which checks the culprit and the search too.
 - What each order sorts by, which of several moves the search picks, and which pins an edit or a drag drops.
@@ -103,7 +113,7 @@ The rest is **only tested**:
 
 - Padding isn't shared. Two sprites with a padding of 2 are at least 4 pixels apart, and 2 from an edge. It counts as waste.
 - A spot on an earlier sheet beats any score on a later one. A sprite always goes in a free rectangle's top left corner, even by hand.
-- Using another spot drops the later pins, and dragging a sprite drops those from the first step that changes. Choosing another order or rule drops them all. After any other change, a pin is followed if its spot is still on offer, and is otherwise reported.
+- Using another spot or unpinning one drops the later pins, and dragging a sprite drops those from the first step that changes. Choosing another order or rule drops them all. After any other change, a pin is followed if its spot is still on offer, and is otherwise reported.
 - A sprite that's too large, a line that can't be read and a repeated name are left out. The page and the JSON say so, but the CSV files have no place to.
 - A line that's all numbers, such as `64,32,2`, is refused as ambiguous. Write `64x32 pad 2`.
 - A PNG's sprite has the file's name, without its extension or any quotes, and with `_` for a tab or a line break.

@@ -14,7 +14,7 @@ pub fn cells_of(line: Str) -> List<Text> { split_cells(line, separator_in(line))
 // This is how a row ends when a spreadsheet has a line break in one of its cells.
 pub fn has_unclosed_cell(line: Str) -> Bool {
   cells_as_written(line, separator_in(line))
-    .any(cell => { cell.starts_with("\"") and closing_quote(cell, 0) is none })
+    .any(cell => cell.starts_with("\"") and closing_quote(cell, 0) is none)
 }
 
 pub fn words_of(cells: [Text]) -> List<Text> {
@@ -22,8 +22,7 @@ pub fn words_of(cells: [Text]) -> List<Text> {
   spaced.words().list().map(word => "{word}")
 }
 
-// The words of a line that has one cell. Quotes keep words together, unless they're around them
-// all.
+// This is for a line of one cell. Quotes keep words together, unless they're around them all.
 pub fn quoted_words_of(line: Str) -> List<Text> {
   words = split_cells(line, ' ').filter(word => not word.is_empty())
   if words.size == 1 { words_of(words) } else { words }
