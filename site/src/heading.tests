@@ -139,3 +139,9 @@ test "an unseen space around a cell changes nothing" {
   expect outcome("a 1x1 / {list.replace("_", unseen)}")
     == outcome("a 1x1 / {list.replace("_", "")}")
 }
+
+test "with no heading, three bare numbers in a row get a line of words refused" {
+  expect outcome("walk 2 32 16 / coin 8 8 1 / gem 8 8 / run 2 32x16 / key 8 8 pad 1")
+    == "gem 8x8; run 2 32x16; key 8x8 pad 1; skip 1; skip 2"
+  expect outcome("name width height padding / coin 8 8 1") == "coin 8x8 pad 1"
+}
