@@ -211,6 +211,24 @@ test "numbers in a quoted name never move the words after it" (
   expect sprites_in(list) == [Sprite { name, width, height }]
 }
 
+test "a line of words gives the sprite that was meant, or is refused if its name ends in a number" (
+  pieces: [Few],
+  width: Side,
+  height: Side,
+) {
+  name = "walk" + pieces.map(piece => " {piece}").join("")
+  options = each("", " fixed", " pad 0", " fixed 0")
+  meant = Sprite { name, width, height }
+  expect sprites_in("{name} {width}{each("x", " × ")}{height}{options}") == [meant]
+
+  spaced = "{name} {width} {height}{options}"
+  if pieces.is_empty() {
+    expect sprites_in(spaced) == [meant]
+  } else {
+    expect problem_with(spaced).contains("Write the size with an x")
+  }
+}
+
 // Each of these names and notes could be mistaken for another part of a list.
 table Label  | text: Str {
   plain      | "old door"
