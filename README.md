@@ -58,7 +58,8 @@ These rules are about **cells**.
 - Two cells of numbers just after a name are its size, even if the name has one too. So `sword 80x20,2,1` is a 2×1 sprite, just as `icon 16x16,32,16` is a 32×16 one. Write `sword,80x20,2,1`.
 - A comma inside quotes, or inside a tab-separated cell, is part of that cell. A number with such a comma is refused.
 - **Any other comma separates cells.** So with no heading, `sky,1,024,512` is a 1×24 sprite with a padding of 512, and the page can't tell that you meant otherwise. Write `1024`.
-- In a line that has only spaces, quotes keep a name together. `"walk 2" 32 16` is 32×16, but with no heading `walk 2 32 16` is 2×32 with a padding of 16.
+- With no heading, a line of words is refused if it has three bare numbers in a row and no size in one piece, as `walk 2 32 16` and `coin 8 8 1` have. Write `walk 2 32x16` or `coin 8x8 pad 1`.
+- In a line that has only spaces, quotes keep a name together, so `"walk 2" 32 16` is 32×16.
 - Quotes are dropped from names, and so are spaces of any kind and byte order marks at a cell's ends.
 - A cell can't go on to a second line, so a row is refused if a cell opens a quote and doesn't close it. The rest of that cell is read as any other line is.
 - In a size or a number of copies, `×` means `x`. In a name it stays as it is.

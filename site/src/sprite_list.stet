@@ -224,7 +224,10 @@ fn has_size_in_one_piece(cells: [Text], heading: Heading) -> Bool {
 }
 
 fn read_under(above: Heading?, line: Str, line_number: Int, defaults: Defaults) -> List<Sprite> {
-  heading = above else return read_line(line, line_number, defaults)
+  heading = above else {
+    refuse_two_readings(line.trim())
+    return read_line(line, line_number, defaults)
+  }
 
   // There's no telling whether this is a name, or a row that was commented out.
   if heading.columns[0] == :name and unicode.trim(line).starts_with("#") {
@@ -247,6 +250,25 @@ fn read_under(above: Heading?, line: Str, line_number: Int, defaults: Defaults) 
   }
 
   [sprite]
+}
+
+// With no heading, nothing says which numbers are the size in "walk 2 32 16".
+fn refuse_two_readings(line: Str) {
+  cells = cells_of(line)
+  if cells is [only] and size_among(only) is none and has_three_numbers(quoted_words_of(line)) {
+    fail BadLine {
+      message: "Three numbers in a row have two readings. Write the size with an x, as in walk 2 32x16 or coin 8x8 pad 1.",
+    }
+  }
+}
+
+// The first word is left out, since it can only be a name.
+fn has_three_numbers(words: [Text]) -> Bool {
+  for at in 1..words.size - 2 {
+    if words[at..at + 3].all(word => word.to_int() is not none) { return true }
+  }
+
+  false
 }
 
 // Among options any bare number is a padding, but under a heading it needs a column for that.

@@ -18,7 +18,8 @@ test "a sprite can be written in words, or pasted from a spreadsheet" {
   line = each(
     "old door 48x80 pad 2 rotate",
     "  old door 48 × 80 ROTATE pad 2\r\n",
-    "old door 48 80 2 yes",
+    "old door 48 80 yes 2",
+    "name width height padding rotate\nold door 48 80 2 yes",
     "old door 48X80, pad 2, rotate",
     "old door, 48x80, rotate, pad 2",
     "old door,48,80,rotate,2",
