@@ -145,3 +145,9 @@ test "with no heading, three bare numbers in a row get a line of words refused" 
     == "gem 8x8; run 2 32x16; key 8x8 pad 1; skip 1; skip 2"
   expect outcome("name width height padding / coin 8 8 1") == "coin 8x8 pad 1"
 }
+
+test "with no heading, a 1 that could be a height or a permission gets its row refused" {
+  expect outcome("sword 80x20,2,1 / icon 16x16,32,16 / axe,80x20,2,1")
+    == "icon 16x16 32x16; axe 80x20 pad 2 rotate; skip 1"
+  expect outcome(each("name,w,h / icon 16x16,32,1", " / icon 16x16,32x1")) == "icon 16x16 32x1"
+}
