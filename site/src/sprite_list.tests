@@ -161,6 +161,31 @@ test "an empty cell after a size is the default padding, and only a permission m
   expect problem_with("{row}{separator}{stray}").starts_with("“{stray}” is past")
 }
 
+test "the padding and the permission after a size are never taken for another size" (
+  width: Side,
+  height: Side,
+  padding: Padding,
+  rotation: RotationCell,
+) {
+  name = each("old door ", "")
+  size = "{width}{each("x", " × ")}{height}"
+  row = ["{name}{size}", "{padding}", "{rotation.text}"].join(each(",", ", ", "\t"))
+  line = each("R", "\tR\t").replace("R", row)
+  match rotation {
+    :one => expect problem_with(line).contains("Give the size its own cell")
+    :zero => expect problem_with(line) == "A side must be from 1 to 16,384 pixels."
+    else => expect sprites_in(line) == [
+      Sprite {
+        name: if name.is_empty() { "sprite_1" } else { "old door" },
+        width,
+        height,
+        padding,
+        may_rotate: rotation.meaning else false,
+      },
+    ]
+  }
+}
+
 test "a 1 among the options after hero 8x9 is a padding, and permits nothing" {
   sprite = sprites_in(each("hero 8x9, x2, 1", "hero 8x9, pad, 1", "hero 8x9, fixed, 1"))[0]
   expect sprite.padding == 1 and not sprite.may_rotate
