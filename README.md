@@ -55,7 +55,7 @@ A **heading** is a row of titles that include a width and a height, in any order
 These rules are about **cells**.
 
 - With no heading, the two cells after the size are the padding and the permission to rotate, in `sword 80x20,,0` and `sword,80x20,,0` as in `sword,80,20,,0`. If the padding's cell is empty, a number past the permission's gets the row refused. After `sword 80x20` and a cell that isn't empty, any bare number is a padding.
-- Two cells of numbers just after a name are its size, even if the name has one too. So `sword 80x20,2,1` is a 2×1 sprite, just as `icon 16x16,32,16` is a 32×16 one. Write `sword,80x20,2,1`.
+- Two cells of numbers just after a name are its size, even if the name has one too, so `icon 16x16,32,16` is 32×16. But with no heading, such a row is refused if its third cell is 1, which could be a permission, as in `sword 80x20,2,1`. Write `sword,80x20,2,1`, or `icon 16x16,32x1`.
 - A comma inside quotes, or inside a tab-separated cell, is part of that cell. A number with such a comma is refused.
 - **Any other comma separates cells.** So with no heading, `sky,1,024,512` is a 1×24 sprite with a padding of 512, and the page can't tell that you meant otherwise. Write `1024`.
 - With no heading, a line of words is refused if it has three bare numbers in a row and no size in one piece, as `walk 2 32 16` and `coin 8 8 1` have. Write `walk 2 32x16` or `coin 8x8 pad 1`.

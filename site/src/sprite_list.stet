@@ -252,12 +252,19 @@ fn read_under(above: Heading?, line: Str, line_number: Int, defaults: Defaults) 
   [sprite]
 }
 
-// With no heading, nothing says which numbers are the size in "walk 2 32 16".
+// With no heading, nothing says which numbers are the size in "walk 2 32 16" or "sword 80x20,2,1".
 fn refuse_two_readings(line: Str) {
   cells = cells_of(line)
   if cells is [only] and size_among(only) is none and has_three_numbers(quoted_words_of(line)) {
     fail BadLine {
       message: "Three numbers in a row have two readings. Write the size with an x, as in walk 2 32x16 or coin 8x8 pad 1.",
+    }
+  }
+
+  [first, second, third, ..] = cells else return
+  if size_among(first) is not none and is_number(second) and third.to_int() == 1 {
+    fail BadLine {
+      message: "The 1 could be a height or a rotation. Give the size its own cell, as in sword,80x20,2,1 or icon 16x16,32x1.",
     }
   }
 }
