@@ -151,3 +151,12 @@ test "with no heading, a 1 that could be a height or a permission gets its row r
     == "icon 16x16 32x16; axe 80x20 pad 2 rotate; skip 1"
   expect outcome(each("name,w,h / icon 16x16,32,1", " / icon 16x16,32x1")) == "icon 16x16 32x1"
 }
+
+test "a spoiled row isn't read as a line with its size in one piece" {
+  expect outcome(
+    "name,w,h / icon 16x16,32 / hero,128x128,64, / sword,80x20,,0 / w,h,name / 1001, 8x9"
+  ) == "sword 80x20; 1001 8x9; skip 2; skip 3"
+  expect read_list("name,w,h\nsword,80x20,,0", Defaults { may_rotate: true }).sprites
+      .map(sprite => sprite.may_rotate)
+    == [false]
+}
