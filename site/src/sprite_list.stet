@@ -134,6 +134,16 @@ fn entry_in(line: Str, line_number: Int, above: Heading?, defaults: Defaults) ->
         })
   }
 
+  // Nor does that, if it has a number under the width or the height, and isn't as a PNG's line is.
+  claim if above is some(heading) and result is some(:sprites(sprites)) {
+    cells = heading.split(line)
+    if (has_number_under(:width, heading, cells) or has_number_under(:height, heading, cells))
+        and cells.size > 1
+        and not (cells is [_, size] and size_in(size) is not none) {
+      heading.fault is none and sprites is [only] and obeys_row(only, heading, cells, defaults)
+    }
+  }
+
   // A row that has numbers under the width and the height is never lost by passing for a heading.
   claim if above is some(heading) and result is some(:heading(_)) {
     not heading.finds_size_in(heading.split(line))
@@ -293,6 +303,10 @@ fn spaced_cells(heading: Heading, words: [Text]) -> List<Text> {
   if heading.columns[0] != :name { return words }
   at = words.find_where(word => is_number(word)) else return words
   if at == 0 { words } else { [words[..at].join(" ")] + words[at..] }
+}
+
+spec fn has_number_under(column: Column, heading: Heading, cells: [Text]) -> Bool {
+  heading.columns.find(column) is some(at) and at < cells.size and is_number(cells[at])
 }
 
 // Whether the sprite is as one of its row's cells says.

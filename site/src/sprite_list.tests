@@ -343,6 +343,15 @@ test "a cell that doesn't suit its column gets its row refused, in any order" (
   expect reading.sprites == [] and reading.problems.map(problem => problem.line) == [2]
 }
 
+test "a row with just one side is refused, whatever in it looks like a size" (
+  row: Row,
+  layout: Layout,
+) {
+  spoiled = ("{each("width", "height")}", "{each("", "128x128", "128x128 pad 2")}")
+  reading = read_list(table_of(row, layout, spoiled: spoiled), Defaults {})
+  expect reading.sprites == [] and reading.problems.map(problem => problem.line) == [2]
+}
+
 test "a row of words is read as the same row with commas, and options after it change no number" (
   numbers: [Few; 5],
   defaults: Defaults,
