@@ -48,8 +48,8 @@ A **heading** is a row of titles that include a width and a height, in any order
 - A row is refused if a cell doesn't suit its column, or lies past the heading's last column.
 - In a row that has only spaces, each word is a cell, except that a name in the first column runs up to the next number. If the titles are in the usual order, it may end in options such as `pad 1 x4`, but a bare number needs a column.
 - A heading can't be followed if it names one of the five columns twice, or is separated by spaces alone and departs from `name width height padding rotate`. It's refused, and so is each row that it would govern.
-- A line that has its size in one piece, such as `hero 64x96` or a dropped PNG's line, means the same under any heading. The size has to be in the line's first two cells.
-- A name or a note can look like a size too. It's taken as a name or a note if the row has numbers under the width and the height, as `icon 16x16,32,16` has, or plainly lacks one of them, as `icon 16x16,32,` does. A spoiled row that can't be told from a line with its size in one piece, such as `icon 16x16,32` or `hero,128x128,64,`, is read as that line.
+- A row with commas or tabs that has a number under the width or the height follows its heading or is refused, even if it also has a size in one piece. So under `name,w,h`, `icon 16x16,32,16` is 32×16, and `icon 16x16,32` and `hero,128x128,64,` are refused. The one exception is a line of just two cells, a name and such a size, as a dropped PNG's `1001, 8x9` is.
+- Any other line that has its size in one piece, such as `hero 64x96` or `sword,80x20,,0`, means the same under any heading. The size has to be in the line's first two cells, and one in a name doesn't stand in for an empty width and height, as in `icon 16x16,,,8`.
 - A line that begins with `#` and a space is always a comment. With no space it's one too, unless the `#` is a heading's first title, or the line is a row whose first column isn't the names. If the first column is the names, a row such as `#1 trophy,4,5` could be either, and is refused. Put quotes around a name that begins with `#`.
 
 These rules are about **cells**.
@@ -93,7 +93,7 @@ These are **proved** for every list of sprites, sheet size, order, scoring rule 
 |-|-|
 | Each line gives all of its sprites, and at least one, or is reported once by its number, or is blank, begins with `#` or is a heading. A row that has numbers under its heading's width and height never passes for a heading, or for a comment unless its `#` has a space after it. Which other `#` lines are comments, and which titles make a heading, is only tested. | sprite_list.stet |
 | A list gives no name twice, and at most 1,000 sprites. A line whose sprites can be read is refused only to keep to that. The two rules about moves rely on the names being distinct. | sprite_list.stet, project.stet |
-| Under a heading, a line of several cells gives one sprite with the name, size, padding and permission in them, or none, unless it's taken to have its size in one piece. An empty or missing padding or permission is the default. | sprite_list.stet, heading.stet |
+| Under a heading, a line of several cells gives one sprite with the name, size, padding and permission in them, or none, unless it's taken to have its size in one piece. That excuses no line with a number under the width or the height, except one of just a name and a size. An empty or missing padding or permission is the default. | sprite_list.stet, heading.stet |
 | A frame has its sprite's name, size and padding, and the sheet, position and rotation that were packed. Frames keep their padding from each other and from the edges. | exporting.stet, project.stet |
 | For each sheet and in all, the areas of sprites and padding follow from the listed sizes, the empty area is the number of pixels in no box, and the waste is the padding plus the empty area. | waste.stet, coverage.stet |
 | The JSON and the two CSV files read back as just those frames and figures. The JSON also has the sheet's size, and the names and lines that it's told were left out. | exporting.stet |

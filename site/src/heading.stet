@@ -89,6 +89,7 @@ pub fn Heading.finds_size_in(self, cells: [Text]) -> Bool {
   @sides(cells) is some(sides) and sides.all(side => is_number(side))
 }
 
+// The row may stop short of the other side.
 pub fn Heading.finds_side_in(self, cells: [Text]) -> Bool {
-  @sides(cells) is some(sides) and sides.any(side => is_number(side))
+  is_number(@cell(cells, :width) else "") or is_number(@cell(cells, :height) else "")
 }

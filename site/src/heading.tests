@@ -53,24 +53,46 @@ test "a row of words can't have a number that its heading has no column for" {
   expect outcome("name w h pad rotate / hero 64 90 no 1") == "skip 2"
 }
 
-test "a size in one piece means the same under any heading" {
+test "a size in one piece means the same under any heading, if no other cell could be a side" {
   line = each(
     "hero 64x96",
     "\thero 64 × 96 pad 2 x2",
     "hero 64x96,,",
-    "hero 64x96, 2, yes",
     "hero, 64x96 pad 2, rotate",
     "hero, big 64x96",
     "big w h 64x96",
     "1001, 64x96",
     "icon 16x16, 300x20",
-    "sword,80x20,,1",
-    "sword\t80x20\t2\t1",
   )
   heading = each("name,w,h,rotate,pad", "h,w,name", "w\tname\th", "name,pad,w,h", "w,h", "name w h")
   expect not outcome(line).contains("skip")
   expect outcome("{heading} / {line}") == outcome(line)
   expect outcome("name,w,h,h / {line}") == "{outcome(line)}; skip 1"
+}
+
+test "a size in one piece doesn't excuse a number under the width or the height" {
+  line = each("hero 64x96, 2, yes", "sword,80x20,,1", "sword\t80x20\t2\t1")
+  cells = cells_of(line)
+  (heading, width_at, height_at) = each(
+    ("name,w,h,rotate,pad", 1, 2),
+    ("h,w,name", 1, 0),
+    ("w\tname\th", 0, 2),
+    ("name,pad,w,h", 2, 3),
+    ("w,h", 0, 1),
+    ("name w h", 1, 2),
+  )
+  expect not outcome(line).contains("skip")
+  if [width_at, height_at].any(at => at < cells.size and cells[at] is "1" | "2") {
+    expect outcome("{heading} / {line}") == "skip 2"
+    expect messages("{heading}\n{line}")[0].contains("Put each side under its title")
+  } else {
+    expect outcome("{heading} / {line}") == outcome(line)
+  }
+}
+
+test "under a heading that can't be followed, a number under a side gets a line refused" {
+  expect outcome("name,w,h,h / hero 64x96, 2, yes / sword,80x20,,1 / axe\t80x20\t2\t1")
+    == "sword 80x20 rotate; skip 1; skip 2; skip 4"
 }
 
 test "a size in a name or a note doesn't stand in for one that's missing" {

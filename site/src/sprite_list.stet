@@ -217,12 +217,7 @@ fn has_size_in_one_piece(cells: [Text], heading: Heading) -> Bool {
   if cells.filter(cell => not cell.is_empty()) is [only] { return size_among(only) is not none }
   [first, second, ..] = cells else return false
   if size_in(second) is not none {
-    if heading.columns[1] is not :name | :ignored { return true }
-
-    // A line that's longer than "sword,80x20,2,1", and fills the table, is a row even if it's
-    // spoiled.
-    is_full = cells.size > 4 and cells.size == heading.columns.size
-    return not (heading.finds_size_in(cells) or (is_full and heading.finds_side_in(cells)))
+    return heading.columns[1] is not :name | :ignored or not heading.finds_size_in(cells)
   }
 
   is_row =
@@ -245,7 +240,17 @@ fn read_under(above: Heading?, line: Str, line_number: Int, defaults: Defaults) 
   }
 
   cells = heading.split(line)
-  if has_size_in_one_piece(cells, heading) { return read_line(line, line_number, defaults) }
+  if has_size_in_one_piece(cells, heading) {
+    // A spoiled row's side mustn't become a padding, but a PNG's name may be a number.
+    if heading.finds_side_in(cells) and not (cells is [_, size] and size_in(size) is not none) {
+      fail BadLine {
+        message: "This row doesn't follow its heading. Put each side under its title, or use only spaces, as in hero 64x96 pad 2.",
+      }
+    }
+
+    return read_line(line, line_number, defaults)
+  }
+
   if heading.fault is not none {
     fail BadLine { message: "The heading above can't be followed." }
   }
