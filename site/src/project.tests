@@ -54,6 +54,14 @@ test "a rotation of 2 is refused, and an empty one takes the default" {
   expect Project { list }.reading().problems.map(problem => problem.line) == [2]
 }
 
+test "a row or a heading that begins with # isn't passed over" {
+  list = "#1 trophy,4,5\n#todo\n# old 4x4\n#id,h,w\na,10,30\n#2 cup 4x5"
+  expect exported(list) == ["a,1,0,0,30,10,false,0"]
+  project = Project { list }
+  report = to_json(plan_of(project).pack(), [], project.reading().problems)
+  expect json.decode<ReadReport>(report).skipped_lines == [1, 6]
+}
+
 // These are the files as a build would declare them, so that renaming a field fails a test.
 data ReadFrame {
   name: Text,
