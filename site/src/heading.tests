@@ -182,3 +182,18 @@ test "a spoiled row isn't read as a line with its size in one piece" {
       .map(sprite => sprite.may_rotate)
     == [false]
 }
+
+test "a heading is read the same with a # before its first title" {
+  above = each("", "name,w,h", "id,name,w,h", "w\th")
+  rest = each(",h,w / a,1,2", "\tname\th\tw / 7\ta\t1\t2", " w h / a 2 1", "2,h,w,w / a,1,2,3")
+  title = each("id", "name")
+  expect outcome("{above} / #{title}{rest}") == outcome("{above} / file{rest}")
+}
+
+test "a # line with a digit is refused, unless it's a row whose first column isn't the names" {
+  line = each("#2 cup 4x5", "#2 cup 4 5", "#cup, 4x5", "#1,cup", "#see bug 12", " #7")
+  above = each("", "name,w,h", "name w h", "id,name,w,h", "name,w,h,w")
+  expect outcome("{above} / {line}").ends_with("skip 2")
+  expect messages("{above}\n{line}").last()
+    == "Put a space after the # of a comment, or quotes around a name."
+}

@@ -154,6 +154,14 @@ fn entry_in(line: Str, line_number: Int, above: Heading?, defaults: Defaults) ->
     unicode.trim(line).starts_with("# ") or not heading.finds_size_in(heading.split(line))
   }
 
+  // Whatever is above it, only a space after a # lets a digit or a heading go unread.
+  claim if result is none and not line.is_blank() and not unicode.trim(line).starts_with("# ") {
+    heading_in(line) is none and every byte in line.bytes { not ('0' <= byte <= '9') }
+  }
+
+  // A # and a space always begin a comment.
+  claim if unicode.trim(line).starts_with("# ") { result is none }
+
   if line.is_blank() or is_comment(line, above) { return none }
   if next_heading(line, above else usual_order) is some(next) { return :heading(next) }
   if has_unclosed_cell(line) {
