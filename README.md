@@ -50,7 +50,11 @@ A **heading** is a row of titles that include a width and a height, in any order
 - A heading can't be followed if it names one of the five columns twice, or is separated by spaces alone and departs from `name width height padding rotate`. It's refused, and so is each row that it would govern.
 - A row with commas or tabs that has a number under the width or the height follows its heading or is refused, even if it also has a size in one piece. So under `name,w,h`, `icon 16x16,32,16` is 32×16, and `icon 16x16,32` and `hero,128x128,64,` are refused. The one exception is a line of just two cells, a name and such a size, as a dropped PNG's `1001, 8x9` is.
 - Any other line that has its size in one piece, such as `hero 64x96` or `sword,80x20,,0`, means the same under any heading. The size has to be in the line's first two cells, and one in a name doesn't stand in for an empty width and height, as in `icon 16x16,,,8`.
-- A line that begins with `#` and a space is always a comment. With no space it's one too, unless the `#` is a heading's first title, or the line is a row whose first column isn't the names. If the first column is the names, a row such as `#1 trophy,4,5` could be either, and is refused. Put quotes around a name that begins with `#`.
+- A line that begins with `#` and a space is always a comment. With no space, it's the first of these that fits:
+  - A heading, such as `#id,h,w`. The `#` is part of its first title, so `#w` isn't a width.
+  - A row, if its heading's first column isn't the names and it reaches the width and the height, as `#ff0000,a,4,5` does under `color,name,w,h`.
+  - Refused, if it has a digit, as `#1 trophy,4,5` has. Put a space after a comment's `#`, or quotes around a name that begins with one.
+  - A comment, such as `#todo`.
 
 These rules are about **cells**.
 
@@ -91,7 +95,7 @@ These are **proved** for every list of sprites, sheet size, order, scoring rule 
 
 | Reading and exporting | Where |
 |-|-|
-| Each line gives all of its sprites, and at least one, or is reported once by its number, or is blank, begins with `#` or is a heading. A row that has numbers under its heading's width and height never passes for a heading, or for a comment unless its `#` has a space after it. Which other `#` lines are comments, and which titles make a heading, is only tested. | sprite_list.stet |
+| Each line gives all of its sprites, and at least one, or is reported once by its number, or is blank, begins with `#` or is a heading. A row that has numbers under its heading's width and height never passes for a heading. A `#` and a space always begin a comment, and no other comment has a digit or the titles of a heading. Which other `#` lines are comments, and which titles make a heading, is only tested. | sprite_list.stet |
 | A list gives no name twice, and at most 1,000 sprites. A line whose sprites can be read is refused only to keep to that. The two rules about moves rely on the names being distinct. | sprite_list.stet, project.stet |
 | Under a heading, a line of several cells gives one sprite with the name, size, padding and permission in them, or none, unless it's taken to have its size in one piece. That excuses no line with a number under the width or the height, except one of just a name and a size. An empty or missing padding or permission is the default. | sprite_list.stet, heading.stet |
 | A frame has its sprite's name, size and padding, and the sheet, position and rotation that were packed. Frames keep their padding from each other and from the edges. | exporting.stet, project.stet |

@@ -114,7 +114,9 @@ test "a size in a name or a note doesn't stand in for one that's missing" {
 test "a first column may have a # in it, and comments are still comments" {
   expect outcome(each("#,name,h,w / 1,a,4,5", "color,name,h,w / #ff0000,a,4,5")) == "a 5x4"
   expect outcome("w,h,name / #N/A,4,a") == "skip 2"
-  expect outcome("name,w,h / #b,4,5 / #name,h,w / # name,h,w / #c 4x5 / a,5,4") == "a 5x4; skip 2"
+  expect outcome("name,w,h / #b,4,5 / #name,h,w / # name,h,w / #c 4x5 / a,5,4")
+    == "a 4x5; skip 2; skip 5"
+  expect outcome("id,name,w,h / #id,name,x,y / #2 cup, 4x5,,") == "#2 cup 4x5; skip 2"
   expect outcome("id,name,w,h / #props / # 1,b,4,5 / 2,a,5,4") == "a 5x4"
 }
 
@@ -129,7 +131,8 @@ test "a row isn't taken for a heading, but a title may be a number" {
 }
 
 test "a row whose note goes on to a second line isn't read without its later cells" {
-  expect outcome(`name,w,h,notes,pad / a,4,5,"see bug / #12",3 / b,6,7,,1`) == "b 6x7 pad 1; skip 2"
+  expect outcome(`name,w,h,notes,pad / a,4,5,"see bug / #12",3 / b,6,7,,1`)
+    == "b 6x7 pad 1; skip 2; skip 3"
 }
 
 test "empty cells past the last title are harmless" {

@@ -149,12 +149,7 @@ fn entry_in(line: Str, line_number: Int, above: Heading?, defaults: Defaults) ->
     not heading.finds_size_in(heading.split(line))
   }
 
-  // Nor is it lost by passing for a comment, unless its # has a space after it.
-  claim if above is some(heading) and result is none and not line.is_blank() {
-    unicode.trim(line).starts_with("# ") or not heading.finds_size_in(heading.split(line))
-  }
-
-  // Whatever is above it, only a space after a # lets a digit or a heading go unread.
+  // No line with a digit, and no heading, passes for a comment unless its # has a space after it.
   claim if result is none and not line.is_blank() and not unicode.trim(line).starts_with("# ") {
     heading_in(line) is none and every byte in line.bytes { not ('0' <= byte <= '9') }
   }
@@ -197,15 +192,18 @@ fn add_all(edit by_name: Map<Text, Sprite>, sprites: [Sprite]) {
   for sprite in sprites { by_name[sprite.name] = sprite }
 }
 
-// A table may begin with a column that's titled "#", or that has colors such as "#ff0000".
 fn is_comment(line: Str, above: Heading?) -> Bool {
   trimmed = unicode.trim(line)
   if not trimmed.starts_with("#") { return false }
   if trimmed.starts_with("# ") { return true }
-  if above is some(heading) and heading.finds_size_in(heading.split(line)) { return false }
-  if heading_in(line) is not none { return cells_of(line)[0] != "#" }
-  heading = above else return true
-  heading.columns[0] == :name or heading.sides(heading.split(line)) is none
+  if line.bytes.any(byte => byte.is_digit()) or heading_in(line) is not none { return false }
+  not may_begin_with_hash(line, above)
+}
+
+// A row may, if its first column isn't the names. That column could have colors such as "#ff0000".
+fn may_begin_with_hash(line: Str, above: Heading?) -> Bool {
+  heading = above else return false
+  heading.columns[0] != :name and heading.sides(heading.split(line)) is not none
 }
 
 // A line that gives a size is no heading, even if its name and its notes are "w" and "h".
@@ -237,14 +235,14 @@ fn has_size_in_one_piece(cells: [Text], heading: Heading) -> Bool {
 }
 
 fn read_under(above: Heading?, line: Str, line_number: Int, defaults: Defaults) -> List<Sprite> {
+  // There's no telling whether this is a name, or a line that was commented out.
+  if unicode.trim(line).starts_with("#") and not may_begin_with_hash(line, above) {
+    fail BadLine { message: "Put a space after the # of a comment, or quotes around a name." }
+  }
+
   heading = above else {
     refuse_two_readings(line.trim())
     return read_line(line, line_number, defaults)
-  }
-
-  // There's no telling whether this is a name, or a row that was commented out.
-  if heading.columns[0] == :name and unicode.trim(line).starts_with("#") {
-    fail BadLine { message: "Put a space after the # of a comment, or quotes around a name." }
   }
 
   cells = heading.split(line)
