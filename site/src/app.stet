@@ -1,3 +1,4 @@
+import widgets/dialog
 import widgets/toasts
 import widgets/tooltips
 import ./comparison { Comparison }
@@ -5,11 +6,17 @@ import ./inputs { Inputs }
 import ./inspector { Inspector }
 import ./keys { KeyHelp }
 import ./playhead
+import ./samples
 import ./stage { Stage }
 import ./timeline { Timeline }
 import ./top_bar { TopBar }
 import ./verdict { Verdict }
 import ./waste_report { WasteReport }
+
+// An example never replaces someone's own work without their agreeing.
+claim before top_bar.open_sample(_) {
+  last dialog.confirm returned true or last samples.is_own_work returned false
+}
 
 view Page() {
   <div class="app dark" on.keydown={keys.press(event)}>

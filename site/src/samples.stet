@@ -27,6 +27,11 @@ pub fn Sample.project(self) -> Project {
   }
 }
 
+// Whether there's something to lose. An example counts once anything in it has been changed.
+pub fn is_own_work(project: Project) -> Bool {
+  not project.list.is_blank() and Sample.all.all(sample => sample.project() != project)
+}
+
 const new_icon_list = """
   # This icon is new today.
   new_trophy 56x56
