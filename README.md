@@ -102,7 +102,7 @@ These are **proved** for every list of sprites, sheet size, order, scoring rule 
 | For each sheet and in all, the areas of sprites and padding follow from the listed sizes, the empty area is the number of pixels in no box, and the waste is the padding plus the empty area. | waste.stet, coverage.stet |
 | The JSON and the two CSV files read back as just those frames and figures. The JSON also has the sheet's size, and the names and lines that it's told were left out. | exporting.stet |
 
-A proof covers calls that finish, including those that a claim makes, so it doesn't rule out a panic. It takes the claims of Stet's own libraries, such as json and csv, on trust. No proof covers the page's state or its views.
+A proof covers calls that finish, including those that a claim makes, so it doesn't rule out a panic. It takes the claims of Stet's own libraries, such as json and csv, on trust. No proof covers the page's views, and only this one covers its state: an example is opened only after a yes, or after the project was found to have nothing to lose (app.stet). Finding that out is only tested.
 
 These are **checked at run time**, wherever the compiler can't show them: that each side, padding and rectangle is in range, including in a saved project, and that a spill has a culprit at all.
 
@@ -125,6 +125,7 @@ The rest is **only tested**:
 - Exports count sheets from 1. A rotated sprite is turned 90° clockwise, and has its width and height swapped. The CSV is for programs, so names aren't escaped against a spreadsheet's formulas.
 - A list has at most 1,000 sprites, and a side at most 16,384 pixels. The longest lists take a second or two to open, and a search through one can take a very long time, so it has a Stop button.
 - The project is saved in the browser. Undo's history isn't, and it's cleared when another tab makes a change. Typing in the list is undone back to the last paste, or to when you last came to the field.
+- An example asks before it replaces the project, unless the list is blank or the project is an example with nothing changed, not even a setting or a pin. The question goes away if the project changes meanwhile, as from another tab. After a yes, Undo brings the project back until the page is reloaded.
 - Sprites' colors and pictures are made up from their names. The page reads no pixels, and exports no image.
 
 ## The code

@@ -15,7 +15,7 @@ import ./waste_report { WasteReport }
 
 // An example never replaces someone's own work without their agreeing.
 claim before top_bar.open_sample(_) {
-  last dialog.confirm returned true or last samples.is_own_work returned false
+  dialog.confirm returned true or samples.is_own_work returned false
 }
 
 view Page() {
@@ -35,6 +35,7 @@ view Page() {
         </div>
       }
     </main>
+    <dialog.ConfirmDialog/>
     <toasts.ToastList/>
     <tooltips.Tooltips/>
   </div>

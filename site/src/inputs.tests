@@ -76,6 +76,7 @@ test "a run of typing is one undo, and so is opening an example" {
   tab.type("Sprite list", "a 2x3")
   tab.click("Examples")
   tab.click("Six sprites, to learn from")
+  tab.click("Replace it")
   expect tab.value("Sprite list").starts_with("castle") and tab.value("Sheet width") == "256"
   tab.click("Undo")
   expect tab.value("Sprite list") == "a 2x3"

@@ -1,14 +1,39 @@
 import icons { Icon }
+import widgets/dialog
 import widgets/menus
 import widgets/toasts
 import ./edits
 import ./export_dialog { ExportDialog }
 import ./icon_button { IconButton }
-import ./samples { Sample }
+import ./samples { Sample, is_own_work }
 import ./workbench
 
-fn open_sample(sample: Sample) {
+action offer_sample(sample: Sample) {
+  skip if running
+
   if workbench.project == sample.project() { return }
+  if is_own_work(workbench.project) {
+    is_agreed = await dialog.confirm(
+      "Replace your project with this example?",
+      detail: "Undo brings your list and settings back, but only until you reload or close the page.",
+      accept: "Replace it",
+      decline: "Keep my project",
+      is_destructive: true,
+    )
+    if not is_agreed { return }
+  }
+
+  open_sample(sample)
+}
+
+// The question is about just one project, and another tab may change that.
+task withdraw_question {
+  restart on workbench.project
+
+  offer_sample.stop()
+}
+
+fn open_sample(sample: Sample) {
   edits.repack(sample.project())
   toasts.show("Opened the example. Undo brings back what you had.")
 }
@@ -36,7 +61,7 @@ pub view TopBar() {
       <menus.Menu class="ghost">
         view label() { "Examples" <Icon name={icons.chevron_down}/> }
         for sample in Sample.all {
-          <menus.MenuItem on.click={open_sample(sample)}>{sample.label}</menus.MenuItem>
+          <menus.MenuItem on.click={offer_sample(sample)}>{sample.label}</menus.MenuItem>
         }
       </menus.Menu>
       <button disabled={workbench.atlas.placements.is_empty()} on.click={@is_exporting = true}>
