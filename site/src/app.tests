@@ -1,4 +1,4 @@
-import test_tabs { css, open_tab, wait }
+import test_tabs { BrowserTab, css, open_tab, wait }
 import ./helpers { trap }
 import ./page_helpers { headline, open_project }
 import ./project { Project }
@@ -15,11 +15,24 @@ test "the page fits a phone, a tablet and a laptop, and no button covers the she
   }
 }
 
-test "a saved project that's damaged gives way to the example" {
-  tab = open_project(trap)
+fn says_unreadable(tab: BrowserTab) -> Bool {
+  tab.has_text(css("body"), "Your saved project couldn't be read")
+}
+
+test "a saved project that's damaged gives way to the example, and the page says so" {
+  set_time_limit(120s)
+  tab = open_tab("/")
+  expect not says_unreadable(tab)
   tab.store(:local, "project", `{"sheet_width":0}`)
+  for _ in 0..2 {
+    tab.reload()
+    expect headline(tab) == "new_trophy forced sheet 2" and says_unreadable(tab)
+  }
+
+  tab.type("Sprite list", "a 2x3")
+  expect not says_unreadable(tab)
   tab.reload()
-  expect headline(tab) == "new_trophy forced sheet 2"
+  expect tab.value("Sprite list") == "a 2x3" and not says_unreadable(tab)
 }
 
 test "clicking and typing at random breaks nothing" {
