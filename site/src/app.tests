@@ -1,4 +1,4 @@
-import test_tabs { BrowserTab, css, open_tab, wait }
+import test_tabs { BrowserTab, css, open_blank_tab, open_tab, wait }
 import ./helpers { trap }
 import ./page_helpers { headline, open_project }
 import ./project { Project }
@@ -33,6 +33,62 @@ test "a saved project that's damaged gives way to the example, and the page says
   expect not says_unreadable(tab)
   tab.reload()
   expect tab.value("Sprite list") == "a 2x3" and not says_unreadable(tab)
+}
+
+fn open_damaged(text: Str) -> BrowserTab {
+  tab = open_blank_tab()
+  tab.store(:local, "project", text)
+  tab.visit("/")
+  tab
+}
+
+const damaged = `{"list":"mine 64x90","sheet_width":0}`
+
+test "a damaged save is left as it is by whatever doesn't change the project" {
+  set_time_limit(120s)
+  tab = open_damaged(damaged)
+  for keys in ["ctrl+z", "ctrl+shift+z", "left", "escape"] { tab.press(keys) }
+  for label in ["Order", "Sprites", "Examples", "One icon too many", "Export", "Close"] {
+    tab.click(label)
+  }
+
+  tab.type("Sheet width", "512")
+  tab.press("enter")
+  wait(1m)
+  expect tab.stored(:local, "project") == damaged
+  expect says_unreadable(tab)
+  tab.click("Dismiss")
+  expect not says_unreadable(tab) and tab.stored(:local, "project") == damaged
+}
+
+test "each kind of damage is reported, even if it comes after a notice was dismissed" {
+  set_time_limit(120s)
+  tab = open_damaged(damaged)
+  for text in ["", `{"list":"mine 64`, "[]", `{"order":"random"}`, `{"defaults":{"padding":-1}}`] {
+    tab.click("Dismiss")
+    tab.store(:local, "project", text)
+    expect says_unreadable(tab) and tab.stored(:local, "project") == text
+  }
+}
+
+test "any change to the project ends the notice, even if it can't be saved" {
+  set_time_limit(120s)
+  tab = open_damaged(damaged)
+  expect says_unreadable(tab)
+  match each("setting", "example", "full", "other tab") {
+    "setting" => tab.click("Allow rotation unless a line says fixed")
+    "example" => {
+      tab.click("Examples")
+      tab.click("Six sprites, to learn from")
+    }
+    "full" => {
+      tab.set_storage_full(true)
+      tab.click("Clear")
+    }
+    else => open_tab("/").click("Clear")
+  }
+
+  expect not says_unreadable(tab)
 }
 
 test "clicking and typing at random breaks nothing" {
