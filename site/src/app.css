@@ -1,3 +1,6 @@
+.damage { display: flex; align-items: center; gap: 1rem; margin: 0; border-radius: 0 }
+.damage p { flex: 1; margin: 0 }
+
 .desk {
   display: grid;
   grid-template:

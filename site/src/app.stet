@@ -12,6 +12,7 @@ import ./timeline { Timeline }
 import ./top_bar { TopBar }
 import ./verdict { Verdict }
 import ./waste_report { WasteReport }
+import ./workbench
 
 // An example never replaces someone's own work without their agreeing.
 claim before top_bar.open_sample(_) {
@@ -22,6 +23,12 @@ view Page() {
   <div class="app dark" on.keydown={keys.press(event)}>
     <TopBar/>
     <main>
+      if workbench.warns_of_damage {
+        <div class="alert warning damage" role="alert">
+          <p>"Your saved project couldn't be read. Your next change will be saved in its place."</p>
+          <button class="small" on.click={workbench.dismiss_damage()}>"Dismiss"</button>
+        </div>
+      }
       <div class="desk">
         <Verdict/>
         <Inputs/>

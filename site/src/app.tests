@@ -2,6 +2,7 @@ import test_tabs { BrowserTab, css, open_blank_tab, open_tab, wait }
 import ./helpers { trap }
 import ./page_helpers { headline, open_project }
 import ./project { Project }
+import ./samples { Sample }
 
 with test_tabs
 
@@ -46,7 +47,13 @@ const damaged = `{"list":"mine 64x90","sheet_width":0}`
 
 test "a damaged save is left as it is by whatever doesn't change the project" {
   set_time_limit(120s)
-  tab = open_damaged(damaged)
+  tab = if each(true, false) {
+    open_damaged(damaged)
+  } else {
+    open_project(Sample.new_icon.project())
+  }
+
+  tab.store(:local, "project", damaged)
   for keys in ["ctrl+z", "ctrl+shift+z", "left", "escape"] { tab.press(keys) }
   for label in ["Order", "Sprites", "Examples", "One icon too many", "Export", "Close"] {
     tab.click(label)
@@ -59,13 +66,16 @@ test "a damaged save is left as it is by whatever doesn't change the project" {
   expect says_unreadable(tab)
   tab.click("Dismiss")
   expect not says_unreadable(tab) and tab.stored(:local, "project") == damaged
+  tab.click("Clear")
+  expect tab.stored(:local, "project.unread") == damaged
 }
 
-test "each kind of damage is reported, even if it comes after a notice was dismissed" {
+test "each kind of damage is reported, even after an earlier save was dismissed and replaced" {
   set_time_limit(120s)
   tab = open_damaged(damaged)
   for text in ["", `{"list":"mine 64`, "[]", `{"order":"random"}`, `{"defaults":{"padding":-1}}`] {
     tab.click("Dismiss")
+    tab.click("Allow rotation unless a line says fixed")
     tab.store(:local, "project", text)
     expect says_unreadable(tab) and tab.stored(:local, "project") == text
   }

@@ -6,6 +6,7 @@ import ./samples { Sample }
 
 var history = History<Project>.new(max_steps: 200)
 var was_typing = false
+var is_damage_dismissed = false
 
 // Undo would erase what another tab has saved, so that clears the history.
 live saved = storage.slot("project", Sample.new_icon.project(), on.outside_change: forget_history())
@@ -17,16 +18,29 @@ pub live atlas = @plan.pack()
 pub live too_large = @plan.too_large()
 pub live can_undo = @history.can_undo()
 pub live can_redo = @history.can_redo()
+pub live warns_of_damage = @saved.is_unreadable and not @is_damage_dismissed
 
 // An unbroken run of typing is undone in one go.
 pub fn save(next: Project, is_typing: Bool = false) {
   if next == @project { return }
   if not (is_typing and @was_typing) { @history.record(@project) }
   @was_typing = is_typing
+
+  // The damaged text is still there if this save fails.
+  dismiss_damage()
   @saved.set(next)
 }
 
 pub fn break_typing() { @was_typing = false }
+
+pub fn dismiss_damage() { @is_damage_dismissed = true }
+
+// A save that's damaged later gets a notice of its own.
+task renew_warning {
+  restart on @saved.is_unreadable
+
+  @is_damage_dismissed = false
+}
 
 pub fn undo() {
   var restored = copy @project
