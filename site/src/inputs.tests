@@ -1,6 +1,7 @@
 import test_tabs { css, open_tab }
 import ./helpers { trap, yard }
 import ./page_helpers { draws, open_project, paste_list, position }
+import ./project { Project }
 
 with test_tabs
 
@@ -49,6 +50,21 @@ test "a sheet's size can be changed, but not to nonsense" {
   tab.type("Sheet width", "120")
   tab.press("enter")
   expect tab.attribute(css("#drawing"), "viewBox") == "0 0 120 90"
+}
+
+test "a size or a padding that's out of range is turned down, and the page gives the range" {
+  set_time_limit(120s)
+  (field, entry, range) = each(
+    ("Sheet width", "20000", "1 to 16,384"),
+    ("Sheet height", "0", "1 to 16,384"),
+    ("Padding", "-1", "0 to 16,384"),
+  )
+  tab = open_project(Project { list: "a 2x3", sheet_width: 100, sheet_height: 100 })
+  tab.type(field, entry)
+  tab.press("enter")
+  expect tab.has_text(css("body"), "{field}: Use a whole number from {range}.")
+  expect tab.attribute(css("#drawing"), "viewBox") == "0 0 100 100"
+  expect draws(tab, ".pixels", [(0, 0, 2, 3)])
 }
 
 test "the order and the rule change the packing" {
