@@ -67,6 +67,28 @@ test "a size or a padding that's out of range is turned down, and the page gives
   expect draws(tab, ".pixels", [(0, 0, 2, 3)])
 }
 
+test "each number field gives its range for any bad entry, and takes both ends of it" {
+  set_time_limit(180s)
+  (field, least, before) = each(("Sheet width", 1, 100), ("Sheet height", 1, 80), ("Padding", 0, 0))
+  tab = open_project(yard)
+  expect tab.count(css("input[inputmode]")) == 3
+  for entry in ["{least - 1}", "16385", "99999999999999999999", "2.5", "wide", ""] {
+    tab.type(field, entry)
+    tab.press("tab")
+    expect tab.has_text(css("body"), "{field}: Use a whole number from {least} to 16,384.")
+    expect tab.value(field) == "{before}" and tab.is_disabled("Undo")
+    tab.click("Dismiss")
+  }
+
+  for (entry, taken) in [("{least}", least), ("16384", 16384), (" 1,024 ", 1024)] {
+    tab.type(field, entry)
+    tab.press("tab")
+    expect not tab.has_text(css("body"), "Use a whole number")
+    tab.reload()
+    expect tab.value(field) == "{taken}"
+  }
+}
+
 test "the order and the rule change the packing" {
   tab = open_project(yard)
   tab.type("Score by", "Top left")
