@@ -124,6 +124,7 @@ The rest is **only tested**:
 - A PNG's sprite has the file's name, without its extension or any quotes, and with `_` for a tab or a line break.
 - Exports count sheets from 1. A rotated sprite is turned 90° clockwise, and has its width and height swapped. The CSV is for programs, so names aren't escaped against a spreadsheet's formulas.
 - A list has at most 1,000 sprites, and a side at most 16,384 pixels. The longest lists take a second or two to open, and a search through one can take a very long time, so it has a Stop button.
+- A sheet's sides are from 1 to 16,384, and Padding is from 0 to 16,384. Any other entry leaves the setting as it was, and the page gives the range, unless the field was just emptied.
 - The project is saved in the browser. Undo's history isn't, and it's cleared when another tab makes a change. Typing in the list is undone back to the last paste, or to when you last came to the field.
 - If the saved project can't be read, the page opens on the first example and says so, until that's dismissed or the project is changed. The damaged save stays as it is until a change, so a reload brings the notice back, even if it was dismissed. Opening another example is a change. The damaged text is then kept in the browser's storage, as `project.unread`.
 - An example asks before it replaces the project, unless the list is blank or the project is an example with nothing changed, not even a setting or a pin. The question goes away if the project changes meanwhile, as from another tab. After a yes, Undo brings the project back until the page is reloaded.

@@ -1,4 +1,4 @@
-import test_tabs { css, open_tab }
+import test_tabs { css, open_tab, wait }
 import ./helpers { trap, yard }
 import ./page_helpers { draws, open_project, paste_list, position }
 import ./project { Project }
@@ -72,7 +72,7 @@ test "each number field gives its range for any bad entry, and takes both ends o
   (field, least, before) = each(("Sheet width", 1, 100), ("Sheet height", 1, 80), ("Padding", 0, 0))
   tab = open_project(yard)
   expect tab.count(css("input[inputmode]")) == 3
-  for entry in ["{least - 1}", "16385", "99999999999999999999", "2.5", "wide", ""] {
+  for entry in ["{least - 1}", "16385", "99999999999999999999", "2.5", "wide"] {
     tab.type(field, entry)
     tab.press("tab")
     expect tab.has_text(css("body"), "{field}: Use a whole number from {least} to 16,384.")
@@ -87,6 +87,17 @@ test "each number field gives its range for any bad entry, and takes both ends o
     tab.reload()
     expect tab.value(field) == "{taken}"
   }
+}
+
+test "the notice of a bad entry moves nothing, so the click that left the field still counts" {
+  tab = open_project(yard)
+  tab.type("Sheet width", "20000")
+  tab.point_at("Allow rotation unless a line says fixed", 5, 5)
+  tab.pointer_down()
+  wait(200ms)
+  expect tab.has_text(css("body"), "1 to 16,384")
+  tab.pointer_up()
+  expect tab.is_checked("Allow rotation unless a line says fixed")
 }
 
 test "the order and the rule change the packing" {
@@ -179,4 +190,5 @@ test "the page still packs when the browser can't save" {
   tab.set_storage_full(true)
   tab.type("Sprite list", "a 2x3")
   expect draws(tab, ".pixels", [(0, 0, 2, 3)])
+  expect tab.is_visible("Your changes couldn't be saved on this device.")
 }

@@ -1,5 +1,7 @@
+import notices { Buttons, Notices }
 import ./edits { repack }
 import ./project { Project }
+import ./rect { max_side }
 import ./scoring { Rule }
 import ./sprite_list { Defaults }
 import ./workbench
@@ -35,6 +37,7 @@ pub view SettingsForm() {
         on.change={set_defaults(Defaults { ..@project.defaults, padding: value })}
       />
     </label>
+    <RangeNotices/>
     <label class="half">
       "Order by"
       <select
@@ -62,4 +65,26 @@ pub view SettingsForm() {
       "Allow rotation unless a line says fixed"
     </label>
   </div>
+}
+
+table least_allowed(label: Str) -> Int? {
+  "Sheet width" or "Sheet height" => 1
+  "Padding"                       => 0
+  else                            => none
+}
+
+// Outside a form, a bad entry's notice has just its field's label and "This isn't valid". Any
+// notice that isn't drawn here goes to its usual place.
+view RangeNotices() {
+  <Notices class="ranges">
+    view show(notice) {
+      label = notice.text.cut(':').0
+      if notice.kind == :invalid and least_allowed(label) is some(least) {
+        <p class="alert danger">
+          <span>"{label}: Use a whole number from {least} to {max_side.with_commas()}."</span>
+          <Buttons notice={notice}/>
+        </p>
+      }
+    }
+  </Notices>
 }
