@@ -68,6 +68,19 @@ These rules are about **cells**.
 - A cell can't go on to a second line, so a row is refused if a cell opens a quote and doesn't close it. The rest of that cell is read as any other line is.
 - In a size or a number of copies, `×` means `x`. In a name it stays as it is.
 
+## Orders and their ties
+
+Each goes by a sprite's padded size, as it's listed and before any rotation.
+
+| Order | First comes | In a tie |
+|-|-|-|
+| Largest area | The larger area | As listed |
+| Longest side | The longer side | The one whose other side is longer |
+| Tallest | The taller | The wider |
+| Widest | The wider | The taller |
+
+Any tie that's left stays as listed.
+
 ## The rules that it keeps
 
 These are **proved** for every list of sprites, sheet size, order, scoring rule and set of pins.
@@ -111,7 +124,8 @@ The rest is **only tested**:
 - The rest of reading the list, dropped files and PNGs: splitting a line into cells, what each title means, telling rows from other lines, reading those others, how many copies a line gives, and that a good line is accepted. So no proof ties the size, padding or permission of `hero 64x96 fixed`, or of a row of words, to what was written. Generated rows of words are compared with the same rows with commas. Generated tables check that a spoiled row is reported, and that the order of the columns changes no sprite.
 - The whole way from text to files. Generated lists that mix words, rows, headings, comments, mistakes and odd names are exported, read back and compared with what was written. That also holds the JSON to its field names.
 - The scores, the order of a step's spots, the free rectangles that a step shows, and the nearest miss. Generated plans with pins are compared with a slow model that paints pixels, which checks the culprit and the search too.
-- What each order sorts by, which of several moves the search picks, and which pins an edit or a drag drops.
+- What each order sorts by, and its ties. Generated lists are checked pair by pair against the table of orders.
+- Which of several moves the search picks, and which pins an edit or a drag drops.
 - All that the page draws and says, including its percentages, and that it hands the right values to the proved functions. Page tests read it back, and compare it with packings that were worked out by hand.
 
 ## Choices where the brief is silent

@@ -13,8 +13,8 @@ pub table Order | label: Str {
 
 pub Order is Json
 
-// Ties stay as they were listed. `hand_order` names the sprites for `by_hand`, and any that were
-// added since then go last.
+// A tie that the second key doesn't settle stays as it was listed. `hand_order` names the sprites
+// for `by_hand`, and any that were added since then go last.
 pub fn Order.arrange(self, sprites: [Sprite], hand_order: [Text]) -> List<Sprite> {
   claim is_permutation(result, sprites)
 
