@@ -9,16 +9,6 @@ It's written in Stet, and runs in the browser with no server. Stet's pages are e
     stet test           # needs Node 22.15 or later, and Chromium
     stet release        # writes the site to site/dist
 
-## Open questions
-
-Each of these can give a wrong export with no warning, or lose work, and needs the owner's choice.
-
-1. **Should a line that has two readings be refused?** `sword 80x20,2,1` is a 2×1 sprite, and `walk 2 32 16` is 2×32 with a padding of 16. Spoiled rows such as `icon 16x16,32` and `hero,128x128,64,` get a side as their padding. Refusing them would also refuse good lines of the same shape.
-2. **Should a `#` need a space after it to begin a comment?** With no heading, `#1 trophy,4,5` is left out, and under any heading so is `#1 trophy 4x5`. A heading such as `#id,h,w` is passed over, which swaps its rows' sides.
-3. **Should names be exported exactly, or safely?** `5" disk` loses its quote, and `=1+1` is a formula to a spreadsheet that opens the CSV.
-4. **Should an example ask before it replaces a project?** Only Undo brings the project back, and a reload clears that. A saved project that's damaged also gives way to an example, with no notice.
-5. **Should a sprite need a name?** One that has none is named for its line, so adding a line above it renames it, and can pass its pin to another sprite.
-
 ## Using it
 
 1. **Paste your sprites,** or drop PNGs on the list to read their sizes.
@@ -39,32 +29,32 @@ A **heading** is a row of titles that include a width and a height, in any order
 
 | Title, in any case | Its cells |
 |-|-|
-| `name` | Any text, even all digits. If no title is `name`, a first column with an unknown title holds the names. A sprite with no name is named for its line. |
+| `name` | Any text, even all digits. If no title is `name`, a first column with an unknown title holds the names. A sprite with no name is named for its line, so a line that's added above renames it, and can pass its pin to another sprite. |
 | `width` or `w`, `height` or `h` | A whole number. |
 | `padding` or `pad` | A whole number. If it's empty or missing, the default. |
 | `rotate`, `rotation` or `may rotate` | `rotate`, `yes`, `true` or `1`, or else `fixed`, `no`, `false` or `0`. If it's empty or missing, the default. |
-| Any other | Ignored. The page names the column beside the list, and no line counts as skipped. |
+| Any other | Ignored, even if the title is repeated. The page names the column beside the list, and no line counts as skipped. |
 
-- A row is refused if a cell doesn't suit its column, or lies past the heading's last column.
-- In a row that has only spaces, each word is a cell, except that a name in the first column runs up to the next number. If the titles are in the usual order, it may end in options such as `pad 1 x4`, but a bare number needs a column.
-- A heading can't be followed if it names one of the five columns twice, or is separated by spaces alone and departs from `name width height padding rotate`. It's refused, and so is each row that it would govern.
-- A row with commas or tabs that has a number under the width or the height follows its heading or is refused, even if it also has a size in one piece. So under `name,w,h`, `icon 16x16,32,16` is 32×16, and `icon 16x16,32` and `hero,128x128,64,` are refused. The one exception is a line of just two cells, a name and such a size, as a dropped PNG's `1001, 8x9` is.
+- A row is refused if a cell doesn't suit its column, or is filled and lies past the heading's last column.
+- A row that has only spaces follows its heading too. Each word is a cell, except that a name in the first column runs up to the next number. If the titles are in the usual order, it may end in options such as `pad 1 x4`, but a bare number needs a column.
+- A heading can't be followed if it names one of the five columns twice, or is separated by spaces alone and departs from `name width height padding rotate`, even by an extra title. It's refused, and so is each row that it would govern.
+- A row with commas or tabs that has a number under the width or the height follows its heading or is refused, even if it also has a size in one piece. So under `name,w,h`, `icon 16x16,32,16` is 32×16, and `icon 16x16,32` and `hero,128x128,64,` are refused. The one exception is a line of just two cells, a name and such a size, as a dropped PNG's `1001, 8x9` is. A spoiled row of that shape, such as `32,16x16` under `w,name,h`, is read as that line.
 - Any other line that has its size in one piece, such as `hero 64x96` or `sword,80x20,,0`, means the same under any heading. The size has to be in the line's first two cells, and one in a name doesn't stand in for an empty width and height, as in `icon 16x16,,,8`.
 - A line that begins with `#` and a space is always a comment. With no space, it's the first of these that fits:
-  - A heading, such as `#id,h,w`. The `#` is part of its first title, so `#w` isn't a width.
+  - A heading, such as `#id,h,w`. The `#` is part of its first title, so `#w,h,name` has no width and isn't one. A note such as `#swap w and h` is one, and can't be followed.
   - A row, if its heading's first column isn't the names and it reaches the width and the height, as `#ff0000,a,4,5` does under `color,name,w,h`.
   - Refused, if it has a digit, as `#1 trophy,4,5` has. Put a space after a comment's `#`, or quotes around a name that begins with one.
   - A comment, such as `#todo`.
 
 These rules are about **cells**.
 
-- With no heading, the two cells after the size are the padding and the permission to rotate, in `sword 80x20,,0` and `sword,80x20,,0` as in `sword,80,20,,0`. If the padding's cell is empty, a number past the permission's gets the row refused. After `sword 80x20` and a cell that isn't empty, any bare number is a padding.
+- With no heading, the two cells after the size are the padding and the permission to rotate, in `sword 80x20,,0` and `sword,80x20,,0` as in `sword,80,20,,0`. If the padding's cell is empty, a row is refused for a number that isn't a permission, as in `a,4,4,,2`, or that's past the permission's cell. After `sword 80x20` and a cell that isn't empty, any bare number is a padding. So with no heading, the spoiled row `icon 16x16,32` has a padding of 32.
 - Two cells of numbers just after a name are its size, even if the name has one too, so `icon 16x16,32,16` is 32×16. But with no heading, such a row is refused if its third cell is 1, which could be a permission, as in `sword 80x20,2,1`. Write `sword,80x20,2,1`, or `icon 16x16,32x1`.
 - A comma inside quotes, or inside a tab-separated cell, is part of that cell. A number with such a comma is refused.
 - **Any other comma separates cells.** So with no heading, `sky,1,024,512` is a 1×24 sprite with a padding of 512, and the page can't tell that you meant otherwise. Write `1024`.
 - With no heading, a line of words is refused if it has three bare numbers in a row and no size in one piece, as `walk 2 32 16` and `coin 8 8 1` have. Write `walk 2 32x16` or `coin 8x8 pad 1`.
 - In a line that has only spaces, quotes keep a name together, so `"walk 2" 32 16` is 32×16.
-- Quotes are dropped from names, and so are spaces of any kind and byte order marks at a cell's ends.
+- Quotes are dropped from names, so `5" disk` is exported as `5 disk`. So are spaces of any kind and byte order marks at a cell's ends.
 - A cell can't go on to a second line, so a row is refused if a cell opens a quote and doesn't close it. The rest of that cell is read as any other line is.
 - In a size or a number of copies, `×` means `x`. In a name it stays as it is.
 
@@ -121,7 +111,7 @@ These are **checked at run time**, wherever the compiler can't show them: that e
 
 The rest is **only tested**:
 
-- The rest of reading the list, dropped files and PNGs: splitting a line into cells, what each title means, telling rows from other lines, reading those others, how many copies a line gives, and that a good line is accepted. So no proof ties the size, padding or permission of `hero 64x96 fixed`, or of a row of words, to what was written. Generated rows of words are compared with the same rows with commas. Generated tables check that a spoiled row is reported, and that the order of the columns changes no sprite.
+- The rest of reading the list, dropped files and PNGs: splitting a line into cells, what each title means, telling rows from other lines, reading those others, refusing a line with two readings, how many copies a line gives, and that a good line is accepted. So no proof ties the size, padding or permission of `hero 64x96 fixed`, or of a row of words, to what was written. Generated rows of words are compared with the same rows with commas. Generated tables check that a spoiled row is reported, and that the order of the columns changes no sprite.
 - The whole way from text to files. Generated lists that mix words, rows, headings, comments, mistakes and odd names are exported, read back and compared with what was written. That also holds the JSON to its field names.
 - The scores, the order of a step's spots, the free rectangles that a step shows, and the nearest miss. Generated plans with pins are compared with a slow model that paints pixels, which checks the culprit and the search too.
 - What each order sorts by, and its ties. Generated lists are checked pair by pair against the table of orders.
@@ -136,7 +126,7 @@ The rest is **only tested**:
 - A sprite that's too large, a line that can't be read and a repeated name are left out. The page and the JSON say so, but the CSV files have no place to.
 - A line that's all numbers, such as `64,32,2`, is refused as ambiguous. Write `64x32 pad 2`.
 - A PNG's sprite has the file's name, without its extension or any quotes, and with `_` for a tab or a line break.
-- Exports count sheets from 1. A rotated sprite is turned 90° clockwise, and has its width and height swapped. The CSV is for programs, so names aren't escaped against a spreadsheet's formulas.
+- Exports count sheets from 1. A rotated sprite is turned 90° clockwise, and has its width and height swapped. The CSV is for programs, so names aren't escaped against a spreadsheet's formulas, such as `=1+1`.
 - A list has at most 1,000 sprites, and a side at most 16,384 pixels. The longest lists take a second or two to open, and a search through one can take a very long time, so it has a Stop button.
 - A sheet's sides are from 1 to 16,384, and Padding is from 0 to 16,384. Any other entry leaves the setting as it was, and the page gives the range, unless the field was just emptied.
 - The project is saved in the browser. Undo's history isn't, and it's cleared when another tab makes a change. Typing in the list is undone back to the last paste, or to when you last came to the field.
@@ -154,4 +144,4 @@ It's all in site/src.
 - **State:** workbench has the project, and playhead has the moment that's on screen. edits, rescue and adding_files change them.
 - **Views:** app.stet lays them out, and each one's styles and tests are beside it.
 
-The page uses Stet's look, data_table, sortable, zoomable, code_view, undo, uploads, icons, dialog, toasts, tabs, menus, tooltips and shortcuts. It leaves out extra/panes, because its three columns have to rearrange into two and then one on smaller screens, where panes would scroll instead.
+The page uses Stet's look, data_table, sortable, zoomable, code_view, undo, uploads, icons, dialog, notices, toasts, tabs, menus, tooltips and shortcuts. It leaves out extra/panes, because its three columns have to rearrange into two and then one on smaller screens, where panes would scroll instead.
