@@ -39,7 +39,7 @@ A **heading** is a row of titles that include a width and a height, in any order
 - A row that has only spaces follows its heading too. Each word is a cell, except that a name in the first column runs up to the next number. If the titles are in the usual order, it may end in options such as `pad 1 x4`, but a bare number needs a column.
 - A heading can't be followed if it names one of the five columns twice, or is separated by spaces alone and departs from `name width height padding rotate`, even by an extra title. It's refused, and so is each row that it would govern.
 - A row with commas or tabs that has a number under the width or the height follows its heading or is refused, even if it also has a size in one piece. So under `name,w,h`, `icon 16x16,32,16` is 32×16, and `icon 16x16,32` and `hero,128x128,64,` are refused. The one exception is a line of just two cells, a name and such a size, as a dropped PNG's `1001, 8x9` is. A spoiled row of that shape, such as `32,16x16` under `w,name,h`, is read as that line.
-- Any other line that has its size in one piece, such as `hero 64x96` or `sword,80x20,,0`, means the same under any heading. The size has to be in the line's first two cells, and one in a name doesn't stand in for an empty width and height, as in `icon 16x16,,,8`.
+- Any other line that has its size in one piece, such as `hero 64x96` or `hero, 64x96, rotate`, means the same under any heading. The size has to be in the line's first two cells, and one in a name doesn't stand in for an empty width and height, as in `icon 16x16,,,8`.
 - A line that begins with `#` and a space is always a comment. With no space, it's the first of these that fits:
   - A heading, such as `#id,h,w`. The `#` is part of its first title, so `#w,h,name` has no width and isn't one. A note such as `#swap w and h` is one, and can't be followed.
   - A row, if its heading's first column isn't the names and it reaches the width and the height, as `#ff0000,a,4,5` does under `color,name,w,h`.
@@ -54,7 +54,7 @@ These rules are about **cells**.
 - **Any other comma separates cells.** So with no heading, `sky,1,024,512` is a 1×24 sprite with a padding of 512, and the page can't tell that you meant otherwise. Write `1024`.
 - With no heading, a line of words is refused if it has three bare numbers in a row and no size in one piece, as `walk 2 32 16` and `coin 8 8 1` have. Write `walk 2 32x16` or `coin 8x8 pad 1`.
 - In a line that has only spaces, quotes keep a name together, so `"walk 2" 32 16` is 32×16.
-- Quotes are dropped from names, so `5" disk` is exported as `5 disk`. So are spaces of any kind and byte order marks at a cell's ends.
+- Quotes are dropped from names, so `5" disk` is exported as `5 disk`. Spaces of any kind and byte order marks are dropped at a cell's ends.
 - A cell can't go on to a second line, so a row is refused if a cell opens a quote and doesn't close it. The rest of that cell is read as any other line is.
 - In a size or a number of copies, `×` means `x`. In a name it stays as it is.
 
@@ -105,7 +105,7 @@ These are **proved** for every list of sprites, sheet size, order, scoring rule 
 | For each sheet and in all, the areas of sprites and padding follow from the listed sizes, the empty area is the number of pixels in no box, and the waste is the padding plus the empty area. | waste.stet, coverage.stet |
 | The JSON and the two CSV files read back as just those frames and figures. The JSON also has the sheet's size, and the names and lines that it's told were left out. | exporting.stet |
 
-A proof covers calls that finish, including those that a claim makes, so it doesn't rule out a panic. It takes the claims of Stet's own libraries, such as json and csv, on trust. No proof covers the page's views, and only this one covers its state: an example is opened only after a yes, or after the project was found to have nothing to lose (app.stet). Finding that out is only tested.
+A proof covers calls that finish, including those that a claim makes, so it doesn't rule out a panic. It takes the claims of Stet's own libraries, such as json and csv, on trust. No proof covers the page's views, and only this one covers its state: the function that opens an example runs only after a yes, or after the project was found to have nothing to lose (app.stet). Finding that out is only tested, and so is that the menu uses that function.
 
 These are **checked at run time**, wherever the compiler can't show them: that each side, padding and rectangle is in range, including in a saved project, and that a spill has a culprit at all.
 

@@ -134,7 +134,7 @@ fn entry_in(line: Str, line_number: Int, above: Heading?, defaults: Defaults) ->
         })
   }
 
-  // Nor does that, if it has a number under the width or the height, and isn't as a PNG's line is.
+  // With a number under the width or the height, only a line of just a name and a size does.
   claim if above is some(heading) and result is some(:sprites(sprites)) {
     cells = heading.split(line)
     if (has_number_under(:width, heading, cells) or has_number_under(:height, heading, cells))
@@ -276,14 +276,14 @@ fn read_under(above: Heading?, line: Str, line_number: Int, defaults: Defaults) 
 // With no heading, nothing says which numbers are the size in "walk 2 32 16" or "sword 80x20,2,1".
 fn refuse_two_readings(line: Str) {
   cells = cells_of(line)
-  if cells is [only] and size_among(only) is none and has_three_numbers(quoted_words_of(line)) {
+  if cells is [only] and has_three_numbers(quoted_words_of(line)) and size_among(only) is none {
     fail BadLine {
       message: "Three numbers in a row have two readings. Write the size with an x, as in walk 2 32x16 or coin 8x8 pad 1.",
     }
   }
 
   [first, second, third, ..] = cells else return
-  if size_among(first) is not none and is_number(second) and third.to_int() == 1 {
+  if third.to_int() == 1 and is_number(second) and size_among(first) is not none {
     fail BadLine {
       message: "The 1 could be a height or a rotation. Give the size its own cell, as in sword,80x20,2,1 or icon 16x16,32x1.",
     }
