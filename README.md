@@ -71,6 +71,32 @@ Each goes by a sprite's padded size, as it's listed and before any rotation.
 
 Any tie that's left stays as listed.
 
+## The last build
+
+Load a JSON export as the **last build**, by its button or by dropping it on the list, or make the current packing the last build. That sets the sheet's size and turns on **Keep coordinates**. The list stays. The last build is saved with the project, outlasts Clear, and can be forgotten.
+
+Only a file's sheet size and frames are read. It's refused, with the reason and with nothing changed, if it isn't such an export, breaks the page's limits, repeats a name or skips a sheet, or if its padded frames overlap or cross an edge.
+
+Sprites are matched by name. With the switch on, a sprite *can stay* if its unrotated size and padding are as they were, it may rotate if its frame is rotated, and its padded frame is inside today's sheet.
+
+1. The sprites that can stay are *kept*, and take the first steps, sheet by sheet, in the last build's order. Each takes its old position and rotation, even away from a corner.
+2. Each sheet is opened by the first of its sprites that can stay and has no room on the sheets before it, which goes ahead of the rest. If there's none, that sheet is *given up*: its sprites aren't kept, and the later sheets' numbers close up.
+3. All other sprites follow, by the chosen order and rule.
+
+A kept step offers no other spot, can't be dragged, and is left alone by the search and the table of orders. After its **Release**, that sprite can't stay until a last build is set again. Setting or forgetting the last build, using the switch, and Release each drop the pins, and each is one step of Undo.
+
+Whatever the switch, each name in the last build or the packing is just one of these:
+
+| Change | Means |
+|-|-|
+| new | It's only in the packing. |
+| removed | It's only in the last build, even if it's now too large or unreadable. |
+| resized | Its unrotated size or its padding differs. |
+| moved | Only its sheet, position or rotation differs. |
+| unchanged | Nothing differs. |
+
+The page gives the counts and all but the unchanged names, and marks new and resized sprites on the sheet. The verdict says how many sheets the last build had, and names the first three sprites that are new or resized. The JSON gains `changes`, with the lists of names `new`, `removed`, `resized` and `moved`. They're in step order, with `removed` in the last build's.
+
 ## The rules that it keeps
 
 These are **proved** for every list of sprites, sheet size, order, scoring rule and set of pins.
@@ -121,7 +147,7 @@ The rest is **only tested**:
 ## Choices where the brief is silent
 
 - Padding isn't shared. Two sprites with a padding of 2 are at least 4 pixels apart, and 2 from an edge. It counts as waste.
-- A spot on an earlier sheet beats any score on a later one. A sprite always goes in a free rectangle's top left corner, even by hand.
+- A spot on an earlier sheet beats any score on a later one. A sprite that isn't kept always goes in a free rectangle's top left corner, even by hand.
 - Using another spot or unpinning one drops the later pins, and dragging a sprite drops those from the first step that changes. Choosing another order or rule drops them all. After any other change, a pin is followed if its spot is still on offer, and is otherwise reported.
 - A sprite that's too large, a line that can't be read and a repeated name are left out. The page and the JSON say so, but the CSV files have no place to.
 - A line that's all numbers, such as `64,32,2`, is refused as ambiguous. Write `64x32 pad 2`.
@@ -131,7 +157,7 @@ The rest is **only tested**:
 - A sheet's sides are from 1 to 16,384, and Padding is from 0 to 16,384. Any other entry leaves the setting as it was, and the page gives the range, unless the field was just emptied.
 - The project is saved in the browser. Undo's history isn't, and it's cleared when another tab makes a change. Typing in the list is undone back to the last paste, or to when you last came to the field.
 - If the saved project can't be read, the page opens on the first example and says so, until that's dismissed or the project is changed. The damaged save stays as it is until a change, so a reload brings the notice back, even if it was dismissed. Opening another example is a change. The damaged text is then kept in the browser's storage, as `project.unread`.
-- An example asks before it replaces the project, unless the list is blank or the project is an example with nothing changed, not even a setting or a pin. The question goes away if the project changes meanwhile, as from another tab. After a yes, Undo brings the project back until the page is reloaded.
+- An example asks before it replaces the project, unless the list is blank and there's no last build, or the project is an example with nothing changed, not even a setting or a pin. The question goes away if the project changes meanwhile, as from another tab. After a yes, Undo brings the project back until the page is reloaded.
 - Sprites' colors and pictures are made up from their names. The page reads no pixels, and exports no image.
 
 ## The code
