@@ -44,3 +44,15 @@ pub fn png(width: u32, height: u32) -> List<u8> {
   bytes.put_be32(height)
   bytes
 }
+
+// A JSON export with only what's read of it. Each frame is a row of the coordinates export.
+pub fn export_of(rows: [Str], width: Int = 100, height: Int = 100) -> Text {
+  titles = ["sheet", "x", "y", "width", "height", "rotated", "padding"]
+  frames = rows.map(row => {
+    cells = row.split(',').list()
+    members = List.filled_by(titles.size, at => "\"{titles[at]}\":{cells[at + 1]}")
+    "\{\"name\":\"{cells[0]}\",{members.join(",")}}"
+  })
+
+  "\{\"sheet_width\":{width},\"sheet_height\":{height},\"frames\":[{frames.join(",")}]}"
+}
