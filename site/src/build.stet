@@ -4,7 +4,7 @@ import json { Json }
 import ./atlas { Atlas, Placement }
 import ./exporting { Frame, frame_of }
 import ./rect { Coordinate, Rect, Side }
-import ./sprite { Padding }
+import ./sprite { Padding, Sprite }
 import ./sprite_list { max_sprites }
 
 pub type SheetNumber = Int where 1 <= it, "Sheets count from 1."
@@ -45,6 +45,12 @@ pub fn OldFrame.box_within(self, sheet_width: Side, sheet_height: Side) -> Rect?
   (top, bottom) = (@y - @padding, @y + @height + @padding)
   if left < 0 or top < 0 or right > sheet_width or bottom > sheet_height { return none }
   Rect { left, top, right, bottom }
+}
+
+// Whether the sprite's unrotated size and its padding are as they were.
+pub fn OldFrame.has_size_of(self, sprite: Sprite) -> Bool {
+  (width, height) = if @rotated { (@height, @width) } else { (@width, @height) }
+  width == sprite.width and height == sprite.height and @padding == sprite.padding
 }
 
 fn OldFrame.overlaps(self, other: OldFrame) -> Bool {
