@@ -4,7 +4,8 @@ import ./free_space { carve, covers, has_no_redundancy }
 import ./rect { Rect }
 import ./sprite { Sprite, can_fill, is_box_for }
 
-// Somewhere that a sprite could go: a box in the corner of one of a sheet's free rectangles.
+// Somewhere that a sprite could go: a box in the corner of one of a sheet's free rectangles. A kept
+// sprite's box may lie anywhere, and is its own `space`.
 pub data Spot { sheet: Size, space: Rect, box: Rect, is_rotated: Bool }
 
 pub data Placement { sprite: Sprite, spot: Spot }
@@ -173,4 +174,16 @@ pub fn Atlas.place(edit self, sprite: Sprite, spot: Spot) {
   if spot.sheet == @free.size { @free.push([@bounds]) }
   @free[spot.sheet] = carve(@free[spot.sheet], spot.box).free()
   @placements.push(Placement { sprite, spot })
+}
+
+// The atlas as it was when this step began.
+pub fn Atlas.before(self, step: Size) -> Atlas {
+  claim step <= @placements.size and result.placements == @placements[..step]
+  claim result.bounds == @bounds and result.free.size <= @free.size
+  claim if step == @placements.size { result == self }
+
+  if step == @placements.size { return self }
+  var atlas = Atlas(@bounds)
+  for placed in @placements[..step] { atlas.place(placed.sprite, placed.spot) }
+  atlas
 }

@@ -32,7 +32,7 @@ pub view Comparison() {
 
   // This waits for a pause in the typing, and gives the page a turn after each packing.
   task try_all {
-    restart on workbench.reading.sprites, workbench.plan.bounds, workbench.project.hand_order
+    restart on workbench.reading.sprites, workbench.plan.kept, workbench.project.hand_order
 
     @trials.clear()
     await sleep(300ms)

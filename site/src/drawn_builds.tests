@@ -1,6 +1,8 @@
 // Generated last builds, whose frames lie anywhere, and the lists that have changed since.
+import ./atlas { Atlas }
 import ./build { Build, OldFrame }
 import ./drawn_plans { Thin, sheet_height, sheet_width }
+import ./keeping { keep }
 import ./sprite { Sprite }
 
 pub type Short = Int where 1 <= it <= 5
@@ -8,7 +10,16 @@ pub type Offset = Int where 0 <= it <= 4
 pub type FewSheets = Int where 1 <= it <= 3
 
 // What has become of a frame's sprite. Several cases leave it be, so that most sprites can stay.
-pub type Fate = same | still | also_same | may_rotate | fixed | swapped | padded | deleted | released
+pub type Fate =
+  | same
+  | still
+  | also_same
+  | may_rotate
+  | fixed
+  | swapped
+  | padded
+  | deleted
+  | released
 
 pub data Entry {
   sheet: FewSheets,
@@ -30,8 +41,22 @@ pub fn drawn_history(entries: [Entry]) -> History {
   for at, entry in entries {
     Entry { sheet, left, top, width, height, padding, rotated, fate } = entry
     name = "old{at}"
-    frame = OldFrame { name, sheet, x: left + padding, y: top + padding, width, height, rotated, padding }
-    history.build = Build(sheet_width + 1, sheet_height + 1, history.build.frames + [frame]) catch _ {
+    frame = OldFrame {
+      name,
+      sheet,
+      x: left + padding,
+      y: top + padding,
+      width,
+      height,
+      rotated,
+      padding,
+    }
+
+    history.build = Build(
+      sheet_width + 1,
+      sheet_height + 1,
+      history.build.frames + [frame],
+    ) catch _ {
       copy history.build
     }
 
@@ -48,4 +73,9 @@ pub fn drawn_history(entries: [Entry]) -> History {
   }
 
   history
+}
+
+pub fn drawn_kept(entries: [Entry]) -> Atlas {
+  History { build, sprites, released } = drawn_history(entries)
+  keep(build, released, sheet_width, sheet_height, sprites).atlas
 }

@@ -1,4 +1,5 @@
 // Generated plans, with pins, on sheets that are small enough to paint.
+import ./atlas { Atlas }
 import ./plan { Pin, Plan }
 import ./rect { Rect }
 import ./scoring { Rule }
@@ -17,7 +18,11 @@ pub type DrawnPin = offered(u8) | stray(sheet: Thin, column: Small, row: Small, 
 pub data Shape { width: Small, height: Small, padding: Thin, may_rotate: Bool, pin: DrawnPin? }
 
 pub fn drawn_plan(shapes: [Shape], rule: Rule) -> Plan {
-  var plan = Plan { bounds: Rect.sized(sheet_width, sheet_height), sprites: [], rule }
+  drawn_plan_after(Atlas(Rect.sized(sheet_width, sheet_height)), shapes, rule)
+}
+
+pub fn drawn_plan_after(kept: Atlas, shapes: [Shape], rule: Rule) -> Plan {
+  var plan = Plan { kept, sprites: [], rule }
   for at, shape in shapes {
     Shape { width, height, padding, may_rotate, pin } = shape
     sprite = Sprite { name: "s{at}", width, height, padding, may_rotate }

@@ -1,3 +1,5 @@
+import ./build { Build, read_build }
+import ./exporting { frames_csv }
 import ./plan { Plan }
 import ./project { Project }
 import ./rect { Rect }
@@ -55,4 +57,26 @@ pub fn export_of(rows: [Str], width: Int = 100, height: Int = 100) -> Text {
   })
 
   "\{\"sheet_width\":{width},\"sheet_height\":{height},\"frames\":[{frames.join(",")}]}"
+}
+
+pub const square = Project { sheet_width: 100, sheet_height: 100 }
+
+// The packing of `before` is made the last build, and then the list is changed.
+pub fn changed_from(before: Str, after: Str, settings: Project = square) -> Project {
+  project = Project { ..settings, list: before }
+  Project { ..project.starting_from(Build.of(plan_of(project).pack())), list: after }
+}
+
+pub fn loaded(rows: [Str], list: Str) -> Project {
+  Project { list }.starting_from(read_build(export_of(rows)))
+}
+
+// The peg is kept in the middle of the sheet, where it leaves the floor no room.
+pub fn peg_in_the_way() -> Project {
+  loaded(["peg,1,40,40,20,20,false,0"], "peg 20x20\nfloor 100x70")
+}
+
+pub fn frames_of(project: Project) -> List<Text> {
+  text = frames_csv(plan_of(project).pack())
+  text.lines()[1..].map(row => "{row}")
 }

@@ -45,7 +45,6 @@ fn Keeping.add_sheet(edit self, stays: [Stay], opener: Size) {
   }
 }
 
-// No free rectangle was chosen, so the spot's space is just its box.
 fn Keeping.place(edit self, stay: Stay, sheet: Size) {
   Stay { sprite, frame, box } = stay
   _ = @others.remove(@others.find(sprite) else panic("a sprite has only one old frame"))

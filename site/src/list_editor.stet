@@ -93,7 +93,7 @@ view LeftOut() {
       <li>
         <b>"{sprite.name} is too large."</b>
         " With padding it needs {sprite.box_width()}×{sprite.box_height()},"
-        " and a sheet is {rect_size(workbench.plan.bounds)}."
+        " and a sheet is {rect_size(workbench.atlas.bounds)}."
       </li>
     }
   </ul>

@@ -1,7 +1,7 @@
 // Looks for one move that would save a sheet, working back from the last spill. Each try takes a
 // whole packing, so a search advances by one at a time.
 import ./atlas { Atlas, Spot, is_candidate }
-import ./plan { Pin, Plan, a_move_is_followed, rewinds_to_a_prefix }
+import ./plan { Pin, Plan, a_move_is_followed, all_sprites, rewinds_to_a_prefix }
 import ./spill { spill_steps }
 import ./step { Step }
 
@@ -24,11 +24,14 @@ pub type Search { plan: Plan, atlas: Atlas, pub readonly index: Size, untried: L
   claim every spot in @untried { is_move(@plan, @atlas, @index, spot) }
 
 // Pins are keyed by name, and a list that's been read never has a name twice.
-spec fn has_distinct_names(plan: Plan) -> Bool { plan.sprites.all_distinct(sprite => sprite.name) }
+spec fn has_distinct_names(plan: Plan) -> Bool {
+  all_sprites(plan).all_distinct(sprite => sprite.name)
+}
 
-// A move is any spot that's on offer at any step, other than the one that was taken.
+// A move is any spot that's on offer at a step that isn't kept, other than the one that was taken.
 spec fn is_move(plan: Plan, atlas: Atlas, step: Size, spot: Spot) -> Bool {
   atlas.placements.get(step) is some(placed)
+    and step >= plan.kept.placements.size
     and rewound(plan, step) is some(before)
     and is_candidate(before, placed.sprite, spot)
     and Pin.at(spot) != Pin.at(placed.spot)
@@ -58,7 +61,7 @@ pub fn Search.new(plan: Plan) -> Search {
     }
   } by {
     rewinds_to_a_prefix(plan, step)
-    a_move_is_followed(plan, step, spot)
+    if step >= plan.kept.placements.size { a_move_is_followed(plan, step, spot) }
   }
 
   Search { plan, atlas, index }
@@ -85,7 +88,7 @@ pub fn Search.advance(edit self) -> Outcome {
     return :unfinished
   }
 
-  if @index == 0 { return :nothing }
+  if @index <= @plan.kept_steps() { return :nothing }
   @index -= 1
   step = Step(@plan, @index, @atlas.placements[@index])
   @untried = step.spots.filter(spot => not step.is_taken(spot)).reversed()

@@ -1,5 +1,6 @@
-import ./drawn_plans { Shape, drawn_plan }
-import ./helpers { plan_of, rect_at, trap, yard }
+import ./drawn_builds { Entry, drawn_kept }
+import ./drawn_plans { Shape, drawn_plan, drawn_plan_after }
+import ./helpers { peg_in_the_way, plan_of, rect_at, trap, yard }
 import ./pixel_model { model_rank, painted }
 import ./project { Project }
 import ./scoring { Rule }
@@ -16,6 +17,7 @@ fn first_move(plan: Plan) -> (Size, Spot)? {
 }
 
 expect first_move(plan_of(each(yard, Project {}, Project { list: "a 4x5 rotate" }))) is none
+expect first_move(plan_of(peg_in_the_way())) is none
 expect first_move(plan_of(trap)) is some((1, spot)) and spot.box == rect_at(60, 0, 20, 25)
 
 test "a search goes back as far as the first step" {
@@ -27,10 +29,22 @@ test "a search finds the latest move that saves a sheet, and the best one at tha
   shapes: [Shape; 10],
   rule: Rule,
 ) {
-  plan = drawn_plan(shapes, rule)
+  expect_latest_move(drawn_plan(shapes, rule))
+}
+
+test "a search tries every step but the kept ones" (
+  entries: [Entry; 8],
+  shapes: [Shape; 8],
+  rule: Rule,
+) {
+  expect_latest_move(drawn_plan_after(drawn_kept(entries), shapes, rule))
+}
+
+fn expect_latest_move(plan: Plan) {
   atlas = plan.pack()
   var saving = List<(Size, Spot)>()
   for step, placed in atlas.placements {
+    if step < plan.kept.placements.size { continue }
     for spot in painted(atlas.placements[..step]).spots(placed.sprite) {
       if (spot.sheet, spot.box) == (placed.spot.sheet, placed.spot.box) { continue }
       sheets = plan.with_pin(step, spot).pack().sheet_count()
@@ -44,6 +58,6 @@ test "a search finds the latest move that saves a sheet, and the best one at tha
   (index, chosen) = found else return
   expect saving.has((index, chosen))
   for (step, spot) in saving {
-    expect (-index, model_rank(rule, chosen)) <= (-step, model_rank(rule, spot))
+    expect (-index, model_rank(plan.rule, chosen)) <= (-step, model_rank(plan.rule, spot))
   }
 }

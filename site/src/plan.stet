@@ -2,7 +2,7 @@
 // needs no history.
 import json { Json }
 import ./atlas { Atlas, Placement, Spot, is_candidate }
-import ./rect { Coordinate, Rect }
+import ./rect { Coordinate }
 import ./scoring { Rule }
 import ./sprite { Sprite }
 
@@ -13,25 +13,31 @@ part proofs/plan
 pub data Pin { sheet: Size, left: Coordinate, top: Coordinate, is_rotated: Bool }
 pub Pin is Json
 
-// `sprites` are in the order to place them, and `pins` are keyed by their names.
-pub data Plan { bounds: Rect, sprites: List<Sprite>, rule: Rule, pins: Map<Text, Pin> = Map() }
+// The packing goes on from `kept`, which has the steps that are kept from the last build, if any.
+// The other `sprites` are in the order to place them, and `pins` are keyed by their names.
+pub data Plan { kept: Atlas, sprites: List<Sprite>, rule: Rule, pins: Map<Text, Pin> = Map() }
 
 pub fn Pin.at(spot: Spot) -> Pin {
   Pin { sheet: spot.sheet, left: spot.box.left, top: spot.box.top, is_rotated: spot.is_rotated }
 }
 
+pub fn Plan.kept_steps(self) -> Size { @kept.placements.size }
+
 pub fn Plan.pack(self) -> Atlas {
   // Every sprite that fits a sheet is placed exactly once, in order, and nothing else is.
   claim result.placements.map(placed => placed.sprite)
-    == @sprites.filter(sprite => sprite.fits(@bounds))
-  claim result.bounds == @bounds
+    == @kept.placements.map(placed => placed.sprite)
+      + @sprites.filter(sprite => sprite.fits(@kept.bounds))
+  claim result.placements[..@kept.placements.size] == @kept.placements
+  claim result.bounds == @kept.bounds
   claim packed(self, @placeable()) == some(result)
 
-  var atlas = Atlas(@bounds)
+  var atlas = copy @kept
   sprites = @placeable()
-  for step, sprite in sprites {
+  for step in @kept_steps()..sprites.size {
     invariant packed(self, sprites[..step]) == some(atlas)
 
+    sprite = sprites[step]
     atlas.place(sprite, choose(atlas.spots(sprite), @rule, @pins.get(sprite.name)))
   }
 
@@ -52,24 +58,33 @@ fn choose(spots: [Spot], rule: Rule, pin: Pin?) -> Spot {
 }
 
 // The sprites that get a step each.
-pub fn Plan.placeable(self) -> List<Sprite> { @sprites.filter(sprite => sprite.fits(@bounds)) }
+pub fn Plan.placeable(self) -> List<Sprite> {
+  @kept.placements.map(placed => placed.sprite)
+    + @sprites.filter(sprite => sprite.fits(@kept.bounds))
+}
+
+// Every sprite in the plan, whether it's kept, packed or too large.
+pub spec fn all_sprites(plan: Plan) -> [Sprite] {
+  plan.kept.placements.map(placed => placed.sprite) + plan.sprites
+}
 
 pub fn Plan.too_large(self) -> List<Sprite> {
   // No sprite goes missing without being named.
-  claim is_permutation(@placeable() + result, @sprites)
+  claim is_permutation(@placeable() + result, all_sprites(self))
 
-  @sprites.filter(sprite => not sprite.fits(@bounds))
+  @sprites.filter(sprite => not sprite.fits(@kept.bounds))
 }
 
 // The atlas as it was when this step began. Steps count from 0.
 pub fn Plan.pack_before(self, step: Size) -> Atlas {
   claim step <= @placeable().size and packed(self, @placeable()[..step]) == some(result)
 
-  earlier = Plan { ..self, sprites: @placeable()[..step] }
+  if step <= @kept_steps() { return @kept.before(step) }
+  earlier = Plan { ..self, sprites: @placeable()[@kept_steps()..step] }
 
   // The shorter plan leaves none of these out, and has the same rule and pins for them.
-  proof filter_all(earlier.sprites, sprite => sprite.fits(@bounds))
-  proof packs_alike(self, earlier, earlier.sprites)
+  proof filter_all(earlier.sprites, sprite => sprite.fits(@kept.bounds))
+  proof packs_alike(self, earlier, @placeable()[..step])
   earlier.pack()
 }
 
@@ -111,8 +126,9 @@ pub fn Plan.pins_before(self, step: Size) -> Map<Text, Pin> {
   pins
 }
 
+// A sprite that was pinned can come to be kept, as when its size is changed back.
 pub fn Plan.is_pinned(self, placed: Placement) -> Bool {
-  @pins.get(placed.sprite.name) == Pin.at(placed.spot)
+  @pins.get(placed.sprite.name) == Pin.at(placed.spot) and not @kept.placements.has(placed)
 }
 
 pub fn Plan.pinned_steps(self, atlas: Atlas) -> List<Size> {
@@ -134,26 +150,28 @@ pub spec fn is_choice(before: Atlas, sprite: Sprite, rule: Rule, pin: Pin?, chos
     })
 }
 
-// What a rewind shows is just the start of what's exported, and the step that follows it takes the
-// pinned spot or the best one.
+// What a rewind shows is just the start of what's exported, and the step that follows it is a kept
+// one, or takes the pinned spot or the best one.
 pub proof fn rewinds_to_a_prefix(plan: Plan, step: Size) {
   claim if plan.pack() returns whole
       and step <= whole.placements.size
       and plan.pack_before(step) returns before {
     before.placements == whole.placements[..step]
       and before.bounds == whole.bounds
-      and if whole.placements.get(step) is some(next) {
+      and if whole.placements.get(step) is some(next) and step >= plan.kept.placements.size {
         is_choice(before, next.sprite, plan.rule, plan.pins.get(next.sprite.name), next.spot)
       }
   }
 
-  sprites = plan.sprites.filter(sprite => sprite.fits(plan.bounds))
-  if step < sprites.size { later_steps_only_add(plan, sprites, step + 1) }
+  if plan.placeable() returns sprites and step < sprites.size {
+    later_steps_only_add(plan, sprites, step + 1)
+  }
 }
 
 // Using a spot leaves the earlier steps and their sheets as they were, and puts the sprite there.
 pub proof fn a_move_is_followed(plan: Plan, step: Size, spot: Spot) {
-  require plan.sprites.all_distinct(sprite => sprite.name)
+  require all_sprites(plan).all_distinct(sprite => sprite.name)
+  require step >= plan.kept.placements.size
   claim if plan.pack_before(step) returns before
       and plan.with_pin(step, spot) returns moved
       and moved.pack() returns whole {
@@ -165,8 +183,7 @@ pub proof fn a_move_is_followed(plan: Plan, step: Size, spot: Spot) {
       }
   }
 
-  sprites = plan.sprites.filter(sprite => sprite.fits(plan.bounds))
-  if plan.with_pin(step, spot) returns moved {
+  if plan.placeable() returns sprites and plan.with_pin(step, spot) returns moved {
     prove sprites.all_distinct(sprite => sprite.name)
     packs_alike(plan, moved, sprites[..step])
     later_steps_only_add(moved, sprites, step)

@@ -1,6 +1,7 @@
 import ./drawn_plans { Shape, drawn_plan }
 import ./helpers { rect_at }
 import ./pixel_model { model_rank, painted }
+import ./rect { Rect }
 
 test "each sprite that isn't pinned goes on the first sheet where the pixels have a gap" (
   shapes: [Shape; 12],
@@ -49,7 +50,7 @@ test "of the spots that the pixels offer, each step takes the pinned one or else
 }
 
 const three = Plan {
-  bounds: Rect.sized(10, 8),
+  kept: Atlas(Rect.sized(10, 8)),
   rule: :short_side,
   sprites: [
     Sprite { name: "a", width: 6, height: 3 },

@@ -1,12 +1,19 @@
 // Everything that a person has entered or chosen. The rest of the page is worked out from this.
 import json { Json }
+import ./atlas { Atlas }
+import ./build { Build }
 import ./exporting { Frame, frame_of }
+import ./keeping { Keeping, keep }
 import ./ordering { Order }
-import ./plan { Pin, Plan }
+import ./plan { Pin, Plan, all_sprites }
 import ./rect { Rect, Side }
 import ./scoring { Rule }
 import ./sprite { Sprite }
 import ./sprite_list { Defaults, Reading, read_list }
+
+// `released` names the sprites that can't stay, whatever their sizes.
+pub data LastBuild { build: Build, keeps_coordinates: Bool = true, released: List<Text> = [] }
+pub LastBuild is Json
 
 pub data Project {
   list: Text = "",
@@ -17,6 +24,7 @@ pub data Project {
   hand_order: List<Text> = [],
   rule: Rule = :short_side,
   pins: Map<Text, Pin> = Map(),
+  last_build: LastBuild? = none,
 }
 
 pub Project is Json
@@ -24,26 +32,44 @@ pub Project is Json
 pub fn Project.reading(self) -> Reading { read_list(@list, @defaults) }
 
 pub fn Project.plan(self, sprites: [Sprite]) -> Plan {
-  claim is_permutation(result.sprites, sprites)
-  claim result.bounds == Rect { left: 0, top: 0, right: @sheet_width, bottom: @sheet_height }
+  claim is_permutation(all_sprites(result), sprites)
+  claim result.kept.bounds == Rect { left: 0, top: 0, right: @sheet_width, bottom: @sheet_height }
   claim result.rule == @rule and identical(result.pins, @pins)
 
   // The claims about moves need this, since pins are keyed by name.
   claim if sprites.all_distinct(sprite => sprite.name) {
-    result.sprites.all_distinct(sprite => sprite.name)
+    all_sprites(result).all_distinct(sprite => sprite.name)
   }
 
-  Plan {
-    bounds: Rect.sized(@sheet_width, @sheet_height),
-    sprites: @order.arrange(sprites, @hand_order),
-    rule: @rule,
-    pins: @pins,
+  Keeping { atlas, others, .. } = @keeping(sprites)
+  Plan { kept: atlas, sprites: @order.arrange(others, @hand_order), rule: @rule, pins: @pins }
+}
+
+fn Project.keeping(self, sprites: [Sprite]) -> Keeping {
+  if @last_build is some(last) and last.keeps_coordinates {
+    keep(last.build, last.released, @sheet_width, @sheet_height, sprites)
+  } else {
+    Keeping { atlas: Atlas(Rect.sized(@sheet_width, @sheet_height)), others: sprites }
   }
 }
 
 // Pins are dropped, since they were chosen on sheets that another order or rule won't make.
 pub fn Project.with_strategy(self, order: Order, rule: Rule) -> Project {
   Project { ..self, order, rule, pins: Map() }
+}
+
+pub fn Project.starting_from(self, build: Build) -> Project {
+  resized = Project { ..self, sheet_width: build.sheet_width, sheet_height: build.sheet_height }
+  resized.with_last_build(LastBuild { build })
+}
+
+// Pins are dropped, since other sprites may now be kept.
+pub fn Project.with_last_build(self, last_build: LastBuild?) -> Project {
+  Project { ..self, last_build, pins: Map() }
+}
+
+pub fn Project.releasing(self, name: Text) -> Project {
+  @with_last_build(@last_build.map(last => LastBuild { ..last, released: last.released + [name] }))
 }
 
 // An order by hand is on offer once there is one.
@@ -72,7 +98,7 @@ pub proof fn frames_are_safe_to_use(project: Project, sprites: [Sprite]) {
   if project.plan(sprites) returns plan {
     filter_same(
       sprites,
-      sprite => sprite.fits(plan.bounds),
+      sprite => sprite.fits(plan.kept.bounds),
       sprite => fits_a_sheet(sprite, project),
     )
   }

@@ -3,7 +3,7 @@ import csv
 import json
 import ./drawn_lists { Few, Length, Line, drawn_list }
 import ./exporting { frames_csv, to_json, waste_csv }
-import ./helpers { plan_of }
+import ./helpers { changed_from, frames_of, loaded, peg_in_the_way, plan_of, square }
 
 fn exported(list: Str, defaults: Defaults = Defaults {}) -> List<Text> {
   project = Project { list, sheet_width: 100, sheet_height: 100, defaults }
@@ -173,4 +173,56 @@ test "the exports of a drawn list read back as the text that was pasted" (
     expect usage
       == painted_usage(report.frames.filter(frame => frame.sheet == at + 1), 1, width, height)
   }
+}
+
+test "a new sprite goes after the kept ones, unless the switch is off" {
+  project = changed_from("a 50x100\nb 50x60", "a 50x100\nb 50x60\nicon 50x80")
+  expect frames_of(project)
+    == ["a,1,0,0,50,100,false,0", "b,1,50,0,50,60,false,0", "icon,2,0,0,50,80,false,0"]
+  off = project.last_build.map(last => LastBuild { ..last, keeps_coordinates: false })
+  expect frames_of(project.with_last_build(off))
+    == ["a,1,0,0,50,100,false,0", "icon,1,50,0,50,80,false,0", "b,2,0,0,50,60,false,0"]
+}
+
+test "a sprite stays only if it's the same, may lie as it did, and is inside today's sheet" {
+  project = loaded(["a,1,32,12,20,40,true,2"], "a 40x20 pad 2 rotate")
+  expect frames_of(Project { ..project, sheet_width: each(100, 54) }) == ["a,1,32,12,20,40,true,2"]
+  expect frames_of(Project { ..project, sheet_width: 53 }) == ["a,1,2,2,40,20,false,2"]
+  expect frames_of(Project { ..project, list: "a 40x20 pad 2 fixed" }) == ["a,1,2,2,40,20,false,2"]
+  expect frames_of(Project { ..project, list: "a 40x20 pad 1 rotate" }) == ["a,1,1,1,40,20,false,1"]
+}
+
+test "a sheet is given up if all of its sprites have room on an earlier one" {
+  expect frames_of(changed_from("a 100x60\nb 100x40\nc 30x30", "a 100x60\nc 30x30"))
+    == ["a,1,0,0,100,60,false,0", "c,1,0,60,30,30,false,0"]
+}
+
+test "a sheet stays if one of its sprites has no room on an earlier one" {
+  project = changed_from(
+    "a 100x60\nb 100x40\nc 30x30\nd 70x80",
+    "a 100x60\nc 30x30\nd 70x80\ne 20x20",
+    settings: Project { ..square, order: :listed },
+  )
+  expect frames_of(project) == [
+    "a,1,0,0,100,60,false,0", "d,2,30,0,70,80,false,0", "c,2,0,0,30,30,false,0",
+    "e,1,0,60,20,20,false,0",
+  ]
+}
+
+test "the sheets after one that's given up close up, and their sprites are still kept" {
+  project = changed_from("a 100x100\nb 100x100\nc 100x90", "a 100x100\nb 101x100\nc 100x90")
+  expect frames_of(project) == ["a,1,0,0,100,100,false,0", "c,2,0,0,100,90,false,0"]
+  expect plan_of(project).kept_steps() == 2 and plan_of(project).too_large().size == 1
+}
+
+test "a released sprite is packed like any other, until a last build is set again" {
+  released = peg_in_the_way().releasing("peg")
+  expect frames_of(released) == ["floor,1,0,0,100,70,false,0", "peg,1,0,70,20,20,false,0"]
+  build = released.last_build?.build else panic("it has a last build")
+  expect frames_of(released.starting_from(build))
+    == ["peg,1,40,40,20,20,false,0", "floor,2,0,0,100,70,false,0"]
+}
+
+test "a project that was saved before there were last builds still opens" {
+  expect json.decode<Project>(`{"list":"a 4x4","pins":{}}`) == Project { list: "a 4x4" }
 }

@@ -25,13 +25,15 @@ pub table Role | label: Str {
 
 pub data Spaces { key role: Role, rects: List<Rect> }
 
-// `spots` has the best first. The `chosen` one is another only if it was pinned.
+// `spots` has the best first. The `chosen` one is another only if it was pinned. A kept step scores
+// nothing, and so has no spots.
 pub data Step {
   index: Size,
   sprite: Sprite,
   before: Atlas,
   spots: List<Spot>,
   chosen: Spot,
+  is_kept: Bool,
   is_pinned: Bool,
   carving: Carving,
   spill: Spill?,
@@ -41,17 +43,24 @@ pub data Step {
 pub fn Step.new(plan: Plan, index: Size, placed: Placement) -> Step {
   claim result.before == plan.pack_before(index) and result.chosen == placed.spot
   claim every other: Spot {
-    result.spots.has(other) == is_candidate(result.before, placed.sprite, other)
+    result.spots.has(other)
+      == (index >= plan.kept.placements.size and is_candidate(result.before, placed.sprite, other))
   }
 
   Placement { sprite, spot } = placed
   before = plan.pack_before(index)
+  is_kept = index < plan.kept_steps()
   is_spill = spot.sheet > 0 and spot.sheet == before.sheet_count()
   Step {
     index,
     sprite,
-    spots: before.spots(sprite).sorted_by(other => plan.rule.rank(other)),
+    spots: if is_kept {
+      []
+    } else {
+      before.spots(sprite).sorted_by(other => plan.rule.rank(other))
+    },
     chosen: spot,
+    is_kept,
     is_pinned: plan.is_pinned(placed),
     carving: carve(free_on(before, spot.sheet), spot.box),
     spill: if is_spill { explain(before, sprite) } else { none },
@@ -91,6 +100,7 @@ pub fn Step.main_sheet(self, phase: Phase) -> Size {
 pub fn Step.spaces(self, phase: Phase, sheet: Size) -> List<Spaces> {
   free = free_on(@before, sheet)
   if phase == :score {
+    if @is_kept { return [Spaces { role: :free, rects: free }] }
     return [
       Spaces { role: :free, rects: free.filter(space => not @sprite.fits(space)) },
       Spaces { role: :fitting, rects: free.filter(space => @sprite.fits(space)) },

@@ -58,7 +58,7 @@ pub fn redo() {
 
 // Work that packs the list over and over waits for this in between, so that the page still
 // answers. A longer list takes longer to pack, and so gets a longer rest.
-pub fn rest() { await sleep(1ms * (1 + @plan.sprites.size / 10)) }
+pub fn rest() { await sleep(1ms * (1 + @reading.sprites.size / 10)) }
 
 fn forget_history() {
   @history.clear()

@@ -4,7 +4,8 @@ part of plan
 
 // The atlas after a step for each of these sprites. It's none if a step doesn't finish.
 pub spec fn packed(plan: Plan, sprites: [Sprite]) -> Atlas? {
-  last = sprites.last() else return Atlas(plan.bounds)
+  if sprites.size <= plan.kept.placements.size { return plan.kept.before(sprites.size) }
+  last = sprites[sprites.size - 1]
   before = try packed(plan, sprites[..sprites.size - 1])
   after_step(before, last, plan.rule, plan.pins.get(last.name))
 }
@@ -40,7 +41,7 @@ proof fn later_steps_only_add(plan: Plan, sprites: [Sprite], step: Int) {
 }
 
 proof fn packs_alike(a: Plan, b: Plan, sprites: [Sprite]) {
-  require a.bounds == b.bounds and a.rule == b.rule
+  require a.kept == b.kept and a.rule == b.rule
   require every sprite in sprites { a.pins.get(sprite.name) == b.pins.get(sprite.name) }
   claim packed(a, sprites) == packed(b, sprites)
 
