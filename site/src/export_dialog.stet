@@ -17,7 +17,12 @@ pub view ExportDialog(on.close) {
   var format = Format.json
 
   live text = match @format {
-    :json => to_json(workbench.atlas, workbench.too_large, workbench.reading.problems)
+    :json => to_json(
+      workbench.atlas,
+      workbench.too_large,
+      workbench.reading.problems,
+      differences: workbench.differences,
+    )
     :frames => frames_csv(workbench.atlas)
     :waste => waste_csv(workbench.atlas)
   }

@@ -1,6 +1,6 @@
 import json
 import test_tabs { css }
-import ./helpers { trap, yard }
+import ./helpers { changed_from, trap, yard }
 import ./page_helpers { open_project }
 import ./project { Project }
 
@@ -50,4 +50,18 @@ test "a refused heading and its rows count as skipped, but an ignored column doe
 
 test "there's nothing to export from an empty list" {
   expect open_project(Project {}).is_disabled("Export")
+}
+
+test "the JSON lists the changes since the last build, in step order" {
+  tab = open_project(
+    changed_from(
+      "gone 9x9\nwall 50x100\nstep 8x8\nlost 10x10",
+      "dot 2x2\nstep 8x8\nwall 50x99\nbox 30x30",
+    )
+  )
+  tab.click("Export")
+  tab.click("Download atlas.json")
+  text = tab.downloads()[0].text()
+  expect json.parse(text).at("changes").json()
+    == `{"new":["box","dot"],"removed":["lost","gone"],"resized":["wall"],"moved":[]}`
 }

@@ -2,6 +2,7 @@
 import csv
 import json { Json }
 import ./atlas { Atlas, Placement }
+import ./changes { Difference, names_with }
 import ./sprite { Sprite, is_box_for }
 import ./sprite_list { Problem }
 import ./waste { Usage, sheet_usage, total_usage }
@@ -21,6 +22,10 @@ pub data Frame {
 
 Frame is Json
 
+data ChangedNames { new: List<Text>, removed: List<Text>, resized: List<Text>, moved: List<Text> }
+ChangedNames is Json
+
+// With no last build, `changes` is left out.
 data Report {
   sheet_width: Int,
   sheet_height: Int,
@@ -28,6 +33,7 @@ data Report {
   sheets: List<Usage>,
   too_large: List<Text>,
   skipped_lines: List<Int>,
+  changes: ChangedNames?,
   frames: List<Frame>,
 }
 
@@ -59,7 +65,12 @@ pub fn frame_of(placed: Placement) -> Frame {
 }
 
 // The report names what was left out, so that a build can refuse an atlas that's incomplete.
-fn report_of(atlas: Atlas, too_large: [Sprite], problems: [Problem]) -> Report {
+fn report_of(
+  atlas: Atlas,
+  too_large: [Sprite],
+  problems: [Problem],
+  differences: List<Difference>?,
+) -> Report {
   claim result.sheet_width == atlas.bounds.right - atlas.bounds.left
   claim result.sheet_height == atlas.bounds.bottom - atlas.bounds.top
   claim result.total == total_usage(atlas) and result.sheets.size == atlas.free.size
@@ -67,6 +78,11 @@ fn report_of(atlas: Atlas, too_large: [Sprite], problems: [Problem]) -> Report {
   claim result.too_large == too_large.map(sprite => sprite.name)
   claim result.skipped_lines == problems.map(problem => Int(problem.line))
   claim result.frames == atlas.placements.map(frame_of)
+  claim (result.changes is none) == (differences is none)
+  claim if result.changes is some(names) and differences is some(all) {
+    (names.new, names.removed) == (names_with(all, :new), names_with(all, :removed))
+      and (names.resized, names.moved) == (names_with(all, :resized), names_with(all, :moved))
+  }
 
   Report {
     sheet_width: atlas.bounds.width(),
@@ -75,14 +91,25 @@ fn report_of(atlas: Atlas, too_large: [Sprite], problems: [Problem]) -> Report {
     sheets: List.filled_by(atlas.sheet_count(), sheet => sheet_usage(atlas, sheet)),
     too_large: too_large.map(sprite => sprite.name),
     skipped_lines: problems.map(problem => problem.line),
+    changes: differences.map(all => ChangedNames {
+      new: names_with(all, :new),
+      removed: names_with(all, :removed),
+      resized: names_with(all, :resized),
+      moved: names_with(all, :moved),
+    }),
     frames: atlas.placements.map(frame_of),
   }
 }
 
-pub fn to_json(atlas: Atlas, too_large: [Sprite], problems: [Problem]) -> Text {
-  claim json.means(result, report_of(atlas, too_large, problems))
+pub fn to_json(
+  atlas: Atlas,
+  too_large: [Sprite],
+  problems: [Problem],
+  differences: List<Difference>? = none,
+) -> Text {
+  claim json.means(result, report_of(atlas, too_large, problems, differences))
 
-  json.pretty(json.encode(report_of(atlas, too_large, problems)))
+  json.pretty(json.encode(report_of(atlas, too_large, problems, differences)))
 }
 
 pub fn frames_csv(atlas: Atlas) -> Text {
