@@ -5,6 +5,7 @@
   display: grid;
   grid-template:
     "inputs verdict verdict" auto
+    "inputs build build" auto
     "inputs middle inspector" minmax(0, 1fr)
     / 19rem minmax(0, 1fr) 25rem;
   height: max(40rem, 100dvh - var(--bar-height) - 3.5rem);
@@ -36,6 +37,7 @@
   .desk {
     grid-template:
       "verdict verdict" auto
+      "build build" auto
       "middle middle" 38rem
       "inputs inspector" 38rem
       / minmax(0, 1fr) minmax(25rem, 1fr);
@@ -47,6 +49,7 @@
   .desk {
     grid-template:
       "verdict" auto
+      "build" auto
       "middle" calc(100vw + 14rem)
       "inspector" auto
       "inputs" 40rem

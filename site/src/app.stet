@@ -1,6 +1,7 @@
 import widgets/dialog
 import widgets/toasts
 import widgets/tooltips
+import ./build_bar { BuildBar }
 import ./comparison { Comparison }
 import ./inputs { Inputs }
 import ./inspector { Inspector }
@@ -31,6 +32,7 @@ view Page() {
       }
       <div class="desk">
         <Verdict/>
+        <BuildBar/>
         <Inputs/>
         <div class="middle"><Stage/><Timeline/></div>
         <Inspector/>

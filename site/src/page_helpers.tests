@@ -27,3 +27,24 @@ pub fn paste_list(tab: BrowserTab, list: Str) {
   tab.press_in("Sprite list", "ctrl+a")
   tab.paste("Sprite list", list)
 }
+
+pub fn saved_in(tab: BrowserTab) -> Project? {
+  json.try_decode<Project>(try tab.stored(:local, "project"))
+}
+
+pub fn download(tab: BrowserTab, format: Str, file_name: Str) -> Text {
+  for label in ["Export", format, "Download {file_name}", "Close"] { tab.click(label) }
+  tab.downloads().last()?.text() else panic("a file was downloaded")
+}
+
+pub fn exported_json(tab: BrowserTab) -> Text { download(tab, "Everything, as JSON", "atlas.json") }
+
+pub fn exported_frames(tab: BrowserTab) -> List<Text> {
+  text = download(tab, "Coordinates", "coordinates.csv")
+  text.lines()[1..].map(row => "{row}")
+}
+
+pub fn drop_on_list(tab: BrowserTab, file_name: Str, text: Str) {
+  tab.add_file(file_name, "", text.bytes)
+  tab.drop_files(css(".list-editor"), [file_name])
+}

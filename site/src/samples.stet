@@ -29,6 +29,7 @@ pub fn Sample.project(self) -> Project {
 
 // Whether there's something to lose. An example counts once anything in it has been changed.
 pub fn is_own_work(project: Project) -> Bool {
+  if project.last_build is not none { return true }
   not project.list.is_blank() and Sample.all.all(sample => sample.project() != project)
 }
 

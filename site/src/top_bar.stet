@@ -13,9 +13,15 @@ action offer_sample(sample: Sample) {
 
   if workbench.project == sample.project() { return }
   if is_own_work(workbench.project) {
+    lost = if workbench.project.last_build is none {
+      "list and settings"
+    } else {
+      "list, settings and last build"
+    }
+
     is_agreed = await dialog.confirm(
       "Replace your project with this example?",
-      detail: "Undo brings your list and settings back, but only until you reload or close the page.",
+      detail: "Undo brings your {lost} back, but only until you reload or close the page.",
       accept: "Replace it",
       decline: "Keep my project",
       is_destructive: true,

@@ -1,6 +1,6 @@
-import json
 import test_tabs { BrowserTab, css, open_tab }
-import ./page_helpers { open_project, position }
+import ./helpers { loaded }
+import ./page_helpers { open_project, position, saved_in }
 import ./plan { Pin }
 import ./project { Project }
 import ./sprite_list { Defaults }
@@ -29,10 +29,6 @@ test "an example asks before it replaces a list, and Undo still brings the list 
 fn choose(tab: BrowserTab, sample: Sample) {
   tab.click("Examples")
   tab.click(sample.label)
-}
-
-fn saved_in(tab: BrowserTab) -> Project? {
-  json.try_decode<Project>(try tab.stored(:local, "project"))
 }
 
 test "any change to an example makes it ask, and declining changes nothing" {
@@ -82,4 +78,16 @@ test "the page's keys do nothing behind the question" {
   tab.press(each("ctrl+z", "shift+left"))
   tab.click("Keep my project")
   expect tab.value("Sprite list") == "new 2x3" and position(tab) == "Finished"
+}
+
+test "an example asks before it replaces a last build, even if the list is blank" {
+  project = loaded(["a,1,5,5,9,9,false,0"], "")
+  tab = open_project(project)
+  choose(tab, :lesson)
+  expect tab.has_text(css("dialog"), "Undo brings your list, settings and last build back")
+  tab.click("Keep my project")
+  expect saved_in(tab) == project
+  choose(tab, :lesson)
+  tab.click("Replace it")
+  expect saved_in(tab) == Sample.lesson.project()
 }

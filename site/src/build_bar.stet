@@ -1,0 +1,53 @@
+// Sets, switches and forgets the last build.
+import icons { Icon }
+import uploads
+import ./adding_files
+import ./build { Build }
+import ./edits { repack }
+import ./project { LastBuild }
+import ./workbench
+
+pub view BuildBar() {
+  <section class="build-bar" aria-labelledby="build-title">
+    <h2 id="build-title">"Last build"</h2>
+    <uploads.FileButton
+      class="small"
+      accept=".json"
+      multiple={false}
+      on.files={adding_files.add(value, are_builds: true)}
+    >
+      <Icon name={icons.upload}/>"Load an export"
+    </uploads.FileButton>
+    <button
+      class="small"
+      disabled={workbench.atlas.placements.is_empty()}
+      on.click={repack(workbench.project.starting_from(Build.of(workbench.atlas)))}
+    >
+      "Use this packing"
+    </button>
+    match workbench.project.last_build {
+      some(last) => {
+        <button
+          class="small ghost"
+          aria-label="Forget the last build"
+          on.click={repack(workbench.project.with_last_build(none))}
+        >
+          "Forget"
+        </button>
+        <label>
+          <input
+            type="checkbox"
+            role="switch"
+            checked={last.keeps_coordinates}
+            on.change={repack(workbench.project.with_last_build(LastBuild {
+              ..last,
+              keeps_coordinates: checked,
+            }))}
+          />
+          "Keep coordinates"
+        </label>
+      }
+      none => <p class="muted">"Set one to keep its coordinates and see what changed."</p>
+    }
+  </section>
+}
