@@ -1,5 +1,5 @@
 import test_tabs { css, wait }
-import ./helpers { trap }
+import ./helpers { peg_in_the_way, trap }
 import ./page_helpers { headline, open_project, paste_list }
 
 with test_tabs
@@ -32,4 +32,14 @@ test "an old list's results go as soon as the list changes" {
   expect tab.count(css("button.trial")) == 0
   wait(1s)
   expect tab.texts(css("button.trial")) == List<Text>.filled(20, "3 sheets 75.0% full")
+}
+
+test "every order and rule leaves a kept sprite alone, until it's released" {
+  tab = open_project(peg_in_the_way())
+  wait(1s)
+  expect tab.texts(css("button.trial")) == List<Text>.filled(20, "2 sheets 70.0% full")
+  tab.type("Step", "1")
+  tab.click("Release")
+  wait(1s)
+  expect tab.texts(css("button.trial")) == List<Text>.filled(20, "1 sheet 74.0% full")
 }

@@ -48,6 +48,6 @@ p, ol { margin: 0 }
 
 .space-list li:hover { border-color: white }
 
-.pin-note { display: flex; align-items: center; gap: 0.5rem; color: var(--pinned) }
+.pin-note, .kept-note { display: flex; align-items: center; gap: 0.5rem; color: var(--pinned) }
 .hint { color: var(--muted-foreground); font-size: 0.8rem }
 #culprit b { color: var(--cut) }

@@ -36,6 +36,17 @@ view StepDetails(step: Step) {
   </tabs.Tabs>
   <tabs.Panel id="phases" class="details">
     <p id="narration">{narrate(step, playhead.phase)}</p>
+    if step.is_kept {
+      <p class="kept-note">
+        <Icon name={icons.lock}/>"It's kept from the last build."
+        <button
+          class="small"
+          on.click={edits.repack(workbench.project.releasing(step.sprite.name))}
+        >
+          "Release"
+        </button>
+      </p>
+    }
     if step.is_pinned {
       <p class="pin-note">
         <Icon name={icons.pin}/>"You chose its spot."
@@ -51,10 +62,16 @@ view Choices(step: Step) {
   if step.spill is some(spill) {
     <p id="culprit">
       "The last room for it went to " <b>{step.before.placements[spill.culprit].sprite.name}</b>
-      ". Rewind to " <StepLink index={spill.culprit}/> ", or earlier, to try another spot."
+      if spill.culprit < workbench.plan.kept_steps() {
+        ", which is kept. Rewind to " <StepLink index={spill.culprit}/> " to release it."
+      } else {
+        ". Rewind to " <StepLink index={spill.culprit}/> ", or earlier, to try another spot."
+      }
     </p>
     if step.spots.size == 1 { return }
   }
+
+  if step.is_kept { return }
 
   <SpotTable step={step}/>
   <p class="hint">

@@ -1,6 +1,6 @@
 import test_tabs { BrowserTab, css, wait }
-import ./helpers { yard }
-import ./page_helpers { draws, open_project }
+import ./helpers { changed_from, loaded, peg_in_the_way, yard }
+import ./page_helpers { draws, exported_frames, open_project, paste_list }
 
 with test_tabs
 
@@ -45,4 +45,50 @@ test "pointing at a free rectangle picks it out, until the playhead moves" {
   expect draws(tab, ".highlight", [(0, 40, 100, 40)])
   wait(1s)
   expect draws(tab, ".highlight", [])
+}
+
+test "a kept step says so and offers no spot, and Release is one step of Undo" {
+  tab = open_project(peg_in_the_way())
+  expect tab.texts(css("#culprit"))
+    == ["The last room for it went to peg, which is kept. Rewind to step 1 to release it."]
+  expect not tab.is_visible("Release")
+  tab.click(css("#culprit button"))
+  expect tab.has_text(css(".inspector"), "It's kept from the last build.")
+  expect tab.count(css(".spots, .candidate, .fitting")) == 0
+  expect draws(tab, ".old-place", [(40, 40, 20, 20)])
+  tab.click("Discard")
+  expect told(tab).ends_with("Sheet 1 now has 4 free rectangles.")
+
+  tab.click("Release")
+  expect exported_frames(tab) == ["floor,1,0,0,100,70,false,0", "peg,1,0,70,20,20,false,0"]
+  tab.click("Undo")
+  expect exported_frames(tab)[0] == "peg,1,40,40,20,20,false,0" and tab.is_disabled("Undo")
+}
+
+test "Release drops the pins, and outlasts the switch and a reload" {
+  tab = open_project(loaded(["peg,1,40,40,9,9,false,0"], "peg 9x9\na 30x30"))
+  tab.type("Step", "2")
+  tab.click("Use spot 3")
+  expect tab.texts(css(".pins")) == ["Pinned at step 2"]
+  tab.type("Step", "1")
+  tab.click("Release")
+  expect tab.count(css(".pins")) == 0
+  for _ in 0..2 { tab.click("Keep coordinates") }
+  tab.reload()
+  expect exported_frames(tab) == ["a,1,0,0,30,30,false,0", "peg,1,30,0,9,9,false,0"]
+}
+
+test "a kept step that opens a sheet is explained like any other spill" {
+  tab = open_project(changed_from("a 100x60\nb 100x50", "a 100x60\nb 100x50"))
+  expect told(tab).ends_with("The nearest miss is 100×40, which is 10 px too short.")
+  expect tab.is_visible("Release") and tab.count(css(".spots")) == 0
+}
+
+test "a pin lapses when its sprite comes to be kept" {
+  tab = open_project(loaded(["peg,1,40,40,9,8,false,0"], "peg 9x7 rotate"))
+  tab.type("Step", "1")
+  tab.click("Use spot 2")
+  paste_list(tab, "peg 9x8 rotate")
+  expect tab.texts(css(".pins")) == ["1 pin no longer applies. Forget"]
+  expect exported_frames(tab) == ["peg,1,40,40,9,8,false,0"]
 }

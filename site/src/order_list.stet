@@ -1,4 +1,5 @@
 // The sprites in the order that they're placed, to drag into another.
+import icons { Icon }
 import extra/sortable { Move, Sortable }
 import ./atlas { Placement }
 import ./edits
@@ -10,16 +11,32 @@ import ./workbench
 
 fn name_of(placed: Placement) -> Text { placed.sprite.name }
 
+// Kept sprites have a place in the order too, for when they're no longer kept.
 fn move_sprite(move: Move<Text>) {
-  var hand_order = workbench.plan.sprites.map(sprite => sprite.name)
+  project = workbench.project
+  sprites = project.order.arrange(workbench.reading.sprites, project.hand_order)
+  var hand_order = sprites.map(sprite => sprite.name)
   move.apply(edit hand_order, name => name)
 
   // The steps before the move are just as they were, so their pins stay.
-  pins = workbench.plan.pins_before(min(move.from.index, move.to.index))
-  edits.repack(Project { ..workbench.project, order: :by_hand, hand_order, pins })
+  first_changed = workbench.plan.kept_steps() + min(move.from.index, move.to.index)
+  pins = workbench.plan.pins_before(first_changed)
+  edits.repack(Project { ..project, order: :by_hand, hand_order, pins })
 }
 
 pub view OrderList() {
+  kept_steps = workbench.plan.kept_steps()
+
+  if kept_steps > 0 {
+    <p class="muted">"Kept sprites go first, and can't be dragged."</p>
+    <ul class="kept-order" aria-label="Kept sprites">
+      for placed in workbench.plan.kept.placements key placed.sprite.name {
+        <li><Icon name={icons.lock}/><Entry placed={placed}/></li>
+      }
+    </ul>
+    if kept_steps == playhead.step_count { return }
+  }
+
   <p class="muted">
     if playhead.step_count == 0 {
       "There's nothing to put in order yet."
@@ -28,22 +45,24 @@ pub view OrderList() {
     }
   </p>
   <Sortable
-    items={workbench.atlas.placements}
+    items={workbench.atlas.placements[kept_steps..]}
     id={name_of}
     name={name_of}
     label="Packing order"
     class="order"
     on.move={move_sprite(value)}
   >
-    view row(placed) {
-      <div class="entry" class.now={playhead.current?.sprite == placed.sprite}>
-        <Swatch name={placed.sprite.name}/>
-        <span class="name">{placed.sprite.name}</span>
-        if placed.spot.sheet > 0 {
-          <span class="badge danger">"Sheet {placed.spot.sheet + 1}"</span>
-        }
-        <small class="muted">{sprite_size(placed.sprite)}</small>
-      </div>
-    }
+    view row(placed) { <Entry placed={placed}/> }
   </Sortable>
+}
+
+view Entry(placed: Placement) {
+  <div class="entry" class.now={playhead.current?.sprite == placed.sprite}>
+    <Swatch name={placed.sprite.name}/>
+    <span class="name">{placed.sprite.name}</span>
+    if placed.spot.sheet > 0 {
+      <span class="badge danger">"Sheet {placed.spot.sheet + 1}"</span>
+    }
+    <small class="muted">{sprite_size(placed.sprite)}</small>
+  </div>
 }

@@ -1,5 +1,5 @@
 import test_tabs { BrowserTab, css }
-import ./helpers { trap }
+import ./helpers { loaded, trap }
 import ./page_helpers { headline, open_project }
 import ./project { Project }
 
@@ -42,4 +42,21 @@ test "a sprite that's too large has no row, and shifts neither a move nor the pi
   move_up(tab, 4)
   expect tab.texts(css(".order .name")) == ["wall", "peg", "dot", "floor"]
   expect tab.texts(css(".pins")) == ["Pinned at step 2"]
+}
+
+test "a kept sprite can't be dragged or passed, and doesn't shift the pins that a move drops" {
+  tab = open_project(loaded(["peg,1,40,40,9,9,false,0"], "peg 9x9\na 30x30\nb 20x20\nc 5x5"))
+  tab.type("Step", "2")
+  tab.click("Use spot 3")
+  tab.click("Order")
+  expect tab.texts(css(".kept-order .name")) == ["peg"]
+    and tab.count(css(".kept-order button")) == 0
+  move_up(tab, 3)
+  expect tab.texts(css(".order .name")) == ["a", "c", "b"]
+  expect tab.texts(css(".pins")) == ["Pinned at step 2"]
+  move_up(tab, 2)
+  move_up(tab, 1)
+  expect tab.texts(css(".entry .name")) == ["peg", "c", "a", "b"] and tab.count(css(".pins")) == 0
+  tab.click("Keep coordinates")
+  expect tab.texts(css(".order .name")) == ["c", "a", "b", "peg"]
 }

@@ -51,6 +51,14 @@
   vector-effect: non-scaling-stroke;
 }
 
+.old-place {
+  fill: var(--pinned);
+  fill-opacity: 0.5;
+  stroke: white;
+  stroke-width: 2;
+  vector-effect: non-scaling-stroke;
+}
+
 /* In a column, the zoom buttons fit in the margin beside the sheet. */
 .easel :global(:has(> button[aria-label="Zoom in"])) { flex-direction: column }
 

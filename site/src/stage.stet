@@ -75,6 +75,10 @@ view Overlay() {
     <Misfit sprite={step.sprite} miss={miss}/>
   }
 
+  if step.is_kept and step.chosen.sheet == playhead.sheet {
+    <Outline of={step.chosen.box} class="old-place"/>
+  }
+
   <Candidates step={step}/>
 }
 

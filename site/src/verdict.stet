@@ -71,6 +71,7 @@ view Spilled(spill: Spill) {
       <button on.click={rescue.search.stop()}>"Stop"</button>
     } else if rescue.found_nothing {
       "No single move saves a sheet. Try another order."
+      if workbench.plan.kept_steps() > 0 { " Kept sprites move only once they're released." }
     } else {
       <button class="primary" on.click={rescue.search()}>
         <Icon name={icons.wand_sparkles}/>"Find a move that saves a sheet"

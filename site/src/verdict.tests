@@ -1,5 +1,5 @@
 import test_tabs { css, open_tab, wait }
-import ./helpers { trap, yard }
+import ./helpers { changed_from, peg_in_the_way, trap, yard }
 import ./page_helpers { headline, open_project, paste_list, position }
 import ./project { Project }
 
@@ -81,4 +81,22 @@ test "a list with nothing to pack says why" {
 test "of several spills, the verdict is about the last" {
   tab = open_project(Project { ..yard, list: "a 90x80\nb 60x80\nc 5x5\nd 30x80\ne 15x80" })
   expect headline(tab) == "e forced sheet 3" and position(tab) == "Step 5 of 5"
+}
+
+test "a search leaves a kept sprite alone" {
+  tab = open_project(peg_in_the_way())
+  tab.click(find_a_move)
+  wait(1s)
+  expect headline(tab) == "floor forced sheet 2"
+  expect tab.texts(css(".remedy")) == [
+    "No single move saves a sheet. Try another order. Kept sprites move only once they're released.",
+  ]
+}
+
+test "a search moves a sprite that comes after the kept ones" {
+  tab = open_project(changed_from("wall 60x50", trap.list, settings: trap))
+  tab.click(find_a_move)
+  wait(1s)
+  expect tab.is_visible("Moving peg at step 2 did it.")
+  expect headline(tab) == "One sheet holds 4 sprites"
 }
