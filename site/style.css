@@ -14,6 +14,7 @@
   --cut: #fbbf4a;
   --bad: #ff6b7d;
   --pinned: #c9a2ff;
+  --changed: #eaff5e;
 }
 
 /* A checkerboard is how image editors show pixels that are empty. */

@@ -3,6 +3,7 @@ import icons { Icon }
 import uploads
 import ./adding_files
 import ./build { Build }
+import ./change_list { ChangeCounts }
 import ./edits { repack }
 import ./project { LastBuild }
 import ./workbench
@@ -46,6 +47,7 @@ pub view BuildBar() {
           />
           "Keep coordinates"
         </label>
+        <ChangeCounts/>
       }
       none => <p class="muted">"Set one to keep its coordinates and see what changed."</p>
     }

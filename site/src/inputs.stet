@@ -1,4 +1,5 @@
 import widgets/tabs
+import ./change_list { ChangeList }
 import ./list_editor { ListEditor }
 import ./order_list { OrderList }
 import ./settings_form { SettingsForm }
@@ -6,6 +7,7 @@ import ./settings_form { SettingsForm }
 table Pane | label: Str {
   list     | "Sprites"
   order    | "Order"
+  changes  | "Changes"
 }
 
 pub view Inputs() {
@@ -15,7 +17,7 @@ pub view Inputs() {
     <SettingsForm/>
     <tabs.Tabs
       id="panes"
-      aria-label="Sprites and their order"
+      aria-label="Sprites, their order and their changes"
       items={Pane.all}
       selected={@pane}
       on.select={@pane = value}
@@ -26,6 +28,7 @@ pub view Inputs() {
       match @pane {
         :list => <ListEditor/>
         :order => <OrderList/>
+        :changes => <ChangeList/>
       }
     </tabs.Panel>
   </section>

@@ -7,6 +7,13 @@ rect { vector-effect: non-scaling-stroke }
 .sprite.culprit .padding { stroke: var(--cut); stroke-width: 3 }
 .sprite:hover .padding, .sprite.latest .padding { stroke: white; stroke-width: 2 }
 
+.mark { fill: none; stroke: var(--changed); stroke-linecap: round; pointer-events: none }
+.mark .edge { stroke-linecap: butt; stroke-width: 2 }
+.mark path { stroke-width: 8; vector-effect: non-scaling-stroke }
+.mark .halo { stroke: black; stroke-width: 12 }
+.mark.resized { stroke-linecap: square }
+.mark.resized .edge { stroke-dasharray: 4 3 }
+
 /* The fill is faint, so that where free rectangles overlap it adds up. */
 .space {
   fill: var(--tone);

@@ -2,6 +2,7 @@
 // since the timeline and the table of spots do by keyboard what a click on a shape does.
 import icons { Icon }
 import ./atlas { Placement }
+import ./changes { Change }
 import ./exporting { frame_of }
 import ./rect { Rect }
 import ./spill { NearMiss }
@@ -35,6 +36,17 @@ pub view PlacedSprite(placed: Placement, ...g) {
       height={frame.height}
       is_rotated={frame.rotated}
     />
+  </g>
+}
+
+// The dot is a line of no length, so it's as large on a speck as on any other sprite.
+pub view ChangeMark(box: Rect, change: Change) {
+  corner = "M{box.left} {box.top}h0"
+
+  <g class="mark {change.name}">
+    <Outline of={box} class="edge"/>
+    <path class="halo" d={corner}/>
+    <path d={corner}/>
   </g>
 }
 

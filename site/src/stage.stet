@@ -2,7 +2,7 @@
 import extra/zoomable { Zoomable }
 import ./edits
 import ./playhead
-import ./sheet_drawing { Candidate, FreeSpaces, Misfit, Outline, PlacedSprite, Thumbnail }
+import ./sheet_drawing { Candidate, ChangeMark, FreeSpaces, Misfit, Outline, PlacedSprite, Thumbnail }
 import ./step { Step }
 import ./wording { sprite_size }
 import ./workbench
@@ -21,6 +21,7 @@ pub view Stage() {
         <svg id="drawing" class="sheet" viewBox="0 0 {bounds.width()} {bounds.height()}">
           <FreeSpaces groups={playhead.spaces}/>
           <Sprites/>
+          <ChangeMarks/>
           <Overlay/>
         </svg>
       </Zoomable>
@@ -58,6 +59,17 @@ view Sprites() {
       data-tip="{placed.sprite.name}, {sprite_size(placed.sprite)}. Click to rewind to step {index + 1}."
       on.click={playhead.go_to(index)}
     />
+  }
+}
+
+view ChangeMarks() {
+  differences = workbench.differences else return
+
+  for index, placed in playhead.placements key placed.sprite.name {
+    change = differences[index].change
+    if placed.spot.sheet == playhead.sheet and change.is_new_or_resized() {
+      <ChangeMark box={placed.spot.box} change={change}/>
+    }
   }
 }
 

@@ -6,7 +6,7 @@ import ./rescue
 import ./spill { Spill, explain, needs_every_sheet, spill_steps }
 import ./step_link { StepLink }
 import ./waste { total_usage }
-import ./wording { left_out, percent, sheets, sprites }
+import ./wording { left_out, new_and_resized, percent, sheets, sprites }
 import ./workbench
 
 live last_spill: Spill? = spill_steps(workbench.atlas).last().map(step => {
@@ -35,6 +35,7 @@ view Empty() {
   <div class="words">
     <div class="headline"><h2>"Nothing is packed yet"</h2><Badges/></div>
     <p>"Paste your sprites' sizes into the list, or open an example."</p>
+    <SinceLastBuild/>
   </div>
 }
 
@@ -47,6 +48,7 @@ view OneSheet() {
     <p>
       "Nothing spills. Padding and gaps waste {percent(usage.wasted_area, usage.area())} of the sheet."
     </p>
+    <SinceLastBuild/>
   </div>
 }
 
@@ -61,6 +63,7 @@ view Spilled(spill: Spill) {
       "No free rectangle could take it at " <StepLink index={spill.step}/>
       ". The last room for it went to {culprit.name} at " <StepLink index={spill.culprit}/> "."
     </p>
+    <SinceLastBuild/>
   </div>
   <div class="remedy" role="status">
     if @is_fewest {
@@ -78,6 +81,15 @@ view Spilled(spill: Spill) {
       </button>
     }
   </div>
+}
+
+view SinceLastBuild() {
+  last = workbench.project.last_build else return
+  differences = workbench.differences else return
+
+  <p class="since">
+    "The last build had {sheets(last.build.sheet_count())}. {new_and_resized(differences)}"
+  </p>
 }
 
 view Badges() {

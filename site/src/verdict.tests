@@ -100,3 +100,33 @@ test "a search moves a sprite that comes after the kept ones" {
   expect tab.is_visible("Moving peg at step 2 did it.")
   expect headline(tab) == "One sheet holds 4 sprites"
 }
+
+test "the verdict gives the last build's sheets, and names what's new whatever the switch" {
+  tab = open_project(changed_from("a 50x100\nb 50x60", "a 50x100\nb 50x60\nicon 50x80"))
+  for spilled in ["icon", "b"] {
+    expect headline(tab) == "{spilled} forced sheet 2"
+    expect tab.texts(css(".verdict .since")) == ["The last build had 1 sheet. icon is new."]
+    tab.click("Keep coordinates")
+  }
+
+  tab.click("Forget the last build")
+  expect tab.count(css(".verdict .since")) == 0
+}
+
+test "the verdict names three new or resized sprites at most, and counts the rest" {
+  tab = open_project(changed_from("a 100x100\nb 8x8", ""))
+  told: List<(Text, Text)> = [
+    ("", "No sprite is new or resized."),
+    ("b 8x7\nc 9x9", "c is new and b is resized."),
+    ("b 8x7\nc 9x9\nd 1x1", "c is new, b is resized and d is new."),
+    ("b 8x7\nc 9x9 x3", "c_1 is new, c_2 is new, c_3 is new and 1 more is new or resized."),
+    (
+      "a 100x100\nb 9x9\nc 8x8 x4",
+      "b is resized, c_1 is new, c_2 is new and 2 more are new or resized.",
+    ),
+  ]
+  for (list, names) in told {
+    if not list.is_empty() { paste_list(tab, list) }
+    expect tab.texts(css(".verdict .since")) == ["The last build had 2 sheets. {names}"]
+  }
+}
