@@ -36,12 +36,14 @@
 .easel { container-type: size }
 
 /* The drawing keeps its shape, and is as large as the easel allows. */
-#drawing {
+.canvas {
+  position: relative;
   width: min(100cqw - 4.5rem, (100cqh - 2.5rem) * var(--shape));
   margin-inline: auto;
   translate: -1.25rem;
-  overflow: visible;
 }
+
+#drawing { width: 100%; overflow: visible }
 
 .highlight {
   fill: #fff3;

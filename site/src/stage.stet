@@ -1,8 +1,11 @@
 // One sheet drawn large, beside a small picture of each.
 import extra/zoomable { Zoomable }
+import ./beacons { Beacons }
 import ./edits
 import ./playhead
-import ./sheet_drawing { Candidate, ChangeMark, FreeSpaces, Misfit, Outline, PlacedSprite, Thumbnail }
+import ./sheet_drawing {
+  Candidate, ChangeMark, FreeSpaces, Misfit, Outline, PlacedSprite, Thumbnail,
+}
 import ./step { Step }
 import ./wording { sprite_size }
 import ./workbench
@@ -18,12 +21,15 @@ pub view Stage() {
     <Thumbnails/>
     <div class="easel" style.--shape={F64(bounds.width()) / F64(bounds.height())}>
       <Zoomable label="Drawing of sheet {playhead.sheet + 1}" fills most={32.0}>
-        <svg id="drawing" class="sheet" viewBox="0 0 {bounds.width()} {bounds.height()}">
-          <FreeSpaces groups={playhead.spaces}/>
-          <Sprites/>
-          <ChangeMarks/>
-          <Overlay/>
-        </svg>
+        <div class="canvas">
+          <svg id="drawing" class="sheet" viewBox="0 0 {bounds.width()} {bounds.height()}">
+            <FreeSpaces groups={playhead.spaces}/>
+            <Sprites/>
+            <ChangeMarks/>
+            <Overlay/>
+          </svg>
+          <Beacons/>
+        </div>
       </Zoomable>
     </div>
   </section>
