@@ -14,27 +14,26 @@ p, ol { margin: 0 }
 .inspector :global([role="tablist"]) { flex: none; margin: 0; padding-inline: 1rem }
 
 .details {
-  display: grid;
-  grid-template-columns: minmax(0, 1fr);
-  grid-auto-rows: max-content;
+  display: flex;
+  flex-direction: column;
   gap: 0.875rem;
   margin: 0;
-  padding: 0.875rem 1rem;
+  padding: 0.875rem 1rem 0;
   overflow: auto;
 }
+
+.details > :global(*) { flex: none }
+
+/* A list ends with its cover, which stands in for the gap below it. */
+.space-list { display: flex; flex-direction: column; margin-bottom: -0.875rem }
+
+/* A long list gives way to the panel, so that the bottom of its box is in view. */
+.details > .space-list:has(li:nth-child(13)) { flex: 0 1 auto; min-height: 10rem }
 
 .space-list h3 { margin: 0 0 0.375rem; color: var(--tone); font-size: 0.8rem }
 
-.space-list ul {
-  display: flex;
-  flex-wrap: wrap;
-  gap: 0.25rem;
-  max-height: 18rem;
-  margin: 0;
-  padding: 0;
-  overflow: auto;
-  list-style: none;
-}
+.box { max-height: 18rem; overflow: auto; isolation: isolate; scroll-padding-bottom: 2rem }
+.space-list ul { display: flex; flex-wrap: wrap; gap: 0.25rem; margin: 0; padding: 0; list-style: none }
 
 .space-list li {
   margin: 0;
@@ -47,6 +46,23 @@ p, ol { margin: 0 }
 }
 
 .space-list li:hover { border-color: white }
+
+.more, .cover { height: 1.5rem }
+.cover { position: relative; margin-top: -1.5rem; background: var(--background) }
+
+.more {
+  position: sticky;
+  bottom: -1px;
+  background: linear-gradient(transparent, var(--background) 35%);
+  font-size: 0.75rem;
+  line-height: 1.8rem;
+  text-align: center;
+  overflow: clip;
+  pointer-events: none;
+}
+
+/* The panel's own cover takes the place of its bottom padding. */
+.details > .cover { margin-top: -2.375rem }
 
 .pin-note, .kept-note { display: flex; align-items: center; gap: 0.5rem; color: var(--pinned) }
 .hint { color: var(--muted-foreground); font-size: 0.8rem }

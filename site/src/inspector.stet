@@ -107,19 +107,29 @@ view SpaceLists() {
     if group.rects.is_empty() { continue }
     <div class="space-list {group.role.name}">
       <h3>"{group.role.label} on sheet {playhead.sheet + 1} ({group.rects.size})"</h3>
-      <ul>
-        for at, space in group.rects.sorted_by(rect => -rect.area()) key at {
-          <li
-            tabindex="0"
-            on.pointerenter={playhead.highlight(:space(space))}
-            on.pointerleave={playhead.highlight(none)}
-            on.focus={playhead.highlight(:space(space))}
-            on.blur={playhead.highlight(none)}
-          >
-            {rect_place(space)}
-          </li>
-        }
-      </ul>
+      <div class="box">
+        <ul>
+          for at, space in group.rects.sorted_by(rect => -rect.area()) key at {
+            <li
+              tabindex="0"
+              on.pointerenter={playhead.highlight(:space(space))}
+              on.pointerleave={playhead.highlight(none)}
+              on.focus={playhead.highlight(:space(space))}
+              on.blur={playhead.highlight(none)}
+            >
+              {rect_place(space)}
+            </li>
+          }
+        </ul>
+        <MoreBelow/>
+      </div>
     </div>
   }
+  <MoreBelow/>
+}
+
+// This sticks to the bottom of the box that it scrolls in, until it comes to rest under its cover.
+view MoreBelow() {
+  <div class="more" aria-hidden="true"><Icon name={icons.chevron_down}/>" Scroll for more"</div>
+  <div class="cover"></div>
 }

@@ -1,6 +1,7 @@
 import test_tabs { BrowserTab, css, wait }
 import ./helpers { changed_from, loaded, peg_in_the_way, yard }
 import ./page_helpers { draws, exported_frames, open_project, paste_list }
+import ./project { Project }
 
 with test_tabs
 
@@ -91,4 +92,30 @@ test "a pin lapses when its sprite comes to be kept" {
   paste_list(tab, "peg 9x8 rotate")
   expect tab.texts(css(".pins")) == ["1 pin no longer applies. Forget"]
   expect exported_frames(tab) == ["peg,1,40,40,9,8,false,0"]
+}
+
+fn says_more(tab: BrowserTab, box: Str) -> Bool {
+  more = tab.bounding_box(css("{box} > .more"))
+  more.overlaps(tab.bounding_box(css(box)))
+    and more.y + 2.0 < tab.bounding_box(css("{box} > .cover")).y
+}
+
+test "a list of free rectangles says that it goes on, until its end is in view" {
+  stairs = List.filled_by(60, at => "s{at} {100 - at}x1")
+  tab = open_project(Project { ..yard, list: stairs.join("\n") })
+  tab.resize(1280, 1000)
+  (list, panel) = (".space-list .box", ".details")
+  expect says_more(tab, list) and not says_more(tab, panel)
+  tab.scroll_by(css(list), 0, 5000)
+  wait(1s)
+  expect not says_more(tab, list)
+
+  // In a short window the list gives way, until the spots leave no room for it in the panel.
+  tab.resize(1280, 600)
+  expect says_more(tab, list) and not says_more(tab, panel)
+  tab.type("Step", "60")
+  expect says_more(tab, panel)
+  tab.click("Skip to the end")
+  paste_list(tab, "a 5x5")
+  expect not says_more(tab, list) and not says_more(tab, panel)
 }
