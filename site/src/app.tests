@@ -1,6 +1,6 @@
 import test_tabs { BrowserTab, css, open_blank_tab, open_tab, wait }
-import ./helpers { trap }
-import ./page_helpers { headline, open_project }
+import ./helpers { changed_from, trap }
+import ./page_helpers { drop_on_list, exported_json, headline, open_project, paste_list }
 import ./project { Project }
 import ./samples { Sample }
 
@@ -115,4 +115,43 @@ test "the longest list that's allowed is packed and compared" {
   tab.set_frame_rate(4)
   wait(3s)
   expect tab.count(css("button.trial")) == 20
+}
+
+test "clicking and typing at random with a last build breaks nothing" {
+  set_time_limit(180s)
+  open_project(changed_from("wall 60x50\npeg 20x24\ngone 9x9", trap.list, settings: trap))
+    .run_random_steps(80)
+}
+
+test "the longest list keeps every coordinate through a file, another order and a reload" {
+  set_time_limit(300s)
+  lines = List.filled_by(1000, i => {
+    permission = if i % 3 == 0 { "fixed" } else { "rotate" }
+    "s{i} {8 + i * 7919 % 113}x{8 + i * i * 31 % 107} pad {i % 4} {permission}"
+  })
+
+  tab = open_project(Project { list: lines.join("\n"), sheet_width: 2048, sheet_height: 2048 })
+  tab.set_frame_rate(4)
+  exported = exported_json(tab)
+  tab.click("Clear")
+  for side in ["Sheet width", "Sheet height"] {
+    tab.type(side, "512")
+    tab.press("enter")
+  }
+
+  drop_on_list(tab, "atlas.json", exported)
+  paste_list(tab, lines.reversed().join("\n"))
+  tab.type("Order by", "Tallest")
+  tab.reload()
+  expect (tab.value("Sheet width"), tab.value("Sheet height")) == ("2048", "2048")
+  expect tab.value("Order by") == "height"
+  expect tab.texts(css(".counts li"))
+    == ["0 new", "0 removed", "0 resized", "0 moved", "1,000 unchanged"]
+  expect tab.texts(css(".since")) == ["The last build had 2 sheets. No sprite is new or resized."]
+
+  tab.click("Order")
+  expect tab.is_visible("1,000 kept sprites go first, and can't be dragged")
+  expect not tab.is_visible(css(".kept-order"))
+  tab.click(css(".pane summary"))
+  expect tab.is_visible(css(".kept-order"))
 }

@@ -28,12 +28,17 @@ pub view OrderList() {
   kept_steps = workbench.plan.kept_steps()
 
   if kept_steps > 0 {
-    <p class="muted">"Kept sprites go first, and can't be dragged."</p>
-    <ul class="kept-order" aria-label="Kept sprites">
-      for placed in workbench.plan.kept.placements key placed.sprite.name {
-        <li><Icon name={icons.lock}/><Entry placed={placed}/></li>
-      }
-    </ul>
+    // A long list starts folded, so that the sprites that can be dragged are in view.
+    <details open={kept_steps <= 8}>
+      <summary>
+        "{kept_steps.with_noun("kept sprite goes", "kept sprites go")} first, and can't be dragged"
+      </summary>
+      <ul class="kept-order" aria-label="Kept sprites">
+        for placed in workbench.plan.kept.placements key placed.sprite.name {
+          <li><Icon name={icons.lock}/><Entry placed={placed}/></li>
+        }
+      </ul>
+    </details>
     if kept_steps == playhead.step_count { return }
   }
 
