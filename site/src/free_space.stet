@@ -39,6 +39,7 @@ fn split(space: Rect, box: Rect) -> List<Rect> {
   }
 
   claim every piece in result { space.contains(piece) and not piece.overlaps(box) }
+  claim every piece in result { piece.meets(box) }
   claim every rect: Rect {
     if space.contains(rect) and not rect.overlaps(box) { covers(result, rect) }
   }
@@ -82,7 +83,7 @@ pub fn carve(free: [Rect], box: Rect) -> Carving {
   untouched = free.filter(space => not space.overlaps(box))
   touched = free.filter(space => space.overlaps(box))
   pieces = touched.flat_map(space => split(space, box))
-  (kept, discarded) = prune(pieces, untouched)
+  (kept, discarded) = prune(pieces, untouched, box)
 
   prove every piece: Rect {
     pieces.count_of(piece) == touched.count(space => is_piece(piece, space, box))
@@ -116,7 +117,8 @@ pub fn carve(free: [Rect], box: Rect) -> Carving {
 
 // Sorts the pieces into those to keep and those to discard. An untouched rectangle never needs
 // discarding: if it lay inside a piece, it would have lain inside the space that was split.
-fn prune(pieces: [Rect], untouched: [Rect]) -> (List<Rect>, List<Rect>) {
+fn prune(pieces: [Rect], untouched: [Rect], box: Rect) -> (List<Rect>, List<Rect>) {
+  proved require every piece in pieces { piece.meets(box) }
   claim every piece in result.0 { pieces.has(piece) and not covers(untouched, piece) }
   claim every piece in pieces { covers(untouched, piece) or covers(result.0, piece) }
   claim has_no_redundancy(result.0)
@@ -124,9 +126,13 @@ fn prune(pieces: [Rect], untouched: [Rect]) -> (List<Rect>, List<Rect>) {
     result.0.count_of(piece) + result.1.count_of(piece) == pieces.count_of(piece)
   }
 
+  // Kept sprites can leave thousands of free rectangles, and only these few can hold a piece.
+  neighbors = untouched.filter(space => space.meets(box))
+  prove every piece in pieces { covers(neighbors, piece) == covers(untouched, piece) }
+
   var kept = List<Rect>(), discarded = List<Rect>()
   for piece in pieces {
-    if covers(untouched, piece) or covers(kept, piece) {
+    if covers(neighbors, piece) or covers(kept, piece) {
       discarded.push(piece)
     } else {
       discarded.append(kept.filter(other => piece.contains(other)))

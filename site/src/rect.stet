@@ -28,6 +28,11 @@ pub fn Rect.overlaps(self, other: Rect) -> Bool {
   @left < other.right and other.left < @right and @top < other.bottom and other.top < @bottom
 }
 
+// Whether they overlap, or meet at an edge or a corner.
+pub fn Rect.meets(self, other: Rect) -> Bool {
+  @left <= other.right and other.left <= @right and @top <= other.bottom and other.top <= @bottom
+}
+
 spec fn has_pixel(rect: Rect, x: Int, y: Int) -> Bool {
   rect.left <= x < rect.right and rect.top <= y < rect.bottom
 }
