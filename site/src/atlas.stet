@@ -5,7 +5,7 @@ import ./rect { Rect }
 import ./sprite { Sprite, can_fill, is_box_for }
 
 // Somewhere that a sprite could go: a box in the corner of one of a sheet's free rectangles. A kept
-// sprite's box may lie anywhere, and is its own `space`.
+// sprite's box may lie anywhere.
 pub data Spot { sheet: Size, space: Rect, box: Rect, is_rotated: Bool }
 
 pub data Placement { sprite: Sprite, spot: Spot }
@@ -170,6 +170,7 @@ pub fn Atlas.place(edit self, sprite: Sprite, spot: Spot) {
   proved require is_on_offer(self, sprite, spot)
   claim @placements == old @placements + [Placement { sprite, spot }]
   claim @bounds == old @bounds
+  claim @free.size == max(old @free.size, spot.sheet + 1)
 
   if spot.sheet == @free.size { @free.push([@bounds]) }
   @free[spot.sheet] = carve(@free[spot.sheet], spot.box).free()
@@ -180,9 +181,7 @@ pub fn Atlas.place(edit self, sprite: Sprite, spot: Spot) {
 pub fn Atlas.before(self, step: Size) -> Atlas {
   claim step <= @placements.size and result.placements == @placements[..step]
   claim result.bounds == @bounds and result.free.size <= @free.size
-  claim if step == @placements.size { result == self }
 
-  if step == @placements.size { return self }
   var atlas = Atlas(@bounds)
   for placed in @placements[..step] { atlas.place(placed.sprite, placed.spot) }
   atlas

@@ -62,6 +62,26 @@ fn OldFrame.overlaps(self, other: OldFrame) -> Bool {
     and other.y < @y + @height + gap
 }
 
+// The checks on a file go by the same boxes, edges and overlaps as a packing does.
+pub proof fn checks_agree_with_boxes(
+  a: OldFrame,
+  b: OldFrame,
+  width: Side,
+  height: Side,
+  box: Rect,
+) {
+  claim (a.box_within(width, height) == box)
+    == (Rect.sized(width, height).contains(box)
+      and box.left == a.x - a.padding
+      and box.width() == a.width + 2 * a.padding
+      and box.top == a.y - a.padding
+      and box.height() == a.height + 2 * a.padding)
+  claim if a.box_within(width, height) is some(first)
+      and b.box_within(width, height) is some(second) {
+    a.overlaps(b) == (a.sheet == b.sheet and first.overlaps(second))
+  }
+}
+
 fn follows_a_sheet(frame: OldFrame, frames: [OldFrame]) -> Bool {
   frame.sheet == 1 or frames.any(other => other.sheet == frame.sheet - 1)
 }
@@ -87,6 +107,14 @@ pub fn Build.new(sheet_width: Side, sheet_height: Side, frames: [OldFrame]) -> B
   }
 
   for at, frame in frames {
+    invariant every done in 0..at {
+      frames[done].box_within(sheet_width, sheet_height) is not none
+        and follows_a_sheet(frames[done], frames)
+        and every earlier in frames[..done] {
+          earlier.name != frames[done].name and not earlier.overlaps(frames[done])
+        }
+    }
+
     if frame.box_within(sheet_width, sheet_height) is none {
       fail Refusal { reason: "With its padding, {frame.name} crosses an edge of the sheet." }
     }
@@ -126,4 +154,8 @@ fn old_frame_of(placed: Placement) -> OldFrame {
   OldFrame { name, sheet, x, y, width, height, rotated, padding }
 }
 
-pub fn Build.sheet_count(self) -> Int { @frames.map(frame => frame.sheet).max() else 0 }
+pub fn Build.sheet_count(self) -> Int {
+  claim every frame in @frames { frame.sheet <= result }
+
+  @frames.map(frame => frame.sheet).max() else 0
+}

@@ -1,6 +1,5 @@
 import ./drawn_builds { Entry, drawn_history }
 import ./drawn_plans { sheet_height, sheet_width }
-import ./exporting { frame_of }
 import ./helpers { changed_from, loaded, plan_of, square }
 import ./ordering { Order }
 import ./project { LastBuild, Project }

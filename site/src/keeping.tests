@@ -1,4 +1,3 @@
-import ./atlas { Placement }
 import ./build { read_build }
 import ./drawn_builds { Entry, History, drawn_history }
 import ./drawn_plans { sheet_height, sheet_width }

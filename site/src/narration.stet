@@ -22,7 +22,10 @@ pub fn narrate(step: Step, phase: Phase) -> Text {
 fn rectangles(count: Int) -> Text { count.with_noun("free rectangle", "free rectangles") }
 
 fn scoring(step: Step) -> Text {
-  if step.is_kept { return "It goes back to its old place, so no free rectangle is scored." }
+  if step.is_kept {
+    return "It goes back to its old place, so no free rectangle is scored."
+  }
+
   if step.index == 0 { return "The first sheet opens as one large free rectangle." }
   total = step.before.free.sum(spaces => spaces.size)
   fitting = step.before.free.sum(spaces => spaces.count(space => step.sprite.fits(space)))

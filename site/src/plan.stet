@@ -77,14 +77,20 @@ pub fn Plan.too_large(self) -> List<Sprite> {
 
 // The atlas as it was when this step began. Steps count from 0.
 pub fn Plan.pack_before(self, step: Size) -> Atlas {
-  claim step <= @placeable().size and packed(self, @placeable()[..step]) == some(result)
+  claim step <= @placeable().size
+    and if step < @kept_steps() {
+      result == @kept.before(step)
+    } else {
+      packed(self, @placeable()[..step]) == some(result)
+    }
 
-  if step <= @kept_steps() { return @kept.before(step) }
-  earlier = Plan { ..self, sprites: @placeable()[@kept_steps()..step] }
+  sprites = @placeable()[..step]
+  if step < @kept_steps() { return @kept.before(step) }
+  earlier = Plan { ..self, sprites: sprites[@kept_steps()..] }
 
   // The shorter plan leaves none of these out, and has the same rule and pins for them.
   proof filter_all(earlier.sprites, sprite => sprite.fits(@kept.bounds))
-  proof packs_alike(self, earlier, @placeable()[..step])
+  proof packs_alike(self, earlier, sprites)
   earlier.pack()
 }
 
@@ -163,7 +169,7 @@ pub proof fn rewinds_to_a_prefix(plan: Plan, step: Size) {
       }
   }
 
-  if plan.placeable() returns sprites and step < sprites.size {
+  if plan.placeable() returns sprites and plan.kept_steps() <= step < sprites.size {
     later_steps_only_add(plan, sprites, step + 1)
   }
 }

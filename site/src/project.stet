@@ -2,8 +2,9 @@
 import json { Json }
 import ./atlas { Atlas }
 import ./build { Build }
+import ./changes { compare }
 import ./exporting { Frame, frame_of }
-import ./keeping { Keeping, keep }
+import ./keeping { Keeping, can_stay, is_in_old_place, keep }
 import ./ordering { Order }
 import ./plan { Pin, Plan, all_sprites }
 import ./rect { Rect, Side }
@@ -35,6 +36,10 @@ pub fn Project.plan(self, sprites: [Sprite]) -> Plan {
   claim is_permutation(all_sprites(result), sprites)
   claim result.kept.bounds == Rect { left: 0, top: 0, right: @sheet_width, bottom: @sheet_height }
   claim result.rule == @rule and identical(result.pins, @pins)
+  claim result.kept == @keeping(sprites).atlas
+  claim if @last_build?.keeps_coordinates != true {
+    result.kept.placements.is_empty() and result.sprites == @order.arrange(sprites, @hand_order)
+  }
 
   // The claims about moves need this, since pins are keyed by name.
   claim if sprites.all_distinct(sprite => sprite.name) {
@@ -101,6 +106,48 @@ pub proof fn frames_are_safe_to_use(project: Project, sprites: [Sprite]) {
       sprite => sprite.fits(plan.kept.bounds),
       sprite => fits_a_sheet(sprite, project),
     )
+  }
+}
+
+// The order, the rule and the pins have no say in what's kept, and a search only changes pins.
+pub proof fn kept_sprites_stay(project: Project, sprites: [Sprite], other: Project) {
+  require sprites.all_distinct(sprite => sprite.name)
+  require other.last_build == project.last_build
+  require (other.sheet_width, other.sheet_height) == (project.sheet_width, project.sheet_height)
+  claim if project.last_build is some(last)
+      and last.keeps_coordinates
+      and project.keeping(sprites) returns keeping
+      and other.plan(sprites) returns plan
+      and plan.pack() returns atlas {
+    every frame in last.build.frames {
+      every sprite in sprites {
+        if can_stay(sprite, frame, last.released, atlas.bounds)
+            and not keeping.given_up.has(frame.sheet) {
+          any placed in atlas.placements {
+            placed.sprite == sprite and is_in_old_place(placed, frame, keeping.given_up)
+          }
+        }
+      }
+    }
+  }
+}
+
+pub proof fn no_change_is_counted_twice(
+  project: Project,
+  sprites: [Sprite],
+  build: Build,
+  name: Text,
+) {
+  require sprites.all_distinct(sprite => sprite.name)
+  claim if project.plan(sprites) returns plan
+      and plan.pack() returns atlas
+      and compare(build, atlas) returns differences {
+    differences.count(one => one.name == name) <= 1
+  }
+
+  if project.plan(sprites) returns plan and plan.pack() returns atlas {
+    prove atlas.placements.map(placed => placed.sprite).all_distinct(sprite => sprite.name)
+    prove atlas.placements.all_distinct(placed => placed.sprite.name)
   }
 }
 

@@ -17,7 +17,10 @@ pub live reading = @project.reading()
 pub live plan = @project.plan(@reading.sprites)
 pub live atlas = @plan.pack()
 pub live too_large = @plan.too_large()
-pub live differences: List<Difference>? = @project.last_build.map(last => compare(last.build, @atlas))
+
+pub live differences: List<Difference>? =
+  @project.last_build.map(last => compare(last.build, @atlas))
+
 pub live can_undo = @history.can_undo()
 pub live can_redo = @history.can_redo()
 pub live warns_of_damage = @saved.is_unreadable and not @is_damage_dismissed

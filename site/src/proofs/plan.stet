@@ -2,9 +2,10 @@ part of plan
 
 // Relates a whole packing to its earlier steps, so that two packings can be compared.
 
-// The atlas after a step for each of these sprites. It's none if a step doesn't finish.
+// The atlas after a step for each of these sprites, which begin with all of the kept ones. It's
+// none if a step doesn't finish.
 pub spec fn packed(plan: Plan, sprites: [Sprite]) -> Atlas? {
-  if sprites.size <= plan.kept.placements.size { return plan.kept.before(sprites.size) }
+  if sprites.size <= plan.kept.placements.size { return plan.kept }
   last = sprites[sprites.size - 1]
   before = try packed(plan, sprites[..sprites.size - 1])
   after_step(before, last, plan.rule, plan.pins.get(last.name))
@@ -27,7 +28,7 @@ fn after_step(before: Atlas, sprite: Sprite, rule: Rule, pin: Pin?) -> Atlas? {
 }
 
 proof fn later_steps_only_add(plan: Plan, sprites: [Sprite], step: Int) {
-  require 0 <= step <= sprites.size
+  require plan.kept.placements.size <= step <= sprites.size
   claim if packed(plan, sprites) is some(whole) {
     whole.placements.size == sprites.size
       and packed(plan, sprites[..step]) is some(before)
@@ -35,7 +36,7 @@ proof fn later_steps_only_add(plan: Plan, sprites: [Sprite], step: Int) {
       and before.sheet_count() <= whole.sheet_count()
   }
 
-  if sprites.size > 0 {
+  if sprites.size > plan.kept.placements.size {
     later_steps_only_add(plan, sprites[..sprites.size - 1], min(step, sprites.size - 1))
   }
 }
