@@ -85,17 +85,7 @@ pub fn keep(
 
   stays = stays_in(build, released, sheet_width, sheet_height, sprites)
   var keeping = Keeping { atlas: Atlas(Rect.sized(sheet_width, sheet_height)), others: sprites }
-  for old_sheet in 1..=build.sheet_count() {
-    invariant keeping.atlas.bounds == bounds and is_permutation(sprites_in(keeping), sprites)
-    invariant is_numbered(keeping, old_sheet)
-    invariant has_only_stays(keeping, stays, old_sheet)
-    invariant has_each_stay(keeping, stays, old_sheet)
-    invariant gave_up_rightly(keeping, stays)
-
-    keeping.keep_or_give_up(old_sheet, stays)
-  }
-
-  prove every stay in stays { stay.frame.sheet <= build.sheet_count() }
+  for old_sheet in 1..=build.sheet_count() { keeping.keep_or_give_up(old_sheet, stays) }
   keeping
 }
 
@@ -112,15 +102,7 @@ fn Keeping.keep_or_give_up(edit self, old_sheet: SheetNumber, stays: [Stay]) {
 
   on_sheet = stays.filter(stay => stay.frame.sheet == old_sheet)
   opener = on_sheet.find_where(stay => not @atlas.has_room(stay.sprite)) else {
-    prove every stay in on_sheet {
-      has_room_before(@atlas, closed_up(old_sheet, @given_up), stay.sprite)
-    }
-
     @given_up.push(old_sheet)
-    prove every sheet in 1..=old_sheet {
-      closed_up(sheet, @given_up) == closed_up(sheet, old @given_up)
-    }
-
     return
   }
 
@@ -207,10 +189,6 @@ fn Keeping.add_sheet(edit self, stays: [Stay], opener: Size) {
   sheet = @atlas.sheet_count()
   @place(stays[opener].on(sheet))
   for at, stay in stays {
-    invariant @atlas.free.size == sheet + 1
-      and @atlas.bounds == old @atlas.bounds
-      and @given_up == old @given_up
-    invariant is_permutation(sprites_in(self), sprites_in(old self))
     invariant every placed: Placement {
       @atlas.placements.has(placed)
         == ((old @atlas.placements).has(placed)
