@@ -18,10 +18,11 @@ It's written in Stet, and runs in the browser with no server. Stet's pages are e
        # A row of cells is name, width, height, padding, may rotate.
        door,48,80,2,no
 
-2. **Read the verdict.** It names the sprite that forced the last sheet, and the earlier one that took the last room for it. At that step, the sheet shows the nearest miss.
+2. **Read the verdict.** It names the sprite that forced the last sheet, and the earlier one that took the last room for it. At that step, the sheet rings that *culprit* and the nearest miss, or says which other sheet has them.
 3. **Rewind** with the timeline or the arrow keys, or by clicking a sprite. Each step scores the free rectangles, places the sprite, splits the rectangles that it touches and discards the redundant pieces.
 4. **Try something else.** Each spot says how many sheets it would end with, and using one *pins* the sprite there. You can also have the page search for one move that saves a sheet, drag the sprites into another order, or pick from a table of every order and scoring rule.
 5. **Export** the coordinates and the wasted area, as JSON or CSV.
+6. **Start from the last build** next time, to keep its coordinates and see what changed.
 
 ## Rows from a spreadsheet
 
@@ -95,11 +96,11 @@ Whatever the switch, each name in the last build or the packing is just one of t
 | moved | Only its sheet, position or rotation differs. |
 | unchanged | Nothing differs. |
 
-The page gives the counts and all but the unchanged names, and marks new and resized sprites on the sheet. The verdict says how many sheets the last build had, and names the first three sprites that are new or resized. The JSON gains `changes`, with the lists of names `new`, `removed`, `resized` and `moved`. They're in step order, with `removed` in the last build's.
+The page gives the counts, and the Changes tab has all but the unchanged names. On the sheet, a new sprite has a round mark and a resized one a square mark. The verdict says how many sheets the last build had, and names the first three sprites that are new or resized. The JSON gains `changes`, with the lists of names `new`, `removed`, `resized` and `moved`. They're in step order, with `removed` in the last build's.
 
 ## The rules that it keeps
 
-These are **proved** for every list of sprites, sheet size, order, scoring rule and set of pins.
+These are **proved** for every list of sprites, sheet size, order, scoring rule, set of pins and last build.
 
 | Packing | Where |
 |-|-|
@@ -110,8 +111,8 @@ These are **proved** for every list of sprites, sheet size, order, scoring rule 
 | A new sheet opens only when the sprite has no room at any position on the open ones. No sheet is empty. | atlas.stet |
 | Each free rectangle is empty, each empty rectangle lies inside a free one, and no free one lies inside another. | atlas.stet, free_space.stet |
 | Each piece of a rectangle that's split is kept or discarded, and a discarded one lies inside a rectangle that's still free. | free_space.stet |
-| A step's spots are all the ways that its sprite may lie in a free rectangle's top left corner, and no others. A square is never rotated. | atlas.stet, step.stet |
-| Each step takes its pinned spot if that's on offer, and otherwise one that no other outranks. The ranking itself is only tested. | plan.stet |
+| A kept step has no spots. Any other step's spots are all the ways that its sprite may lie in a free rectangle's top left corner, and no others. None of them rotates a square. | atlas.stet, step.stet |
+| Each step that isn't kept takes its pinned spot if that's on offer, and otherwise one that no other outranks. The ranking itself is only tested. | plan.stet |
 
 | Rewinding, and the verdict | Where |
 |-|-|
@@ -120,7 +121,15 @@ These are **proved** for every list of sprites, sheet size, order, scoring rule 
 | There's one spill for each sheet after the first, at the first step that uses it. | spill.stet |
 | A sprite that found no room still had some just before its culprit's step, and had none just after. | spill.stet |
 | "No packing can use fewer" is the answer just when the padded area is too much for one sheet fewer. Then no packing that keeps the rules has fewer, by any method. | spill.stet, coverage.stet |
-| A move that the search finds saves a sheet. If it finds none, no other spot at any step would. A *move* is what the Use button does, so it drops the later pins and packs the rest afresh. | move_search.stet |
+| A move that the search finds saves a sheet. If it finds none, no other spot would, at any step that isn't kept. A *move* is what the Use button does, so it drops the later pins and packs the rest afresh. | move_search.stet |
+
+| The last build | Where |
+|-|-|
+| A sheet size and frames are accepted just when there are at most 1,000 frames, no name is repeated, no sheet is skipped, and no padded frames overlap or cross an edge. Getting them from the file's text is only tested. | build.stet |
+| Only a sprite that can stay is kept, and each one is, unless its sheet is given up. A sheet is given up only if each of its sprites that can stay has room on the kept sheets before it. | keeping.stet |
+| A kept sprite has its old position and rotation, whatever the order, rule or pins, and a search only changes pins. Its sheet's number falls by just the number of earlier sheets that were given up. | keeping.stet, project.stet |
+| The kept steps come first. Their order among themselves is only tested. With the switch off or no last build, nothing is kept, and the whole list is packed in the chosen order. | plan.stet, project.stet |
+| Each name in the last build or the packing is counted exactly once, as the change that the table of changes gives it, and no other name is. The JSON's four lists have just those names. | changes.stet, project.stet, exporting.stet |
 
 | Reading and exporting | Where |
 |-|-|
@@ -133,7 +142,7 @@ These are **proved** for every list of sprites, sheet size, order, scoring rule 
 
 A proof covers calls that finish, including those that a claim makes, so it doesn't rule out a panic. It takes the claims of Stet's own libraries, such as json and csv, on trust. No proof covers the page's views, and only this one covers its state: the function that opens an example runs only after a yes, or after the project was found to have nothing to lose (app.stet). Finding that out is only tested, and so is that the menu uses that function.
 
-These are **checked at run time**, wherever the compiler can't show them: that each side, padding and rectangle is in range, including in a saved project, and that a spill has a culprit at all.
+These are **checked at run time**, wherever the compiler can't show them: that each side, padding and rectangle is in range, including in a saved project, that a saved last build would be accepted, as would a packing that's made the last build, that no sprite is kept twice, and that a spill has a culprit at all.
 
 The rest is **only tested**:
 
@@ -141,6 +150,8 @@ The rest is **only tested**:
 - The whole way from text to files. Generated lists that mix words, rows, headings, comments, mistakes and odd names are exported, read back and compared with what was written. That also holds the JSON to its field names.
 - The scores, the order of a step's spots, the free rectangles that a step shows, and the nearest miss. Generated plans with pins are compared with a slow model that paints pixels, which checks the culprit and the search too.
 - What each order sorts by, and its ties. Generated lists are checked pair by pair against the table of orders.
+- The order of the kept steps, and which one opens a sheet. Generated last builds are compared with a slow model that paints pixels.
+- Telling an export from a list, what setting, forgetting, the switch and Release do to the project, and that a refusal changes nothing.
 - Which of several moves the search picks, and which pins an edit or a drag drops.
 - All that the page draws and says, including its percentages, and that it hands the right values to the proved functions. Page tests read it back, and compare it with packings that were worked out by hand.
 
@@ -153,6 +164,10 @@ The rest is **only tested**:
 - A line that's all numbers, such as `64,32,2`, is refused as ambiguous. Write `64x32 pad 2`.
 - A PNG's sprite has the file's name, without its extension or any quotes, and with `_` for a tab or a line break.
 - Exports count sheets from 1. A rotated sprite is turned 90° clockwise, and has its width and height swapped. The CSV is for programs, so names aren't escaped against a spreadsheet's formulas, such as `=1+1`.
+- A dropped file is taken for an export if its name ends in `.json`, or it begins with `{"` or `{}`, spaces aside. Its frames may be in any order, and there may be none. Of several, the last that's accepted stays.
+- The switch shows only while there's a last build. A release goes by name, and outlasts the switch, Clear and a reload.
+- If a pinned sprite comes to be kept, its pin is reported as no longer applying. In an order by hand, a kept sprite has the place that it had in the order before, for when it's no longer kept.
+- Frames that are scattered leave many more free rectangles than a packing does, and the page draws them all. With 1,000 specks kept at random on one sheet there are about 12,000, and each change takes a second or two. A file that's contrived for it can leave 250,000, which is more than the page can be expected to draw.
 - A list has at most 1,000 sprites, and a side at most 16,384 pixels. The longest lists take a second or two to open, and a search through one can take a very long time, so it has a Stop button.
 - A sheet's sides are from 1 to 16,384, and Padding is from 0 to 16,384. Any other entry leaves the setting as it was, and the page gives the range, unless the field was just emptied.
 - The project is saved in the browser. Undo's history isn't, and it's cleared when another tab makes a change. Typing in the list is undone back to the last paste, or to when you last came to the field.
@@ -164,9 +179,9 @@ The rest is **only tested**:
 
 It's all in site/src.
 
-- **Rules,** with no vars or views: rect, sprite, free_space, atlas, scoring, ordering, plan, project, step, spill, move_search, waste, cells, heading, sprite_list, png_size and exporting. Start with atlas.stet.
-- **For proofs only:** coverage ties areas to pixels, and proofs/plan relates a packing to its earlier steps.
-- **For tests only:** drawn_lists and drawn_plans generate inputs, and pixel_model is the slow model.
+- **Rules,** with no vars or views: rect, sprite, free_space, atlas, scoring, ordering, plan, build, keeping, changes, project, step, spill, move_search, waste, cells, heading, sprite_list, png_size and exporting. Start with atlas.stet.
+- **For proofs only:** coverage ties areas to pixels, proofs/plan relates a packing to its earlier steps, and proofs/keeping follows the last build's sheets.
+- **For tests only:** drawn_lists, drawn_plans and drawn_builds generate inputs, and pixel_model is the slow model.
 - **State:** workbench has the project, and playhead has the moment that's on screen. edits, rescue and adding_files change them.
 - **Views:** app.stet lays them out, and each one's styles and tests are beside it.
 
