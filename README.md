@@ -21,7 +21,7 @@ It's written in Stet, and runs in the browser with no server. Stet's pages are e
 2. **Read the verdict.** It names the sprite that forced the last sheet, and the earlier one that took the last room for it. At that step, the sheet rings that *culprit* and the nearest miss, or says which other sheet has them.
 3. **Rewind** with the timeline or the arrow keys, or by clicking a sprite. Each step scores the free rectangles, places the sprite, splits the rectangles that it touches and discards the redundant pieces.
 4. **Try something else.** Each spot says how many sheets it would end with, and using one *pins* the sprite there. You can also have the page search for one move that saves a sheet, drag the sprites into another order, or pick from a table of every order and scoring rule.
-5. **Export** the coordinates and the wasted area, as JSON or CSV.
+5. **Export** the coordinates and the wasted area, as JSON or CSV. If the last sheet is mostly empty, **trim** it first.
 6. **Start from the last build** next time, to keep its coordinates and see what changed.
 
 ## Rows from a spreadsheet
@@ -97,6 +97,19 @@ Whatever the switch, each name in the last build or the packing is just one of t
 | unchanged | Nothing differs. |
 
 The page gives the counts, and the Changes tab has all but the unchanged names. On the sheet, a new sprite has a round mark and a resized one a square mark. The verdict says how many sheets the last build had, and names the first three sprites that are new or resized. The JSON gains `changes`, with the lists of names `new`, `removed`, `resized` and `moved`. They're in step order, with `removed` in the last build's.
+
+## Trimming the last sheet
+
+**Trim the last sheet** starts off. It's saved with the project, keeps the pins, and is one step of Undo.
+
+With it on, the last sheet, even if it's the only one, is cut down from the right and the bottom. Its width is the smallest power of two that still holds its sprites with their padding, or the set width if that's smaller. Its height is found the same way, separately. Trimming comes after packing, so the steps, their spots and the search still use whole sheets.
+
+- The verdict and each entry in the table of orders give the trimmed size, and the finished packing shows the cut.
+- Waste leaves out what was cut off, on the page and in the exports. So does how full the table calls a sheet.
+- In the JSON, each entry of `sheets` gains `width` and `height`. `sheet_width` and `sheet_height` stay as set, so a trimmed export loads as a last build with room to grow.
+- The waste CSV gains `width` and `height` as its last columns, which are empty in the total row.
+
+With the switch off, no export has those fields or columns. The switch changes no frame, and no sheet but the last. On each sheet, the sprite, padding and empty areas add up to its exported width times its height.
 
 ## The rules that it keeps
 
