@@ -80,3 +80,6 @@ pub fn frames_of(project: Project) -> List<Text> {
   text = frames_csv(plan_of(project).pack())
   text.lines()[1..].map(row => "{row}")
 }
+
+// One small sprite spills onto a second large sheet.
+pub const sky = Project { list: "sky 2048x2048\nicon 68x172", sheet_width: 2048, sheet_height: 2048 }
