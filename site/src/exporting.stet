@@ -1,10 +1,12 @@
 // Writes an atlas in the formats that a build can read.
 import csv
+import format { Flat }
 import json { Json }
 import ./atlas { Atlas, Placement }
 import ./changes { Difference, names_with }
 import ./sprite { Sprite, is_box_for }
 import ./sprite_list { Problem }
+import ./trimming { extent }
 import ./waste { Usage, sheet_usage, total_usage }
 
 // Where a sprite's own pixels lie, inside its padding. Sheets count from 1, as they do on the page,
@@ -25,12 +27,16 @@ Frame is Json
 data ChangedNames { new: List<Text>, removed: List<Text>, resized: List<Text>, moved: List<Text> }
 ChangedNames is Json
 
+// Unless the last sheet is trimmed, `width` and `height` are left out.
+data SheetReport { usage: Flat<Usage>, width: Int?, height: Int? }
+SheetReport is Json
+
 // With no last build, `changes` is left out.
 data Report {
   sheet_width: Int,
   sheet_height: Int,
   total: Usage,
-  sheets: List<Usage>,
+  sheets: List<SheetReport>,
   too_large: List<Text>,
   skipped_lines: List<Int>,
   changes: ChangedNames?,
@@ -64,17 +70,34 @@ pub fn frame_of(placed: Placement) -> Frame {
   }
 }
 
+fn sheet_report(atlas: Atlas, sheet: Size, trims: Bool) -> SheetReport {
+  claim result.usage.value == sheet_usage(atlas, sheet, trims: trims)
+
+  spec shipped = extent(atlas, sheet, trims)
+  claim if trims {
+    result.width == shipped.right - shipped.left and result.height == shipped.bottom - shipped.top
+  } else {
+    result.width is none and result.height is none
+  }
+
+  usage = Flat(sheet_usage(atlas, sheet, trims: trims))
+  if not trims { return SheetReport { usage, width: none, height: none } }
+  size = extent(atlas, sheet, trims)
+  SheetReport { usage, width: size.width(), height: size.height() }
+}
+
 // The report names what was left out, so that a build can refuse an atlas that's incomplete.
 fn report_of(
   atlas: Atlas,
   too_large: [Sprite],
   problems: [Problem],
   differences: List<Difference>?,
+  trims: Bool,
 ) -> Report {
   claim result.sheet_width == atlas.bounds.right - atlas.bounds.left
   claim result.sheet_height == atlas.bounds.bottom - atlas.bounds.top
-  claim result.total == total_usage(atlas) and result.sheets.size == atlas.free.size
-  claim every sheet, usage in result.sheets { usage == sheet_usage(atlas, sheet) }
+  claim result.total == total_usage(atlas, trims: trims) and result.sheets.size == atlas.free.size
+  claim every sheet, entry in result.sheets { entry == sheet_report(atlas, sheet, trims) }
   claim result.too_large == too_large.map(sprite => sprite.name)
   claim result.skipped_lines == problems.map(problem => Int(problem.line))
   claim result.frames == atlas.placements.map(frame_of)
@@ -87,8 +110,8 @@ fn report_of(
   Report {
     sheet_width: atlas.bounds.width(),
     sheet_height: atlas.bounds.height(),
-    total: total_usage(atlas),
-    sheets: List.filled_by(atlas.sheet_count(), sheet => sheet_usage(atlas, sheet)),
+    total: total_usage(atlas, trims: trims),
+    sheets: List.filled_by(atlas.sheet_count(), sheet => sheet_report(atlas, sheet, trims)),
     too_large: too_large.map(sprite => sprite.name),
     skipped_lines: problems.map(problem => problem.line),
     changes: differences.map(all => ChangedNames {
@@ -106,10 +129,11 @@ pub fn to_json(
   too_large: [Sprite],
   problems: [Problem],
   differences: List<Difference>? = none,
+  trims: Bool = false,
 ) -> Text {
-  claim json.means(result, report_of(atlas, too_large, problems, differences))
+  claim json.means(result, report_of(atlas, too_large, problems, differences, trims))
 
-  json.pretty(json.encode(report_of(atlas, too_large, problems, differences)))
+  json.pretty(json.encode(report_of(atlas, too_large, problems, differences, trims)))
 }
 
 pub fn frames_csv(atlas: Atlas) -> Text {
@@ -139,29 +163,51 @@ fn frame_row(frame: Frame) -> List<Text> {
   [name, "{sheet}", "{x}", "{y}", "{width}", "{height}", "{rotated}", "{padding}"]
 }
 
-pub fn waste_csv(atlas: Atlas) -> Text {
+pub fn waste_csv(atlas: Atlas, trims: Bool = false) -> Text {
   spec rows = csv.rows(result, ',')
   claim rows.size == atlas.free.size + 2
-  claim rows[0] is ["sheet", "sprites", "sprite_area", "padding_area", "empty_area", "wasted_area"]
-  claim every sheet in 1..=atlas.free.size {
-    spells_usage(rows[sheet], sheet_usage(atlas, sheet - 1))
-      and parsed_int(rows[sheet][0]) == some(sheet)
+  claim every row in rows {
+    row.size == if trims { 8 } else { 6 }
   }
 
-  claim spells_usage(rows[rows.size - 1], total_usage(atlas)) and rows[rows.size - 1][0] == "total"
+  claim rows[0]
+    is ["sheet", "sprites", "sprite_area", "padding_area", "empty_area", "wasted_area", ..]
+  claim if trims { rows[0] is [.., "width", "height"] }
+  claim every sheet in 1..=atlas.free.size {
+    entry = sheet_report(atlas, sheet - 1, trims)
+    spells_usage(rows[sheet], entry.usage.value)
+      and parsed_int(rows[sheet][0]) == some(sheet)
+      and if trims {
+        parsed_int(rows[sheet][6]) == entry.width and parsed_int(rows[sheet][7]) == entry.height
+      }
+  }
+
+  spec total = rows[rows.size - 1]
+  claim spells_usage(total, total_usage(atlas, trims: trims)) and total[0] == "total"
+  claim if trims { total is [.., "", ""] }
 
   titles: List<Text> = [
-    "sheet", "sprites", "sprite_area", "padding_area", "empty_area", "wasted_area",
+    "sheet", "sprites", "sprite_area", "padding_area", "empty_area", "wasted_area", "width",
+    "height",
   ]
-  sheets = List.filled_by(
-    atlas.sheet_count(),
-    sheet => waste_row("{sheet + 1}", sheet_usage(atlas, sheet)),
-  )
-  csv_of([titles] + sheets + [waste_row("total", total_usage(atlas))])
+  sheets = List.filled_by(atlas.sheet_count(), sheet => {
+    size = extent(atlas, sheet, trims)
+    waste_row(
+      "{sheet + 1}",
+      sheet_usage(atlas, sheet, trims: trims),
+      "{size.width()}",
+      "{size.height()}",
+    )
+  })
+
+  table = [titles] + sheets + [waste_row("total", total_usage(atlas, trims: trims), "", "")]
+
+  // Unless the last sheet is trimmed, the two columns of sizes are left out.
+  csv_of(if trims { table } else { table.map(row => row[..row.size - 2].list()) })
 }
 
 spec fn spells_usage(cells: [Text], usage: Usage) -> Bool {
-  cells is [_, sprites, sprite_area, padding_area, empty_area, wasted_area]
+  cells is [_, sprites, sprite_area, padding_area, empty_area, wasted_area, ..]
     and parsed_int(sprites) == some(usage.sprites)
     and parsed_int(sprite_area) == some(usage.sprite_area)
     and parsed_int(padding_area) == some(usage.padding_area)
@@ -169,11 +215,21 @@ spec fn spells_usage(cells: [Text], usage: Usage) -> Bool {
     and parsed_int(wasted_area) == some(usage.wasted_area)
 }
 
-fn waste_row(label: Str, usage: Usage) -> List<Text> {
+fn waste_row(label: Str, usage: Usage, width: Str, height: Str) -> List<Text> {
   claim spells_usage(result, usage) and result[0] == label
+  claim result.size == 8 and result[6] == width and result[7] == height
 
   Usage { sprites, sprite_area, padding_area, empty_area, wasted_area } = usage
-  [label, "{sprites}", "{sprite_area}", "{padding_area}", "{empty_area}", "{wasted_area}"]
+  [
+    label,
+    "{sprites}",
+    "{sprite_area}",
+    "{padding_area}",
+    "{empty_area}",
+    "{wasted_area}",
+    width,
+    height,
+  ]
 }
 
 fn csv_of(rows: [List<Text>]) -> Text {

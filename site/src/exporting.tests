@@ -1,5 +1,6 @@
-import ./helpers { plan_of, yard }
+import ./helpers { plan_of, sky, yard }
 import ./project { Project }
+import ./rect { Side }
 
 test "coordinates are inside the padding, and a rotated sprite's sides are swapped" {
   expect frames_csv(plan_of(yard).pack()).lines() == [
@@ -34,4 +35,40 @@ test "the JSON has the coordinates, the waste, and whatever was left out" {
       + frame
       + "]}"
   )
+}
+
+test "trimming leaves what's cut off out of the waste, and gives each sheet's size" {
+  atlas = plan_of(sky).pack()
+  expect waste_csv(atlas, trims: true).lines() == [
+    "sheet,sprites,sprite_area,padding_area,empty_area,wasted_area,width,height",
+    "1,1,4194304,0,0,0,2048,2048",
+    "2,1,11696,0,21072,21072,128,256",
+    "total,2,4206000,0,21072,21072,,",
+  ]
+  expect waste_csv(atlas).lines()[2] == "2,1,11696,0,4182608,4182608"
+}
+
+fn waste_of_one(size: Str, side: Side) -> Text {
+  atlas = plan_of(Project { list: "a {size}", sheet_width: side, sheet_height: side }).pack()
+  text = waste_csv(atlas, trims: true)
+  text.lines()[1..].join(" ")
+}
+
+test "an only sheet is trimmed too, and its padding is still waste" {
+  expect waste_of_one("64x32", 256) == "1,1,2048,0,0,0,64,32 total,1,2048,0,0,0,,"
+  expect waste_of_one("70x20", 100) == "1,1,1400,0,1800,1800,100,32 total,1,1400,0,1800,1800,,"
+  expect waste_of_one("4x2 pad 1", 100) == "1,1,8,16,8,24,8,4 total,1,8,16,8,24,,"
+  expect waste_of_one("101x1", 100) == "total,0,0,0,0,0,,"
+}
+
+test "a trimmed JSON has each sheet's size, beside the size that was set" {
+  report = json.parse(to_json(plan_of(sky).pack(), [], [], trims: true))
+  expect (report.at("sheet_width").int(), report.at("sheet_height").int()) == (2048, 2048)
+  expect report.at("sheets").json()
+    == `[{"sprites":1,"sprite_area":4194304,"padding_area":0,"empty_area":0,"wasted_area":0,`
+      + `"width":2048,"height":2048},`
+      + `{"sprites":1,"sprite_area":11696,"padding_area":0,"empty_area":21072,"wasted_area":21072,`
+      + `"width":128,"height":256}]`
+  expect report.at("total").json()
+    == `{"sprites":2,"sprite_area":4206000,"padding_area":0,"empty_area":21072,"wasted_area":21072}`
 }

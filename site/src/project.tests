@@ -1,7 +1,10 @@
 // Follows a pasted list all the way to the files that are exported.
 import csv
 import json
+import ./build { read_build }
+import ./drawn_builds { Entry, drawn_kept }
 import ./drawn_lists { Few, Length, Line, drawn_list }
+import ./drawn_plans { Shape, drawn_plan_after }
 import ./exporting { frames_csv, to_json, waste_csv }
 import ./helpers { changed_from, frames_of, loaded, peg_in_the_way, plan_of, square }
 
@@ -172,6 +175,60 @@ test "the exports of a drawn list read back as the text that was pasted" (
   for at, usage in report.sheets {
     expect usage
       == painted_usage(report.frames.filter(frame => frame.sheet == at + 1), 1, width, height)
+  }
+}
+
+data ReadSize { width: Int, height: Int }
+data ReadSizes { sheets: List<ReadSize> }
+ReadSize is Json
+ReadSizes is Json
+
+// Doubles a side until it holds the sprites, as the ticket words it.
+fn doubled_to(edges: [Int], set_side: Int) -> Int {
+  var side = 1
+  while edges.any(edge => edge > side) { side *= 2 }
+  min(side, set_side)
+}
+
+test "a trimmed export has the same frames, and figures that match its painted sheets" (
+  entries: List<Entry>,
+  shapes: List<Shape>,
+  rule: Rule,
+) {
+  atlas = drawn_plan_after(drawn_kept(entries), shapes, rule).pack()
+  (whole_text, text) = (to_json(atlas, [], []), to_json(atlas, [], [], trims: true))
+  (whole, report) = (json.decode<ReadReport>(whole_text), json.decode<ReadReport>(text))
+  expect ReadReport { ..report, total: whole.total, sheets: whole.sheets } == whole
+  expect read_build(text) == read_build(whole_text)
+  expect csv.decode<ReadUsage>(waste_csv(atlas, trims: true), ',') == report.sheets + [report.total]
+
+  sizes = json.decode<ReadSizes>(text).sheets
+  expect sizes.size == whole.sheets.size
+  for at, size in sizes {
+    frames = report.frames.filter(frame => frame.sheet == at + 1)
+    expect report.sheets[at] == painted_usage(frames, 1, size.width, size.height)
+    expect size
+      == if at < sizes.size - 1 {
+        ReadSize { width: whole.sheet_width, height: whole.sheet_height }
+      } else {
+        ReadSize {
+          width: doubled_to(
+            frames.map(frame => frame.x + frame.width + frame.padding),
+            whole.sheet_width,
+          ),
+          height: doubled_to(
+            frames.map(frame => frame.y + frame.height + frame.padding),
+            whole.sheet_height,
+          ),
+        }
+      }
+  }
+
+  cut_off = sizes.sum(size => whole.sheet_width * whole.sheet_height - size.width * size.height)
+  expect report.total == ReadUsage {
+    ..whole.total,
+    empty_area: whole.total.empty_area - cut_off,
+    wasted_area: whole.total.wasted_area - cut_off,
   }
 }
 

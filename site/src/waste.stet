@@ -1,11 +1,11 @@
 // Where the sheets' pixels went. Whatever isn't a sprite's own pixel is waste, padding included.
+// What's trimmed off isn't counted at all.
 import fields
 import json { Json }
 import ./atlas { Atlas, Placement }
-import ./coverage {
-  blank_pixels, blank_pixels_on, boxes_and_blanks_fill_a_sheet, sheets_hold_their_boxes,
-}
+import ./coverage { blank_pixels, boxes_and_blanks_fill_a_sheet }
 import ./sprite { Sprite, is_box_for }
+import ./trimming { extent }
 
 pub data Usage {
   sprites: Int,
@@ -34,13 +34,13 @@ spec fn padding_around(sprite: Sprite) -> Int {
   2 * sprite.padding * (sprite.width + sprite.height) + 4 * sprite.padding * sprite.padding
 }
 
-pub fn sheet_usage(atlas: Atlas, sheet: Int) -> Usage {
+pub fn sheet_usage(atlas: Atlas, sheet: Size, trims: Bool = false) -> Usage {
   claim accounts_for(
     result,
     atlas.placements.filter(placed => placed.spot.sheet == sheet),
-    blank_pixels(atlas.placements, sheet, atlas.bounds),
+    blank_pixels(atlas.placements, sheet, extent(atlas, sheet, trims)),
   )
-  claim result.area() == atlas.bounds.area()
+  claim result.area() == extent(atlas, sheet, trims).area()
 
   proof boxes_and_blanks_fill_a_sheet(atlas.placements, atlas.bounds, atlas.free.size, sheet)
   proof filter_sum(
@@ -48,19 +48,21 @@ pub fn sheet_usage(atlas: Atlas, sheet: Int) -> Usage {
     placed => placed.spot.sheet == sheet,
     placed => placed.spot.box.area(),
   )
-  usage(atlas.on_sheet(sheet), atlas.bounds.area())
+  usage(atlas.on_sheet(sheet), extent(atlas, sheet, trims).area())
 }
 
-pub fn total_usage(atlas: Atlas) -> Usage {
+pub fn total_usage(atlas: Atlas, trims: Bool = false) -> Usage {
+  spec sheets = range_list(0, atlas.free.size)
   claim accounts_for(
     result,
     atlas.placements,
-    blank_pixels_on(atlas.placements, atlas.free.size, atlas.bounds),
+    sheets.sum(sheet => blank_pixels(atlas.placements, sheet, extent(atlas, sheet, trims))),
   )
-  claim result.area() == atlas.free.size * atlas.bounds.area()
+  claim result.area() == sheets.sum(sheet => extent(atlas, sheet, trims).area())
 
-  proof sheets_hold_their_boxes(atlas.placements, atlas.bounds, atlas.free.size)
-  usage(atlas.placements, atlas.sheet_count() * atlas.bounds.area())
+  var area = 0
+  for sheet in 0..atlas.sheet_count() { area += extent(atlas, sheet, trims).area() }
+  usage(atlas.placements, area)
 }
 
 fn usage(placements: [Placement], area: Int) -> Usage {
