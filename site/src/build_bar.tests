@@ -1,8 +1,9 @@
 import json
 import test_tabs { BrowserTab, css, open_tab }
-import ./helpers { changed_from, export_of, loaded, png, square, trap }
+import ./helpers { changed_from, export_of, loaded, png, sky, square, trap, trimmed }
 import ./page_helpers {
   drop_on_list, exported_frames, exported_json, headline, open_project, paste_list, saved_in,
+  trimmed_size,
 }
 import ./plan { Pin }
 import ./project { Project }
@@ -116,4 +117,28 @@ test "the last build outlasts Clear and a reload, and another tab has it too" {
   expect exported_frames(other) == ["a,1,5,6,9,9,false,0"]
   other.click("Keep coordinates")
   expect exported_frames(tab) == ["a,1,0,0,9,9,false,0"]
+}
+
+test "a trimmed export loads as a last build with room to grow" {
+  set_time_limit(120s)
+  tab = open_project(Project { ..sky, trims_last_sheet: true })
+  drop_on_list(tab, "atlas.json", exported_json(tab))
+  expect (tab.value("Sheet width"), tab.value("Sheet height")) == ("2048", "2048")
+  paste_list(tab, "{sky.list}\ndoor 300x300")
+  expect exported_frames(tab)
+    == ["sky,1,0,0,2048,2048,false,0", "icon,2,0,0,68,172,false,0", "door,2,0,172,300,300,false,0"]
+  expect tab.texts(css(".counts .unchanged")) == ["2 unchanged"]
+  expect trimmed_size(tab) == "Sheet 2 is trimmed to 512×512"
+}
+
+test "a trimmed sheet holds a kept sprite where it was, until it's released" {
+  set_time_limit(120s)
+  tab = open_project(trimmed("a 20x40"))
+  drop_on_list(tab, "atlas.json", export_of(["a,1,100,10,20,40,false,0"], width: 256, height: 256))
+  expect trimmed_size(tab) == "Sheet 1 is trimmed to 128×64"
+  expect tab.texts(css(".counts .unchanged")) == ["1 unchanged"]
+  tab.type("Step", "1")
+  tab.click("Release")
+  expect exported_frames(tab) == ["a,1,0,0,20,40,false,0"]
+  expect trimmed_size(tab) == "Sheet 1 is trimmed to 32×64"
 }

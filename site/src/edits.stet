@@ -18,6 +18,11 @@ pub fn type_list(list: Str) {
   repack(Project { ..workbench.project, list }, is_typing: true)
 }
 
+// Trimming changes no step, so the playhead stays where it is.
+pub fn set_trimming(trims_last_sheet: Bool) {
+  workbench.save(Project { ..workbench.project, trims_last_sheet })
+}
+
 pub fn take_spot(spot: Spot) {
   step = playhead.current else return
   set_pins(step.plan_with(workbench.plan, spot).pins)

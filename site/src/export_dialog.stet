@@ -22,9 +22,10 @@ pub view ExportDialog(on.close) {
       workbench.too_large,
       workbench.reading.problems,
       differences: workbench.differences,
+      trims: workbench.trims,
     )
     :frames => frames_csv(workbench.atlas)
-    :waste => waste_csv(workbench.atlas)
+    :waste => waste_csv(workbench.atlas, trims: workbench.trims)
   }
 
   <dialog.Dialog class="export" aria-labelledby="export-title" on.close={on.close()}>

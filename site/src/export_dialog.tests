@@ -1,7 +1,7 @@
 import json
 import test_tabs { css }
-import ./helpers { changed_from, trap, yard }
-import ./page_helpers { open_project }
+import ./helpers { changed_from, sky, trap, yard }
+import ./page_helpers { download, exported_json, headline, open_project, trimmed_size }
 import ./project { Project }
 
 with test_tabs
@@ -64,4 +64,16 @@ test "the JSON lists the changes since the last build, in step order" {
   text = tab.downloads()[0].text()
   expect json.parse(text).at("changes").json()
     == `{"new":["box","dot"],"removed":["lost","gone"],"resized":["wall"],"moved":[]}`
+}
+
+test "the exports have the sheets' sizes only while the last one is trimmed" {
+  set_time_limit(120s)
+  tab = open_project(sky)
+  expect not exported_json(tab).contains("\"width\": 128") and trimmed_size(tab) == ""
+  expect download(tab, "Waste", "waste.csv").contains("\n2,1,11696,0,4182608,4182608\n")
+  tab.click("Trim the last sheet")
+  expect headline(tab) == "icon forced sheet 2"
+  expect trimmed_size(tab) == "Sheet 2 is trimmed to 128×256"
+  expect exported_json(tab).contains("\"width\": 128")
+  expect download(tab, "Waste", "waste.csv").contains("\n2,1,11696,0,21072,21072,128,256\n")
 }

@@ -2,7 +2,7 @@ import ./build { Build, read_build }
 import ./exporting { frames_csv }
 import ./plan { Plan }
 import ./project { Project }
-import ./rect { Rect }
+import ./rect { Rect, Side }
 
 pub fn rect_at(x: Int, y: Int, width: Int, height: Int) -> Rect {
   Rect { left: x, top: y, right: x + width, bottom: y + height }
@@ -79,6 +79,10 @@ pub fn peg_in_the_way() -> Project {
 pub fn frames_of(project: Project) -> List<Text> {
   text = frames_csv(plan_of(project).pack())
   text.lines()[1..].map(row => "{row}")
+}
+
+pub fn trimmed(list: Str, side: Side = 256) -> Project {
+  Project { list, sheet_width: side, sheet_height: side, trims_last_sheet: true }
 }
 
 // One small sprite spills onto a second large sheet.

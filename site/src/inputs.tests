@@ -1,6 +1,6 @@
 import test_tabs { css, open_tab, wait }
-import ./helpers { trap, yard }
-import ./page_helpers { draws, open_project, paste_list, position }
+import ./helpers { trap, trimmed, yard }
+import ./page_helpers { draws, exported_frames, open_project, paste_list, position, trimmed_size }
 import ./project { Project }
 
 with test_tabs
@@ -191,4 +191,35 @@ test "the page still packs when the browser can't save" {
   tab.type("Sprite list", "a 2x3")
   expect draws(tab, ".pixels", [(0, 0, 2, 3)])
   expect tab.is_visible("Your changes couldn't be saved on this device.")
+}
+
+const trim = "Trim the last sheet"
+
+test "trimming leaves the steps and the pins alone, is one step of Undo, and outlasts a reload" {
+  set_time_limit(120s)
+  tab = open_project(trimmed("a 100x60\nb 20x20"))
+  expect exported_frames(tab)[1] == "b,1,100,0,20,20,false,0"
+  expect trimmed_size(tab) == "Sheet 1 is trimmed to 128×64"
+  tab.type("Step", "2")
+  expect draws(tab, ".space", [(100, 0, 156, 256), (0, 60, 256, 196)])
+  tab.click("Use spot 2")
+  expect trimmed_size(tab) == "Sheet 1 is trimmed to 128×128"
+
+  tab.click(trim)
+  expect trimmed_size(tab) == "" and position(tab) == "Step 2 of 2"
+  expect tab.texts(css(".pins")) == ["Pinned at step 2"]
+  expect exported_frames(tab)[1] == "b,1,0,60,20,20,false,0"
+  tab.click("Undo")
+  expect tab.is_checked(trim)
+  tab.reload()
+  expect tab.is_checked(trim) and trimmed_size(tab) == "Sheet 1 is trimmed to 128×128"
+}
+
+test "trimming starts off, even in a project that was saved before there was a switch" {
+  tab = open_tab("/")
+  expect not tab.is_checked(trim)
+  tab.click(trim)
+  tab.store(:local, "project", `{"list":"a 4x4","pins":{}}`)
+  tab.reload()
+  expect tab.value("Sprite list") == "a 4x4" and not tab.is_checked(trim)
 }

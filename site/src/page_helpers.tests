@@ -22,6 +22,8 @@ pub fn cells(tab: BrowserTab, table: Str) -> List<Text> { tab.texts(css("{table}
 
 pub fn headline(tab: BrowserTab) -> Text { tab.texts(css(".verdict h2"))[0] }
 
+pub fn trimmed_size(tab: BrowserTab) -> Text { tab.texts(css(".verdict .trimmed")).join("") }
+
 // This is much quicker than typing a long list a key at a time.
 pub fn paste_list(tab: BrowserTab, list: Str) {
   tab.press_in("Sprite list", "ctrl+a")

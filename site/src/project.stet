@@ -26,6 +26,7 @@ pub data Project {
   rule: Rule = :short_side,
   pins: Map<Text, Pin> = Map(),
   last_build: LastBuild? = none,
+  trims_last_sheet: Bool = false,
 }
 
 pub Project is Json

@@ -64,6 +64,15 @@ pub view SettingsForm() {
       />
       "Allow rotation unless a line says fixed"
     </label>
+    <label class="whole">
+      <input
+        type="checkbox"
+        role="switch"
+        checked={@project.trims_last_sheet}
+        on.change={edits.set_trimming(checked)}
+      />
+      "Trim the last sheet"
+    </label>
   </div>
 }
 

@@ -20,4 +20,5 @@
 h2 { margin: 0; font-size: 1.15rem }
 p { margin: 0.125rem 0 0 }
 .pins { color: var(--pinned); font-size: 0.85rem }
+.trimmed { font-size: 0.85rem }
 .remedy { display: flex; align-items: center; gap: 0.5rem; max-width: 23rem }

@@ -5,8 +5,9 @@ import ./playhead
 import ./rescue
 import ./spill { Spill, explain, needs_every_sheet, spill_steps }
 import ./step_link { StepLink }
+import ./trimming { extent }
 import ./waste { total_usage }
-import ./wording { left_out, new_and_resized, percent, sheets, sprites }
+import ./wording { left_out, new_and_resized, percent, rect_size, sheets, sprites }
 import ./workbench
 
 live last_spill: Spill? = spill_steps(workbench.atlas).last().map(step => {
@@ -40,7 +41,7 @@ view Empty() {
 }
 
 view OneSheet() {
-  usage = total_usage(workbench.atlas)
+  usage = total_usage(workbench.atlas, trims: workbench.trims)
 
   <Icon name={icons.circle_check} class="sign"/>
   <div class="words">
@@ -92,10 +93,36 @@ view SinceLastBuild() {
   </p>
 }
 
+view TrimmedSize() {
+  count = workbench.atlas.sheet_count()
+
+  if not workbench.trims or count == 0 { return }
+
+  shipped = extent(workbench.atlas, count - 1, true)
+
+  <span class="trimmed">
+    if shipped == workbench.atlas.bounds {
+      "Sheet {count} stays at "
+    } else {
+      "Sheet {count} is trimmed to "
+    }
+    <button
+      class="link"
+      on.click={
+        playhead.go_to_end()
+        playhead.show_sheet(count - 1)
+      }
+    >
+      {rect_size(shipped)}
+    </button>
+  </span>
+}
+
 view Badges() {
   pinned = workbench.plan.pinned_steps(workbench.atlas)
   lapsed = workbench.plan.pins.size - pinned.size
 
+  <TrimmedSize/>
   if left_out(workbench.too_large.size, workbench.reading.problems.size) is some(warning) {
     <span class="badge warning">{warning}</span>
   }

@@ -1,6 +1,6 @@
 import test_tabs { css, open_tab, wait }
-import ./helpers { changed_from, peg_in_the_way, trap, yard }
-import ./page_helpers { headline, open_project, paste_list, position }
+import ./helpers { changed_from, peg_in_the_way, trap, trimmed, yard }
+import ./page_helpers { headline, open_project, paste_list, position, trimmed_size }
 import ./project { Project }
 
 with test_tabs
@@ -129,4 +129,24 @@ test "the verdict names three new or resized sprites at most, and counts the res
     if not list.is_empty() { paste_list(tab, list) }
     expect tab.texts(css(".verdict .since")) == ["The last build had 2 sheets. {names}"]
   }
+}
+
+test "the verdict gives the trimmed size and its waste, if there's a sheet" {
+  set_time_limit(120s)
+  tab = open_project(trimmed("a 64x32"))
+  expect trimmed_size(tab) == "Sheet 1 is trimmed to 64×32"
+  expect tab.is_visible("Nothing spills. Padding and gaps waste 0.0% of the sheet.")
+  told: List<(Text, Text)> = [
+    ("a 65x32", "Sheet 1 is trimmed to 128×32"),
+    ("a 1x1", "Sheet 1 is trimmed to 1×1"),
+    ("a 129x129", "Sheet 1 stays at 256×256"),
+    ("a 256x100\nb 20x200", "Sheet 2 is trimmed to 32×256"),
+  ]
+  for (list, size) in told {
+    paste_list(tab, list)
+    expect trimmed_size(tab) == size
+  }
+
+  tab.click("Clear")
+  expect headline(tab) == "Nothing is packed yet" and not tab.has_text(css(".verdict"), "×")
 }

@@ -17,6 +17,7 @@ pub live reading = @project.reading()
 pub live plan = @project.plan(@reading.sprites)
 pub live atlas = @plan.pack()
 pub live too_large = @plan.too_large()
+pub live trims = @project.trims_last_sheet
 
 pub live differences: List<Difference>? =
   @project.last_build.map(last => compare(last.build, @atlas))
