@@ -8,7 +8,8 @@ import ./spot_table { SpotTable }
 import ./sprite_art { Swatch }
 import ./step { Phase, Step }
 import ./step_link { StepLink }
-import ./wording { rect_place, sheets, sprites }
+import ./trimming { extent }
+import ./wording { rect_place, rect_size, sheets, sprites }
 import ./workbench
 
 pub view Inspector() {
@@ -81,6 +82,8 @@ view Choices(step: Step) {
 }
 
 view Finished() {
+  shipped = extent(workbench.atlas, playhead.sheet, playhead.shows_cut)
+
   <header>
     <div>
       <h2>"The finished packing"</h2>
@@ -88,6 +91,12 @@ view Finished() {
     </div>
   </header>
   <div class="details">
+    if shipped != workbench.atlas.bounds {
+      <p id="cut">
+        "This sheet is cut along the dashed line, to {rect_size(shipped)}. "
+        "Its free rectangles are still those of the whole sheet."
+      </p>
+    }
     <p>
       "Click any sprite to rewind to its step, or press Play to watch them all. Each step has four phases."
     </p>

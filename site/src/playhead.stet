@@ -25,6 +25,9 @@ pub live current: Step? =
 live placed_count = if @current is none or @phase == :score { @index } else { @index + 1 }
 pub live placements: List<Placement> = workbench.atlas.placements[..@placed_count]
 
+// The steps use whole sheets, so only the finished packing shows where the last one is cut.
+pub live shows_cut = workbench.trims and @current is none
+
 // The sheets that are open, counting one that this step is about to open.
 pub live sheet_count = match @current {
   some(step) => max(step.before.sheet_count(), step.chosen.sheet + 1)

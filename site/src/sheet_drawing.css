@@ -25,6 +25,10 @@ rect { vector-effect: non-scaling-stroke }
 
 .space.discarded { stroke-dasharray: 5 4; stroke-width: 2 }
 
+.cut { pointer-events: none }
+.cut path { fill: var(--well); fill-opacity: 0.85; stroke: none }
+.shipped { fill: none; stroke: white; stroke-dasharray: 4 3; stroke-width: var(--cut-width, 1) }
+
 @media (prefers-reduced-motion: no-preference) {
   .sprite.latest, .space.piece {
     transform-box: fill-box;

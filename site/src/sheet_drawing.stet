@@ -56,8 +56,19 @@ pub view FreeSpaces(groups: [Spaces]) {
   }
 }
 
-pub view Thumbnail(bounds: Rect, placements: [Placement]) {
+// Shades what's trimmed off, to the right of the part that's shipped and below it.
+pub view Cut(bounds: Rect, shipped: Rect) {
+  if shipped == bounds { return }
+
+  <g class="cut">
+    <path d="M{shipped.right} 0H{bounds.right}V{bounds.bottom}H0V{shipped.bottom}H{shipped.right}Z"/>
+    <Outline of={shipped} class="shipped"/>
+  </g>
+}
+
+pub view Thumbnail(bounds: Rect, shipped: Rect, placements: [Placement]) {
   <svg class="sheet" viewBox="0 0 {bounds.width()} {bounds.height()}" aria-hidden="true">
+    <Cut bounds={bounds} shipped={shipped}/>
     for placed in placements key placed.sprite.name {
       <Outline of={placed.spot.box} fill="oklch(0.76 0.11 {hue_of(placed.sprite.name)})"/>
     }

@@ -43,7 +43,7 @@
   translate: -1.25rem;
 }
 
-#drawing { width: 100%; overflow: visible }
+#drawing { --cut-width: 2; width: 100%; overflow: visible }
 
 .highlight {
   fill: #fff3;

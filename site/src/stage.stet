@@ -4,9 +4,10 @@ import ./beacons { Beacons }
 import ./edits
 import ./playhead
 import ./sheet_drawing {
-  Candidate, ChangeMark, FreeSpaces, Misfit, Outline, PlacedSprite, Thumbnail,
+  Candidate, ChangeMark, Cut, FreeSpaces, Misfit, Outline, PlacedSprite, Thumbnail,
 }
 import ./step { Step }
+import ./trimming { extent }
 import ./wording { sprite_size }
 import ./workbench
 
@@ -25,6 +26,10 @@ pub view Stage() {
           <svg id="drawing" class="sheet" viewBox="0 0 {bounds.width()} {bounds.height()}">
             <FreeSpaces groups={playhead.spaces}/>
             <Sprites/>
+            <Cut
+              bounds={bounds}
+              shipped={extent(workbench.atlas, playhead.sheet, playhead.shows_cut)}
+            />
             <ChangeMarks/>
             <Overlay/>
           </svg>
@@ -45,6 +50,7 @@ view Thumbnails() {
       >
         <Thumbnail
           bounds={workbench.atlas.bounds}
+          shipped={extent(workbench.atlas, sheet, playhead.shows_cut)}
           placements={playhead.placements.filter(placed => placed.spot.sheet == sheet)}
         />
         "Sheet {sheet + 1}"

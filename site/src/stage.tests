@@ -1,5 +1,5 @@
 import test_tabs { css }
-import ./helpers { yard }
+import ./helpers { trimmed, yard }
 import ./page_helpers { draws, open_project, position }
 
 with test_tabs
@@ -27,4 +27,22 @@ test "the thumbnails have only what's placed so far, and a spill's culprit stand
   tab.click("Skip to the end")
   expect [1, 2].map(sheet => tab.count(css(".thumbnails :nth-child({sheet}) > svg rect"))) == [3, 1]
   expect draws(tab, ".culprit .padding", [])
+}
+
+test "only the finished packing shows the cut, and only on its last sheet" {
+  set_time_limit(120s)
+  tab = open_project(trimmed("a 256x100\nb 20x200"))
+  tab.click("Sheet 2")
+  expect position(tab) == "Step 2 of 2" and tab.count(css(".stage .cut")) == 0
+
+  tab.click(css(".verdict button", text: "32×256"))
+  expect position(tab) == "Finished" and draws(tab, ".shipped", [(0, 0, 32, 256)])
+  expect tab.attribute(css("#drawing .cut path"), "d") == "M32 0H256V256H0V256H32Z"
+  expect tab.has_text(css("#cut"), "This sheet is cut along the dashed line, to 32×256.")
+  expect [1, 2].map(sheet => tab.count(css(".thumbnails > :nth-child({sheet}) .cut"))) == [0, 1]
+
+  tab.click("Sheet 1")
+  expect draws(tab, ".shipped", []) and tab.count(css("#cut")) == 0
+  tab.click("Trim the last sheet")
+  expect tab.count(css(".stage .cut")) == 0
 }
