@@ -6,11 +6,14 @@ import ./ordering { Order }
 import ./plan { Plan }
 import ./rect { Rect }
 import ./scoring { Rule }
-import ./wording { percent, sheets }
+import ./sheet_drawing { Cut }
+import ./trimming { extent }
+import ./wording { percent, rect_size, sheets }
 import ./workbench
 
-// `last_sheet` has the boxes on it.
-data Trial { sheet_count: Size, bounds: Rect, last_sheet: List<Rect> }
+// `last_sheet` has the boxes on it. `trimmed` is there even with the switch off, so that using the
+// switch needs no packing.
+data Trial { sheet_count: Size, bounds: Rect, trimmed: Rect, last_sheet: List<Rect> }
 
 data OrderRow { order: Order }
 pub OrderRow is fields.Fields
@@ -20,8 +23,13 @@ const columns: List<Column> = [column("order", "Order", sortable: false)]
 
 fn try_out(plan: Plan) -> Trial {
   atlas = plan.pack()
-  last_sheet = atlas.on_sheet(atlas.sheet_count() - 1).map(placed => placed.spot.box)
-  Trial { sheet_count: atlas.sheet_count(), bounds: atlas.bounds, last_sheet }
+  last = atlas.sheet_count() - 1
+  Trial {
+    sheet_count: atlas.sheet_count(),
+    bounds: atlas.bounds,
+    trimmed: extent(atlas, last, true),
+    last_sheet: atlas.on_sheet(last).map(placed => placed.spot.box),
+  }
 }
 
 pub view Comparison() {
@@ -70,23 +78,24 @@ view TrialButton(order: Order, rule: Rule, found: Trial?) {
     none => <div class="trial skeleton"></div>
     some(trial) => {
       now = workbench.atlas.sheet_count()
+      shipped = if workbench.trims { trial.trimmed } else { trial.bounds }
+      size = if workbench.trims { ", the last {rect_size(shipped)}" } else { "" }
       <button
         class="plain trial"
-        aria-label="{order.label}, {rule.label}: {sheets(trial.sheet_count)}"
+        aria-label="{order.label}, {rule.label}: {sheets(trial.sheet_count)}{size}"
         aria-pressed={workbench.project == workbench.project.with_strategy(order, rule)}
         on.click={
           edits.repack(workbench.project.with_strategy(order, rule))
           Window.scroll_into_view("top-bar")
         }
       >
-        <LastSheet trial={trial} class.better={trial.sheet_count < now}/>
+        <LastSheet trial={trial} shipped={shipped} class.better={trial.sheet_count < now}/>
         <span>
           <span class.better={trial.sheet_count < now} class.worse={trial.sheet_count > now}>
             {sheets(trial.sheet_count)}
           </span>
-          <small>
-            " {percent(trial.last_sheet.sum(box => box.area()), trial.bounds.area())} full"
-          </small>
+          if workbench.trims { <small>" {rect_size(shipped)}"</small> }
+          <small>" {percent(trial.last_sheet.sum(box => box.area()), shipped.area())} full"</small>
         </span>
       </button>
     }
@@ -94,7 +103,7 @@ view TrialButton(order: Order, rule: Rule, found: Trial?) {
 }
 
 // The boxes are all one path, since there can be a thousand in each of two dozen pictures.
-view LastSheet(trial: Trial, ...svg) {
+view LastSheet(trial: Trial, shipped: Rect, ...svg) {
   outlines =
     trial.last_sheet.map(box => "M{box.left} {box.top}H{box.right}V{box.bottom}H{box.left}Z")
 
@@ -104,6 +113,7 @@ view LastSheet(trial: Trial, ...svg) {
     aria-hidden="true"
     ...
   >
+    <Cut bounds={trial.bounds} shipped={shipped}/>
     <path d={outlines.join("")}/>
   </svg>
 }

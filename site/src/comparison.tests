@@ -1,6 +1,7 @@
 import test_tabs { css, wait }
 import ./helpers { peg_in_the_way, trap }
-import ./page_helpers { headline, open_project, paste_list }
+import ./page_helpers { headline, open_project, paste_list, trimmed_size }
+import ./project { Project }
 
 with test_tabs
 
@@ -42,4 +43,26 @@ test "every order and rule leaves a kept sprite alone, until it's released" {
   tab.click("Release")
   wait(1s)
   expect tab.texts(css("button.trial")) == List<Text>.filled(20, "1 sheet 74.0% full")
+}
+
+// Beside a, b leaves gaps of 128 and 236, and under it 228 and 176. Only Long side puts it under.
+test "with trimming, each entry has its own last sheet's size, and how full that is" {
+  set_time_limit(120s)
+  tab = open_project(Project { list: "a 100x60\nb 28x20", sheet_width: 256, sheet_height: 256 })
+  wait(1s)
+  expect tab.texts(css("button.trial")) == List<Text>.filled(20, "1 sheet 10.0% full")
+  tab.click("Trim the last sheet")
+  expect tab.texts(css(".trial[aria-label^='As listed']")) == [
+    "1 sheet 128×64 80.1% full", "1 sheet 128×128 40.0% full",
+    "1 sheet 128×64 80.1% full", "1 sheet 128×64 80.1% full",
+  ]
+  tab.click("As listed, Long side: 1 sheet, the last 128×128")
+  expect trimmed_size(tab) == "Sheet 1 is trimmed to 128×128"
+
+  // The table is still being filled in when there comes to be no last sheet.
+  paste_list(tab, "a 4x4")
+  wait(305ms)
+  tab.click("Clear")
+  wait(1s)
+  expect tab.count(css(".trial")) == 0
 }
