@@ -1,4 +1,4 @@
-import test_tabs { css, open_tab, wait }
+import test_tabs { BoundingBox, css, open_tab, wait }
 import ./helpers { trap, trimmed, yard }
 import ./page_helpers { draws, exported_frames, open_project, paste_list, position, trimmed_size }
 import ./project { Project }
@@ -98,6 +98,23 @@ test "the notice of a bad entry moves nothing, so the click that left the field 
   expect tab.has_text(css("body"), "1 to 16,384")
   tab.pointer_up()
   expect tab.is_checked("Allow rotation unless a line says fixed")
+}
+
+test "on a laptop, no notice covers the verdict or the tools, or moves or covers another" {
+  set_time_limit(120s)
+  tab = open_project(yard)
+  tab.resize(each(1280, 1152), 800)
+  var earlier = List<BoundingBox>()
+  for at, field in ["Sheet width", "Sheet height", "Padding"] {
+    tab.type(field, "20000")
+    tab.press("tab")
+    notices = tab.bounding_boxes(css(".ranges p"))
+    expect notices.size == at + 1 and notices[..at] == earlier
+    others = earlier + tab.bounding_boxes(css(".verdict, .inputs, .top-bar .tools"))
+    notice = notices[at]
+    expect notice.x >= 0.0 and notice.y >= 0.0 and not others.any(other => other.overlaps(notice))
+    earlier.push(notice)
+  }
 }
 
 test "the order and the rule change the packing" {

@@ -23,3 +23,16 @@ input[inputmode], select { width: 100%; min-width: 0; color: var(--foreground) }
   padding-block: 0.25rem;
   outline: 1px solid var(--bad);
 }
+
+/* Here the verdict is beside the fields, so each notice has a place in the top bar, over the tagline. */
+@media (width >= 72rem) {
+  .ranges {
+    grid-template-columns: repeat(3, minmax(0, 26rem));
+    inset: 0.25rem 19rem auto 6rem;
+    width: auto;
+    background: var(--background);
+    font-size: 0.8rem;
+  }
+
+  .ranges p { justify-content: space-between; padding-inline: 0.5rem; line-height: 1.2 }
+}
