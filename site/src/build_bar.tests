@@ -1,6 +1,6 @@
 import json
 import test_tabs { BrowserTab, css, open_tab }
-import ./helpers { changed_from, export_of, loaded, png, sky, square, trap, trimmed }
+import ./helpers { changed_from, export_of, frames_of, loaded, png, sky, square, trap, trimmed }
 import ./page_helpers {
   drop_on_list, exported_frames, exported_json, headline, open_project, paste_list, saved_in,
   trimmed_size,
@@ -141,4 +141,27 @@ test "a trimmed sheet holds a kept sprite where it was, until it's released" {
   tab.click("Release")
   expect exported_frames(tab) == ["a,1,0,0,20,40,false,0"]
   expect trimmed_size(tab) == "Sheet 1 is trimmed to 32×64"
+}
+
+test "on a laptop the bar stays one line, so the sheet doesn't jump as the counts grow" {
+  set_time_limit(180s)
+  rows = frames_of(Project { ..square, list: "a 2x2 x120" })
+    + List.filled_by(257, i => "b_{i + 1},1,{60 + i % 20},{60 + i / 20},1,1,false,0")
+  tab = open_project(loaded(rows.map(row => row[..]), "a 2x2 x120\nb 1x1 x257"))
+
+  // This is 1,280 pixels less a scroll bar.
+  tab.resize(1263, 800)
+  (bar, sheet) = (tab.bounding_box(css(".build-bar")), tab.bounding_box(css("#drawing")))
+  expect bar.height < 2.0 * tab.bounding_box("Use this packing").height
+  tab.click("Keep coordinates")
+  expect tab.texts(css(".counts li"))[3..] == ["257 moved", "120 unchanged"]
+  expect tab.bounding_box(css(".build-bar")) == bar and tab.bounding_box(css("#drawing")) == sheet
+
+  counts = tab.bounding_box(css(".counts"))
+  paste_list(tab, "a 3x3 x120\nc 1x1 x880")
+  expect tab.texts(css(".counts li"))[..3] == ["880 new", "257 removed", "120 resized"]
+  expect tab.bounding_box(css(".build-bar")) == bar and tab.bounding_box(css(".counts")) == counts
+  paste_list(tab, "c 1x1 x1000")
+  expect tab.texts(css(".counts li"))[0] == "1,000 new"
+  expect tab.bounding_box(css(".build-bar")) == bar and tab.bounding_box(css(".counts")) == counts
 }

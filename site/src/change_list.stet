@@ -10,7 +10,9 @@ pub view ChangeCounts() {
   <ul class="counts" aria-label="Changes since the last build">
     for change in Change.all {
       count = differences.count(one => one.change == change)
-      <li class={change.name} class.muted={count == 0}>"{count.with_commas()} {change.name}"</li>
+      <li class={change.name} class.muted={count == 0}>
+        <b>{count.with_commas()}</b>" {change.name}"
+      </li>
     }
   </ul>
 }
