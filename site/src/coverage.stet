@@ -102,17 +102,23 @@ pub spec fn area_on(placements: [Placement], first: Int, end: Int) -> Int {
   })
 }
 
+// `region` is the whole sheet, or any part of it that has all of its boxes.
 pub proof fn boxes_and_blanks_fill_a_sheet(
   placements: [Placement],
   bounds: Rect,
   sheets: Int,
   sheet: Int,
+  region: Rect,
 ) {
   require is_packing(placements, bounds, sheets)
-  claim area_on(placements, sheet, sheet + 1) + blank_pixels(placements, sheet, bounds)
-    == bounds.area()
+  require every placed in placements {
+    if placed.spot.sheet == sheet { region.contains(placed.spot.box) }
+  }
 
-  pixels_are_covered_or_blank(placements, bounds, sheets, sheet, bounds)
+  claim area_on(placements, sheet, sheet + 1) + blank_pixels(placements, sheet, region)
+    == region.area()
+
+  pixels_are_covered_or_blank(placements, bounds, sheets, sheet, region)
 }
 
 // Counts the blank pixels on all of the sheets.
@@ -134,7 +140,7 @@ proof fn first_sheets_hold_their_boxes(
 
   if end > 0 {
     first_sheets_hold_their_boxes(placements, bounds, sheets, end - 1)
-    boxes_and_blanks_fill_a_sheet(placements, bounds, sheets, end - 1)
+    boxes_and_blanks_fill_a_sheet(placements, bounds, sheets, end - 1, bounds)
   }
 }
 

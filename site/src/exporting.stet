@@ -1,6 +1,5 @@
 // Writes an atlas in the formats that a build can read.
 import csv
-import format { Flat }
 import json { Json }
 import ./atlas { Atlas, Placement }
 import ./changes { Difference, names_with }
@@ -27,8 +26,18 @@ Frame is Json
 data ChangedNames { new: List<Text>, removed: List<Text>, resized: List<Text>, moved: List<Text> }
 ChangedNames is Json
 
-// Unless the last sheet is trimmed, `width` and `height` are left out.
-data SheetReport { usage: Flat<Usage>, width: Int?, height: Int? }
+// With trimming off, `width` and `height` are left out. Usage's fields are repeated, since JSON
+// that has a `format.Flat` can't be proved to read back.
+data SheetReport {
+  sprites: Int,
+  sprite_area: Int,
+  padding_area: Int,
+  empty_area: Int,
+  wasted_area: Int,
+  width: Int?,
+  height: Int?,
+}
+
 SheetReport is Json
 
 // With no last build, `changes` is left out.
@@ -71,7 +80,10 @@ pub fn frame_of(placed: Placement) -> Frame {
 }
 
 fn sheet_report(atlas: Atlas, sheet: Size, trims: Bool) -> SheetReport {
-  claim result.usage.value == sheet_usage(atlas, sheet, trims: trims)
+  spec usage = sheet_usage(atlas, sheet, trims: trims)
+  claim result.sprites == usage.sprites and result.sprite_area == usage.sprite_area
+  claim result.padding_area == usage.padding_area and result.empty_area == usage.empty_area
+  claim result.wasted_area == usage.wasted_area
 
   spec shipped = extent(atlas, sheet, trims)
   claim if trims {
@@ -80,10 +92,18 @@ fn sheet_report(atlas: Atlas, sheet: Size, trims: Bool) -> SheetReport {
     result.width is none and result.height is none
   }
 
-  usage = Flat(sheet_usage(atlas, sheet, trims: trims))
-  if not trims { return SheetReport { usage, width: none, height: none } }
+  Usage { sprites, sprite_area, padding_area, empty_area, wasted_area } =
+    sheet_usage(atlas, sheet, trims: trims)
   size = extent(atlas, sheet, trims)
-  SheetReport { usage, width: size.width(), height: size.height() }
+  SheetReport {
+    sprites,
+    sprite_area,
+    padding_area,
+    empty_area,
+    wasted_area,
+    width: if trims { size.width() } else { none },
+    height: if trims { size.height() } else { none },
+  }
 }
 
 // The report names what was left out, so that a build can refuse an atlas that's incomplete.
@@ -121,6 +141,50 @@ fn report_of(
       moved: names_with(all, :moved),
     }),
     frames: atlas.placements.map(frame_of),
+  }
+}
+
+pub proof fn trimming_changes_only_the_last_sheet(
+  atlas: Atlas,
+  too_large: [Sprite],
+  problems: [Problem],
+  differences: List<Difference>?,
+) {
+  claim if report_of(atlas, too_large, problems, differences, false) returns whole
+      and report_of(atlas, too_large, problems, differences, true) returns trimmed {
+    trimmed == Report { ..whole, total: trimmed.total, sheets: trimmed.sheets }
+      and trimmed.sheets.size == whole.sheets.size
+      and every sheet in 0..whole.sheets.size - 1 {
+        trimmed.sheets[sheet] == SheetReport {
+          ..whole.sheets[sheet],
+          width: whole.sheet_width,
+          height: whole.sheet_height,
+        }
+      }
+  }
+}
+
+// A build makes each sheet the size that the report gives, so that has to be what the figures add
+// up to, and has to hold every frame with its padding.
+pub proof fn sheets_are_as_exported(
+  atlas: Atlas,
+  too_large: [Sprite],
+  problems: [Problem],
+  differences: List<Difference>?,
+  trims: Bool,
+) {
+  require atlas.bounds.left == 0 and atlas.bounds.top == 0
+  claim if report_of(atlas, too_large, problems, differences, trims) returns report {
+    every at, entry in report.sheets {
+      (width, height) = (entry.width else report.sheet_width, entry.height else report.sheet_height)
+      entry.sprite_area + entry.padding_area + entry.empty_area == width * height
+        and every frame in report.frames {
+          if frame.sheet == at + 1 {
+            frame.x + frame.width + frame.padding <= width
+              and frame.y + frame.height + frame.padding <= height
+          }
+        }
+    }
   }
 }
 
@@ -175,7 +239,7 @@ pub fn waste_csv(atlas: Atlas, trims: Bool = false) -> Text {
   claim if trims { rows[0] is [.., "width", "height"] }
   claim every sheet in 1..=atlas.free.size {
     entry = sheet_report(atlas, sheet - 1, trims)
-    spells_usage(rows[sheet], entry.usage.value)
+    spells_usage(rows[sheet], sheet_usage(atlas, sheet - 1, trims: trims))
       and parsed_int(rows[sheet][0]) == some(sheet)
       and if trims {
         parsed_int(rows[sheet][6]) == entry.width and parsed_int(rows[sheet][7]) == entry.height
@@ -202,7 +266,7 @@ pub fn waste_csv(atlas: Atlas, trims: Bool = false) -> Text {
 
   table = [titles] + sheets + [waste_row("total", total_usage(atlas, trims: trims), "", "")]
 
-  // Unless the last sheet is trimmed, the two columns of sizes are left out.
+  // With trimming off, the two columns of sizes are left out.
   csv_of(if trims { table } else { table.map(row => row[..row.size - 2].list()) })
 }
 

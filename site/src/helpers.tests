@@ -86,4 +86,8 @@ pub fn trimmed(list: Str, side: Side = 256) -> Project {
 }
 
 // One small sprite spills onto a second large sheet.
-pub const sky = Project { list: "sky 2048x2048\nicon 68x172", sheet_width: 2048, sheet_height: 2048 }
+pub const sky = Project {
+  list: "sky 2048x2048\nicon 68x172",
+  sheet_width: 2048,
+  sheet_height: 2048,
+}

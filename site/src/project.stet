@@ -152,6 +152,13 @@ pub proof fn no_change_is_counted_twice(
   }
 }
 
+// The steps, their spots and the search all follow from the plan.
+pub proof fn trimming_changes_no_plan(project: Project, sprites: [Sprite], trims_last_sheet: Bool) {
+  spec switched = Project { ..project, trims_last_sheet }
+  claim if project.reading() returns reading { switched.reading() == reading }
+  claim if project.plan(sprites) returns plan { identical(switched.plan(sprites), plan) }
+}
+
 spec fn fits_a_sheet(sprite: Sprite, project: Project) -> Bool {
   across = project.sheet_width - 2 * sprite.padding
   down = project.sheet_height - 2 * sprite.padding

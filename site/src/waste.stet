@@ -3,7 +3,7 @@
 import fields
 import json { Json }
 import ./atlas { Atlas, Placement }
-import ./coverage { blank_pixels, boxes_and_blanks_fill_a_sheet }
+import ./coverage { area_on, blank_pixels, boxes_and_blanks_fill_a_sheet }
 import ./sprite { Sprite, is_box_for }
 import ./trimming { extent }
 
@@ -42,7 +42,13 @@ pub fn sheet_usage(atlas: Atlas, sheet: Size, trims: Bool = false) -> Usage {
   )
   claim result.area() == extent(atlas, sheet, trims).area()
 
-  proof boxes_and_blanks_fill_a_sheet(atlas.placements, atlas.bounds, atlas.free.size, sheet)
+  proof boxes_and_blanks_fill_a_sheet(
+    atlas.placements,
+    atlas.bounds,
+    atlas.free.size,
+    sheet,
+    extent(atlas, sheet, trims),
+  )
   proof filter_sum(
     atlas.placements,
     placed => placed.spot.sheet == sheet,
@@ -61,7 +67,19 @@ pub fn total_usage(atlas: Atlas, trims: Bool = false) -> Usage {
   claim result.area() == sheets.sum(sheet => extent(atlas, sheet, trims).area())
 
   var area = 0
-  for sheet in 0..atlas.sheet_count() { area += extent(atlas, sheet, trims).area() }
+  for sheet in 0..atlas.sheet_count() {
+    invariant area == range_list(0, sheet).sum(done => extent(atlas, done, trims).area())
+    invariant area
+      == area_on(atlas.placements, 0, sheet) + range_list(0, sheet)
+        .sum(done => blank_pixels(atlas.placements, done, extent(atlas, done, trims)))
+
+    shipped = extent(atlas, sheet, trims)
+    proof boxes_and_blanks_fill_a_sheet(
+      atlas.placements, atlas.bounds, atlas.free.size, sheet, shipped,
+    )
+    area += shipped.area()
+  }
+
   usage(atlas.placements, area)
 }
 
