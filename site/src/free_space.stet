@@ -102,8 +102,9 @@ pub fn carve(free: [Rect], box: Rect) -> Carving {
     if covers(pieces, rect) { covers(untouched, rect) or covers(kept, rect) }
   }
 
-  // No untouched space lay inside a touched one, so none lies inside a piece.
   prove if has_no_redundancy(free) { has_no_redundancy(untouched) }
+
+  // No untouched space lay inside a touched one, so none lies inside a piece.
   prove if has_no_redundancy(free) {
     every space in untouched { not covers(touched, space) }
   }

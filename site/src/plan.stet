@@ -88,8 +88,10 @@ pub fn Plan.pack_before(self, step: Size) -> Atlas {
   if step < @kept_steps() { return @kept.before(step) }
   earlier = Plan { ..self, sprites: sprites[@kept_steps()..] }
 
-  // The shorter plan leaves none of these out, and has the same rule and pins for them.
+  // The shorter plan leaves none of these out.
   proof filter_all(earlier.sprites, sprite => sprite.fits(@kept.bounds))
+
+  // It has the same rule and pins for them.
   proof packs_alike(self, earlier, sprites)
   earlier.pack()
 }
