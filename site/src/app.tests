@@ -1,6 +1,8 @@
 import test_tabs { BrowserTab, css, open_blank_tab, open_tab, wait }
-import ./helpers { changed_from, trap }
-import ./page_helpers { drop_on_list, exported_json, headline, open_project, paste_list }
+import ./helpers { changed_from, trap, trimmed }
+import ./page_helpers {
+  download, drop_on_list, exported_json, headline, open_project, paste_list, trimmed_size,
+}
 import ./project { Project }
 import ./samples { Sample }
 
@@ -154,4 +156,22 @@ test "the longest list keeps every coordinate through a file, another order and 
   expect not tab.is_visible(css(".kept-order"))
   tab.click(css(".pane summary"))
   expect tab.is_visible(css(".kept-order"))
+}
+
+test "clicking and typing at random with the last sheet trimmed breaks nothing" {
+  set_time_limit(180s)
+  open_project(Project { ..trap, trims_last_sheet: true }).run_random_steps(80)
+}
+
+test "the last of the most and largest sheets is trimmed" {
+  set_time_limit(300s)
+  tab = open_project(trimmed("sky 16384x16384 x999\nicon 68x172", side: 16_384))
+  tab.set_frame_rate(4)
+  expect trimmed_size(tab) == "Sheet 1000 is trimmed to 128×256"
+  waste = download(tab, "Waste", "waste.csv")
+  expect waste.lines()[999..] == [
+    "999,1,268435456,0,0,0,16384,16384",
+    "1000,1,11696,0,21072,21072,128,256",
+    "total,1000,268167032240,0,21072,21072,,",
+  ]
 }
