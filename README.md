@@ -113,7 +113,7 @@ With the switch off, no export has those fields or columns. The switch changes n
 
 ## The rules that it keeps
 
-These are **proved** for every list of sprites, sheet size, order, scoring rule, set of pins and last build.
+These are **proved** for every list of sprites, sheet size, order, scoring rule, set of pins and last build, with trimming on or off.
 
 | Packing | Where |
 |-|-|
@@ -144,14 +144,20 @@ These are **proved** for every list of sprites, sheet size, order, scoring rule,
 | The kept steps come first. Their order among themselves is only tested. With the switch off or no last build, nothing is kept, and the whole list is packed in the chosen order. | plan.stet, project.stet |
 | Each name in the last build or the packing is counted exactly once, as the change that the table of changes gives it, and no other name is. The JSON's four lists have just those names. | changes.stet, project.stet, exporting.stet |
 
+| Trimming | Where |
+|-|-|
+| With the switch on, each side of the last sheet is the smallest power of two that holds its padded sprites, or the set side if that's smaller. Every other sheet is whole, as is the last with the switch off. | trimming.stet |
+| The switch changes nothing that's read, packed or searched. In the JSON it changes no frame, and no sheet's figures but the last's and the total. Each earlier sheet is given the set size. | project.stet, exporting.stet |
+| On each sheet, the sprite, padding and empty areas add up to its exported width times its height, and no frame or padding reaches past those. | exporting.stet |
+
 | Reading and exporting | Where |
 |-|-|
 | Each line gives all of its sprites, and at least one, or is reported once by its number, or is blank, begins with `#` or is a heading. A row that has numbers under its heading's width and height never passes for a heading. A `#` and a space always begin a comment, and no other comment has a digit or the titles of a heading. Which other `#` lines are comments, and which titles make a heading, is only tested. | sprite_list.stet |
 | A list gives no name twice, and at most 1,000 sprites. A line whose sprites can be read is refused only to keep to that. The two rules about moves rely on the names being distinct. | sprite_list.stet, project.stet |
 | Under a heading, a line of several cells gives one sprite with the name, size, padding and permission in them, or none, unless it's taken to have its size in one piece. That excuses no line with a number under the width or the height, except one of just a name and a size. An empty or missing padding or permission is the default. | sprite_list.stet, heading.stet |
 | A frame has its sprite's name, size and padding, and the sheet, position and rotation that were packed. Frames keep their padding from each other and from the edges. | exporting.stet, project.stet |
-| For each sheet and in all, the areas of sprites and padding follow from the listed sizes, the empty area is the number of pixels in no box, and the waste is the padding plus the empty area. | waste.stet, coverage.stet |
-| The JSON and the two CSV files read back as just those frames and figures. The JSON also has the sheet's size, and the names and lines that it's told were left out. | exporting.stet |
+| For each sheet and in all, the areas of sprites and padding follow from the listed sizes, the empty area is the number of pixels that are in no box and aren't trimmed off, and the waste is the padding plus the empty area. | waste.stet, coverage.stet |
+| The JSON and the two CSV files read back as just those frames and figures. The JSON and the waste CSV have each sheet's own size just when trimming is on. The JSON also has the size that was set, and the names and lines that it's told were left out. | exporting.stet |
 
 A proof covers calls that finish, including those that a claim makes, so it doesn't rule out a panic. It takes the claims of Stet's own libraries, such as json and csv, on trust. No proof covers the page's views, and only this one covers its state: the function that opens an example runs only after a yes, or after the project was found to have nothing to lose (app.stet). Finding that out is only tested, and so is that the menu uses that function.
 
@@ -164,7 +170,8 @@ The rest is **only tested**:
 - The scores, the order of a step's spots, the free rectangles that a step shows, and the nearest miss. Generated plans with pins are compared with a slow model that paints pixels, which checks the culprit and the search too.
 - What each order sorts by, and its ties. Generated lists are checked pair by pair against the table of orders.
 - The order of the kept steps, and which one opens a sheet. Generated last builds are compared with a slow model that paints pixels.
-- Telling an export from a list, what setting, forgetting, the switch and Release do to the project, and that a refusal changes nothing.
+- Telling an export from a list, what setting, forgetting, Keep coordinates and Release do to the project, and that a refusal changes nothing.
+- That the trimming switch is saved, keeps the pins and is one step of Undo. Generated packings are also trimmed, exported and painted, and their JSON is loaded as a last build.
 - Which of several moves the search picks, and which pins an edit or a drag drops.
 - All that the page draws and says, including its percentages, and that it hands the right values to the proved functions. Page tests read it back, and compare it with packings that were worked out by hand.
 
@@ -178,8 +185,10 @@ The rest is **only tested**:
 - A PNG's sprite has the file's name, without its extension or any quotes, and with `_` for a tab or a line break.
 - Exports count sheets from 1. A rotated sprite is turned 90° clockwise, and has its width and height swapped. The CSV is for programs, so names aren't escaped against a spreadsheet's formulas, such as `=1+1`.
 - A dropped file is taken for an export if its name ends in `.json`, or it begins with `{"` or `{}`, spaces aside. Its frames may be in any order, and there may be none. Of several, the last that's accepted stays.
-- The switch shows only while there's a last build. A release goes by name, and outlasts the switch, Clear and a reload.
+- Keep coordinates shows only while there's a last build. A release goes by name, and outlasts that switch, Clear and a reload.
 - If a pinned sprite comes to be kept, its pin is reported as no longer applying. In an order by hand, a kept sprite has the place that it had in the order before, for when it's no longer kept.
+- Trimming changes no step, so its switch leaves the timeline where it is. The size in the verdict leads to the finished last sheet, which is drawn whole, with what's cut off shaded. If nothing can be cut, the verdict says that the sheet stays at its size.
+- The trimming switch is a setting like the sheet's size. It outlasts Clear and a change of last build, and an example turns it off. Loading a trimmed export doesn't turn it on.
 - Frames that are scattered leave many more free rectangles than a packing does, and the page draws them all. With 1,000 specks kept at random on one sheet there are about 12,000, and each change takes a second or two. A file that's contrived for it can leave 250,000, which is more than the page can be expected to draw.
 - A list has at most 1,000 sprites, and a side at most 16,384 pixels. The longest lists take a second or two to open, and a search through one can take a very long time, so it has a Stop button.
 - A sheet's sides are from 1 to 16,384, and Padding is from 0 to 16,384. Any other entry leaves the setting as it was, and the page gives the range, unless the field was just emptied.
@@ -192,7 +201,7 @@ The rest is **only tested**:
 
 It's all in site/src.
 
-- **Rules,** with no vars or views: rect, sprite, free_space, atlas, scoring, ordering, plan, build, keeping, changes, project, step, spill, move_search, waste, cells, heading, sprite_list, png_size and exporting. Start with atlas.stet.
+- **Rules,** with no vars or views: rect, sprite, free_space, atlas, scoring, ordering, plan, build, keeping, changes, project, step, spill, move_search, trimming, waste, cells, heading, sprite_list, png_size and exporting. Start with atlas.stet.
 - **For proofs only:** coverage ties areas to pixels, proofs/plan relates a packing to its earlier steps, and proofs/keeping follows the last build's sheets.
 - **For tests only:** drawn_lists, drawn_plans and drawn_builds generate inputs, and pixel_model is the slow model.
 - **State:** workbench has the project, and playhead has the moment that's on screen. edits, rescue and adding_files change them.
