@@ -113,7 +113,10 @@ With the switch off, no export has those fields or columns. The switch changes n
 
 ## The rules that it keeps
 
-These are **proved** for every list of sprites, sheet size, order, scoring rule, set of pins and last build, with trimming on or off.
+The rules in these tables are **proved** for every list of sprites, sheet size, order, scoring rule, set of pins and last build, with trimming on or off. They share two gaps:
+
+- **They're about the sprites as they were read.** That a line or a dropped file gives the size, padding and permission that you meant is mostly just tested. A sprite that's misread is packed as it was misread, and no proof says that every dropped file is added or reported.
+- **They're about what's worked out, and not what's shown.** The page's words, drawings and buttons are only tested, but for one rule about examples, below.
 
 | Packing | Where |
 |-|-|
@@ -125,41 +128,44 @@ These are **proved** for every list of sprites, sheet size, order, scoring rule,
 | Each free rectangle is empty, each empty rectangle lies inside a free one, and no free one lies inside another. | atlas.stet, free_space.stet |
 | Each piece of a rectangle that's split is kept or discarded, and a discarded one lies inside a rectangle that's still free. | free_space.stet |
 | A kept step has no spots. Any other step's spots are all the ways that its sprite may lie in a free rectangle's top left corner, and no others. None of them rotates a square. | atlas.stet, step.stet |
-| Each step that isn't kept takes its pinned spot if that's on offer, and otherwise one that no other outranks. The ranking itself is only tested. | plan.stet |
+| Each step that isn't kept takes its pinned spot if that's on offer, and otherwise one of the best ranked. How spots are ranked is only tested. | plan.stet |
 
 | Rewinding, and the verdict | Where |
 |-|-|
 | Rewinding to a step gives just the placements that the exported packing has before that step. | plan.stet |
 | Using another spot puts the sprite there, keeps the earlier steps and their pins, and drops the other pins. | plan.stet |
-| There's one spill for each sheet after the first, at the first step that uses it. | spill.stet |
+| Each sheet after the first has one *spill*, which is the first step that uses it. | spill.stet |
 | A sprite that found no room still had some just before its culprit's step, and had none just after. | spill.stet |
-| "No packing can use fewer" is the answer just when the padded area is too much for one sheet fewer. Then no packing that keeps the rules has fewer, by any method. | spill.stet, coverage.stet |
-| A move that the search finds saves a sheet. If it finds none, no other spot would, at any step that isn't kept. A *move* is what the Use button does, so it drops the later pins and packs the rest afresh. | move_search.stet |
+| The answer is "no packing can use fewer" exactly when the padded sprites' area is too much for one sheet fewer. Then no method that keeps these rules could use fewer. | spill.stet, coverage.stet |
+| A move that the search finds saves a sheet. If it finds none, no single move would, though two moves or another order might. A *move* is one press of Use, which drops the later pins and packs the rest afresh. | move_search.stet |
 
 | The last build | Where |
 |-|-|
-| A sheet size and frames are accepted just when there are at most 1,000 frames, no name is repeated, no sheet is skipped, and no padded frames overlap or cross an edge. Getting them from the file's text is only tested. | build.stet |
-| Only a sprite that can stay is kept, and each one is, unless its sheet is given up. A sheet is given up only if each of its sprites that can stay has room on the kept sheets before it. | keeping.stet |
+| A last build is accepted exactly when it has at most 1,000 frames, repeats no name, skips no sheet, and has no padded frames that overlap or cross an edge. Reading its sheet size and frames from the file is only tested. | build.stet |
+| The sprites that can stay are kept, unless their sheet is given up, and no others are. A sheet is given up only if each of its sprites that can stay would fit, by itself, on the kept sheets before it. They may not all fit together, so they can move without saving a sheet. | keeping.stet |
 | A kept sprite has its old position and rotation, whatever the order, rule or pins, and a search only changes pins. Its sheet's number falls by just the number of earlier sheets that were given up. | keeping.stet, project.stet |
-| The kept steps come first. Their order among themselves is only tested. With the switch off or no last build, nothing is kept, and the whole list is packed in the chosen order. | plan.stet, project.stet |
-| Each name in the last build or the packing is counted exactly once, as the change that the table of changes gives it, and no other name is. The JSON's four lists have just those names. | changes.stet, project.stet, exporting.stet |
+| The kept steps come first. Their order among themselves is only tested. With Keep coordinates off or no last build, nothing is kept, and the whole list is packed in the chosen order. | plan.stet, project.stet |
+| Each name in the last build or the packing is counted exactly once, as new, removed, resized, moved or unchanged, by the table of changes. No other name is counted. The JSON lists all but the unchanged, each under its change. | changes.stet, project.stet, exporting.stet |
 
 | Trimming | Where |
 |-|-|
-| With the switch on, each side of the last sheet is the smallest power of two that holds its padded sprites, or the set side if that's smaller. Every other sheet is whole, as is the last with the switch off. | trimming.stet |
-| The switch changes nothing that's read, packed or searched. In the JSON it changes no frame, and no sheet's figures but the last's and the total. Each earlier sheet is given the set size. | project.stet, exporting.stet |
+| With trimming on, each side of the last sheet is the smallest power of two that holds its padded sprites, or the set side if that's smaller. Every other sheet is whole, as is the last with trimming off. | trimming.stet |
+| Trimming changes nothing that's read, packed or searched, and no frame in the JSON. Of the JSON's areas, it changes only the last sheet's and the total. Each earlier sheet is given the set size. | project.stet, exporting.stet |
 | On each sheet, the sprite, padding and empty areas add up to its exported width times its height, and no frame or padding reaches past those. | exporting.stet |
 
 | Reading and exporting | Where |
 |-|-|
-| Each line gives all of its sprites, and at least one, or is reported once by its number, or is blank, begins with `#` or is a heading. A row that has numbers under its heading's width and height never passes for a heading. A `#` and a space always begin a comment, and no other comment has a digit or the titles of a heading. Which other `#` lines are comments, and which titles make a heading, is only tested. | sprite_list.stet |
-| A list gives no name twice, and at most 1,000 sprites. A line whose sprites can be read is refused only to keep to that. The two rules about moves rely on the names being distinct. | sprite_list.stet, project.stet |
-| Under a heading, a line of several cells gives one sprite with the name, size, padding and permission in them, or none, unless it's taken to have its size in one piece. That excuses no line with a number under the width or the height, except one of just a name and a size. An empty or missing padding or permission is the default. | sprite_list.stet, heading.stet |
+| Each line gives one or more sprites, or is reported once by its number, unless it's blank, a comment or a heading. No line is added in part. | sprite_list.stet |
+| A line that begins with `#` and a space is a comment. Any other comment begins with `#`, has no digit and isn't a heading. A row with numbers under its heading's width and height is never taken for a new heading. The rest of telling comments and headings from rows is only tested. | sprite_list.stet |
+| A list gives no name twice, and at most 1,000 sprites. Once a line has been read, its sprites are refused only to keep to that. | sprite_list.stet, project.stet |
+| Under a heading, a row with commas or tabs and a number under the width or the height gives one sprite or none. That sprite has the name, size, padding and permission in its cells, with the default for an empty or missing padding or permission. The exception is a line of just a name and a size, such as `1001, 8x9`. | sprite_list.stet, heading.stet |
 | A frame has its sprite's name, size and padding, and the sheet, position and rotation that were packed. Frames keep their padding from each other and from the edges. | exporting.stet, project.stet |
-| For each sheet and in all, the areas of sprites and padding follow from the listed sizes, the empty area is the number of pixels that are in no box and aren't trimmed off, and the waste is the padding plus the empty area. | waste.stet, coverage.stet |
-| The JSON and the two CSV files read back as just those frames and figures. The JSON and the waste CSV have each sheet's own size just when trimming is on. The JSON also has the size that was set, and the names and lines that it's told were left out. | exporting.stet |
+| For each sheet and in all, the areas of sprites and padding follow from the sprites' sizes. The empty area counts every other pixel that isn't trimmed off. The waste is the padding plus the empty area. | waste.stet, coverage.stet |
+| The JSON and the two CSV files read back as just those frames and figures. The JSON and the waste CSV have each sheet's own size when trimming is on, and only then. The JSON always has the size that was set. That it names every sprite and line that was left out is only tested. | exporting.stet |
 
-A proof covers calls that finish, including those that a claim makes, so it doesn't rule out a panic. It takes the claims of Stet's own libraries, such as json and csv, on trust. No proof covers the page's views, and only this one covers its state: the function that opens an example runs only after a yes, or after the project was found to have nothing to lose (app.stet). Finding that out is only tested, and so is that the menu uses that function.
+A proof covers calls that finish, including those that a claim makes, so it doesn't rule out a panic. It takes the claims of Stet's own libraries, such as json and csv, on trust.
+
+One rule about the page's buttons is proved in part: an example opens only after a yes, or after the project was found to have nothing to lose (app.stet). Finding that out is only tested, and so is that the menu has no other way to open one.
 
 These are **checked at run time**, wherever the compiler can't show them: that each side, padding and rectangle is in range, including in a saved project, that a saved last build would be accepted, as would a packing that's made the last build, that no sprite is kept twice, and that a spill has a culprit at all.
 
