@@ -1,7 +1,9 @@
 // The browser's own Ctrl+Z and Ctrl+Shift+Z, inside a field.
+import json
+import random
 import test_tabs { BrowserTab, css }
 import ./helpers { png }
-import ./page_helpers { open_project, paste_list, saved_in }
+import ./page_helpers { drop_on_list, open_project, paste_list, saved_in }
 import ./project { Project }
 import ./samples { Sample }
 
@@ -61,4 +63,74 @@ test "after the page has changed a setting, the keys don't join the old number o
   tab.press_in(each("Padding", "Sprite list"), "ctrl+z")
   tab.click("Order")
   expect tab.value("Padding") == "4" and saved_in(tab) == Sample.lesson.project()
+}
+
+table Field | label: Str {
+  list      | "Sprite list"
+  width     | "Sheet width"
+  padding   | "Padding"
+}
+
+// In a number field, a letter makes an entry that the page turns down.
+table Edit | keys: Str {
+  digit    | "7"
+  letter   | "q"
+  erase    | "backspace"
+  replace  | "ctrl+a 3"
+  empty    | "ctrl+a backspace"
+  enter    | "5 enter"
+  tab      | "2 tab"
+}
+
+type Cause = file | undo_button | redo_button | example | clear | other_tab | hidden_tab | nothing
+
+fn change_by(tab: BrowserTab, cause: Cause) {
+  elsewhere = json.encode(Project { list: "far 9x9", sheet_width: 90 })
+  match cause {
+    :file => drop_on_list(tab, "more.txt", "gem 20x30")
+    :undo_button => if tab.is_enabled("Undo") { tab.click("Undo") }
+    :redo_button => if tab.is_enabled("Redo") { tab.click("Redo") }
+    :example => open_lesson(tab)
+    :clear => tab.click("Clear")
+    :other_tab => tab.store(:local, "project", elsewhere)
+    :hidden_tab => {
+      before = tab.stored(:local, "project")
+      tab.hide()
+      tab.store(:local, "project", elsewhere)
+      tab.store(:local, "project", before)
+      tab.show()
+    }
+    :nothing => {}
+  }
+}
+
+fn shown_in(tab: BrowserTab) -> List<(Field, Text)> {
+  Field.all.map(field => (field, tab.value(field.label)))
+}
+
+// In each round the person edits a field, something else may change it, and they undo and redo in
+// any field. The rounds come from a few seeds, since 200 generated runs would take minutes.
+test "undoing and redoing give each field a text that it has held, whatever changed it last" {
+  set_time_limit(300s)
+  var rng = random.new(each(0..6)), causes: List<Cause> = Cause.all
+  rng.shuffle(edit causes)
+  tab = open_project(Project { list: first_list })
+  var held = shown_in(tab)
+  for cause in causes {
+    tab.focus(Field.all[rng.below(Field.all.size)].label)
+    for key in Edit.all[rng.below(Edit.all.size)].keys.words() {
+      tab.press(key)
+      held.append(shown_in(tab))
+    }
+
+    change_by(tab, cause)
+    held.append(shown_in(tab))
+    tab.focus(Field.all[rng.below(Field.all.size)].label)
+    held.append(shown_in(tab))
+    for keys in ["ctrl+z", "ctrl+z", "ctrl+shift+z"] {
+      tab.press(keys)
+      for shown in shown_in(tab) { expect held.has(shown) }
+      expect saved_in(tab)?.list == tab.value("Sprite list")
+    }
+  }
 }
