@@ -178,6 +178,7 @@ The rest is **only tested**:
 - The order of the kept steps, and which one opens a sheet. Generated last builds are compared with a slow model that paints pixels.
 - Telling an export from a list, what setting, forgetting, Keep coordinates and Release do to the project, and that a refusal changes nothing.
 - That the trimming switch is saved, keeps the pins and is one step of Undo. Generated packings are also trimmed, exported and painted, and their JSON is loaded as a last build.
+- That undoing and redoing in a field give a text that it has held. Edits and other changes are drawn at random, in Chromium.
 - Which of several moves the search picks, and which pins an edit or a drag drops.
 - All that the page draws and says, including its percentages, and that it hands the right values to the proved functions. Page tests read it back, and compare it with packings that were worked out by hand.
 
@@ -199,6 +200,7 @@ The rest is **only tested**:
 - A list has at most 1,000 sprites, and a side at most 16,384 pixels. The longest lists take a second or two to open, and a search through one can take a very long time, so it has a Stop button.
 - A sheet's sides are from 1 to 16,384, and Padding is from 0 to 16,384. Any other entry leaves the setting as it was, and the page gives the range, unless the field was just emptied.
 - The project is saved in the browser. Undo's history isn't, and it's cleared when another tab makes a change. Typing in the list is undone back to the last paste, or to when you last came to the field.
+- In the list or a number field, Ctrl+Z and Ctrl+Shift+Z are the browser's own, and only give a text that the field has held. They reach back to when anything else last changed its text, such as a file, an example, the Undo button or another tab. To go further, use the Undo button.
 - If the saved project can't be read, the page opens on the first example and says so, until that's dismissed or the project is changed. The damaged save stays as it is until a change, so a reload brings the notice back, even if it was dismissed. Opening another example is a change. The damaged text is then kept in the browser's storage, as `project.unread`.
 - An example asks before it replaces the project, unless the list is blank and there's no last build, or the project is an example with nothing changed, not even a setting or a pin. The question goes away if the project changes meanwhile, as from another tab. After a yes, Undo brings the project back until the page is reloaded.
 - Sprites' colors and pictures are made up from their names. The page reads no pixels, and exports no image.
@@ -210,7 +212,7 @@ It's all in site/src.
 - **Rules,** with no vars or views: rect, sprite, free_space, atlas, scoring, ordering, plan, build, keeping, changes, project, step, spill, move_search, trimming, waste, cells, heading, sprite_list, png_size and exporting. Start with atlas.stet.
 - **For proofs only:** coverage ties areas to pixels, proofs/plan relates a packing to its earlier steps, and proofs/keeping follows the last build's sheets.
 - **For tests only:** drawn_lists, drawn_plans and drawn_builds generate inputs, and pixel_model is the slow model.
-- **State:** workbench has the project, and playhead has the moment that's on screen. edits, rescue and adding_files change them.
+- **State:** workbench has the project, and playhead has the moment that's on screen. edits, rescue and adding_files change them. field_undo drops the browser's undo steps once they no longer fit a field's text.
 - **Views:** app.stet lays them out, and each one's styles and tests are beside it.
 
 The page uses Stet's look, data_table, sortable, zoomable, code_view, undo, uploads, icons, dialog, notices, toasts, tabs, menus, tooltips and shortcuts. It leaves out extra/panes, because its three columns have to rearrange into two and then one on smaller screens, where panes would scroll instead.

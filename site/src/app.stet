@@ -3,6 +3,7 @@ import widgets/toasts
 import widgets/tooltips
 import ./build_bar { BuildBar }
 import ./comparison { Comparison }
+import ./field_undo
 import ./inputs { Inputs }
 import ./inspector { Inspector }
 import ./keys { KeyHelp }
@@ -21,7 +22,13 @@ claim before top_bar.open_sample(_) {
 }
 
 view Page() {
-  <div class="app dark" on.keydown={keys.press(event)}>
+  <div
+    class="app dark"
+    on.keydown={keys.press(event)}
+    on.input={field_undo.note_edit(event)}
+    on.change={field_undo.drop_stale_edits()}
+    on.focusout={field_undo.drop_stale_edits()}
+  >
     <TopBar/>
     <main>
       if workbench.warns_of_damage {

@@ -65,6 +65,53 @@ test "after the page has changed a setting, the keys don't join the old number o
   expect tab.value("Padding") == "4" and saved_in(tab) == Sample.lesson.project()
 }
 
+test "after the page has turned down an entry, the keys leave the number as it was" {
+  set_time_limit(120s)
+  tab = open_project(Project { list: first_list })
+  (entry, ending) = each(("backspace", "tab"), ("q", "tab"), ("q", "enter"))
+  for _ in 0..2 {
+    tab.press_in("Sheet width", "ctrl+a")
+    for key in [entry, ending] { tab.press(key) }
+    expect tab.is_focused(if ending == "tab" { "Sheet height" } else { "Sheet width" })
+    tab.press_in("Sheet width", "ctrl+z")
+    expect tab.value("Sheet width") == "512"
+  }
+}
+
+test "what was undone before the page changed the list isn't redone in the new one" {
+  tab = open_project(Project { list: first_list })
+  paste_list(tab, "door 48x80")
+  tab.press("ctrl+z")
+  drop_on_list(tab, "more.txt", "gem 20x30")
+  tab.press("ctrl+shift+z")
+  expect tab.value("Sprite list") == "{first_list}\ngem 20x30"
+}
+
+test "a change to a setting leaves the list's typing to be undone" {
+  tab = open_project(Project { list: first_list })
+  paste_list(tab, "door 48x80")
+  tab.click("Trim the last sheet")
+  tab.press_in("Sprite list", "ctrl+z")
+  expect tab.value("Sprite list") == first_list
+}
+
+test "when the page changes the list, it keeps its place, and the next typing can be undone" {
+  rest = List.filled_by(100, at => "s{at} 8x8").join("\n")
+  tab = open_project(Project { list: "{rest}\nend 8x8" })
+  tab.press_in("Sprite list", "ctrl+end")
+  for key in ["home", "a"] { tab.press(key) }
+  top = tab.bounding_box("Sprite list").y
+  tab.store(:local, "project", json.encode(Project { list: "{rest}\naend 9x9" }))
+  expect top < 0.0 and tab.bounding_box("Sprite list").y == top and tab.is_focused("Sprite list")
+
+  tab.press("b")
+  expect tab.value("Sprite list") == "{rest}\nabend 9x9"
+  for _ in 0..2 {
+    tab.press("ctrl+z")
+    expect tab.value("Sprite list") == "{rest}\naend 9x9"
+  }
+}
+
 table Field | label: Str {
   list      | "Sprite list"
   width     | "Sheet width"
