@@ -1,6 +1,6 @@
 import test_tabs { css }
 import ./helpers { png }
-import ./page_helpers { draws, headline, open_project, paste_list }
+import ./page_helpers { draws, drop_on_list, headline, open_project, paste_list }
 import ./project { Project }
 
 with test_tabs
@@ -59,4 +59,26 @@ test "a list whose lines end in a lone CR loses no sprite, whether dropped or pa
 
   expect headline(tab) == "One sheet holds 2 sprites" and tab.count(css(".left-out")) == 0
   expect tab.value("Sprite list").lines().size == 3
+}
+
+fn not_added(names: Str) -> Text { "Only PNGs and text lists can be added, and not {names}." }
+
+test "a file that's empty, blank or a PNG only by name is named, and the others are added" {
+  tab = open_project(Project {})
+  tab.add_file("hero.png", "image/png", png(64, 96))
+  tab.add_file("door.png", "image/png", [])
+  tab.add_file("sky.PNG", "image/png", "sky 8x8".bytes)
+  tab.add_file("notes.txt", "text/plain", " \n".bytes)
+  tab.add_file("key.png", "image/png", png(16, 16))
+  tab.drop_files(css(".list-editor"), ["hero.png", "door.png", "sky.PNG", "notes.txt", "key.png"])
+  expect tab.value("Sprite list") == "hero, 64x96\nkey, 16x16"
+  expect tab.is_visible(not_added("door.png, sky.PNG, notes.txt"))
+}
+
+test "an empty PNG by itself is named, and makes no step of Undo" {
+  list = each("", "old 5x5")
+  tab = open_project(Project { list })
+  drop_on_list(tab, "door.png", "")
+  expect tab.is_visible(not_added("door.png"))
+  expect tab.value("Sprite list") == list and tab.is_disabled("Undo")
 }
