@@ -1,6 +1,6 @@
 import test_tabs { css }
-import ./helpers { png }
-import ./page_helpers { draws, drop_on_list, headline, open_project, paste_list }
+import ./helpers { export_of, png }
+import ./page_helpers { draws, drop_on_list, headline, open_project, paste_list, saved_in }
 import ./project { Project }
 
 with test_tabs
@@ -81,4 +81,53 @@ test "an empty PNG by itself is named, and makes no step of Undo" {
   drop_on_list(tab, "door.png", "")
   expect tab.is_visible(not_added("door.png"))
   expect tab.value("Sprite list") == list and tab.is_disabled("Undo")
+}
+
+type Content = picture | cut_picture | list | atlas | blank(Text)
+
+fn bytes_of(content: Content) -> List<u8> {
+  match content {
+    :picture => png(8, 9)
+    :cut_picture => png(8, 9)[..20]
+    :list => "door 8x9".bytes
+    :atlas => export_of([]).bytes
+    :blank(text) => text.bytes
+  }
+}
+
+type Fate = added | last_build | not_added | refused_as_build
+
+table fate_of(extension: Str, content: Content) -> Fate {
+  _                | :blank(_)    => :not_added
+  ".png" or ".PnG" | :picture     => :added
+  ".png" or ".PnG" | _            => :not_added
+  _                | :atlas       => :last_build
+  ".json"          | _            => :refused_as_build
+  _                | :cut_picture => :not_added
+  _                | _            => :added
+}
+
+test "every file gives a line that isn't blank, becomes the last build or is named in a notice" {
+  set_time_limit(180s)
+  extension = each(".png", ".PnG", ".txt", ".json", "")
+  blanks: List<Text> = ["", " \r\n", "\t\n\t", "\u{feff}", "\u{a0}\u{200b}"]
+  contents: List<Content> = [:picture, :cut_picture, :list, :atlas]
+  tab = open_project(Project { list: "old 5x5" })
+  before = saved_in(tab)
+  for at, content in contents + blanks.map(text => Content.blank(text)) {
+    name = "file{at}{extension}"
+    tab.add_file(name, "", bytes_of(content))
+    tab.drop_files(css(".list-editor"), [name])
+    fate = fate_of(extension, content)
+    match fate {
+      :added => expect headline(tab) == "One sheet holds 2 sprites"
+      :last_build => expect saved_in(tab)?.last_build is not none
+      :not_added => expect tab.is_visible(not_added(name))
+      :refused_as_build => expect tab.has_text(css(".toasts"), "{name} can't be the last build.")
+    }
+
+    if fate is :added | :last_build { tab.click("Undo") }
+    if fate is not :added { tab.click(css(".toast button")) }
+    expect saved_in(tab) == before and tab.is_disabled("Undo")
+  }
 }
