@@ -176,6 +176,7 @@ The rest is **only tested**:
 - The scores, the order of a step's spots, the free rectangles that a step shows, and the nearest miss. Generated plans with pins are compared with a slow model that paints pixels, which checks the culprit and the search too.
 - What each order sorts by, and its ties. Generated lists are checked pair by pair against the table of orders.
 - The order of the kept steps, and which one opens a sheet. Generated last builds are compared with a slow model that paints pixels.
+- That every file is added, becomes the last build or is named in a notice. Each kind of content is tried under each kind of name.
 - Telling an export from a list, what setting, forgetting, Keep coordinates and Release do to the project, and that a refusal changes nothing.
 - That the trimming switch is saved, keeps the pins and is one step of Undo. Generated packings are also trimmed, exported and painted, and their JSON is loaded as a last build.
 - That undoing and redoing in a field give a text that it has held. Edits and other changes are drawn at random, in Chromium.
@@ -191,7 +192,8 @@ The rest is **only tested**:
 - A line that's all numbers, such as `64,32,2`, is refused as ambiguous. Write `64x32 pad 2`.
 - A PNG's sprite has the file's name, without its extension or any quotes, and with `_` for a tab or a line break.
 - Exports count sheets from 1. A rotated sprite is turned 90° clockwise, and has its width and height swapped. The CSV is for programs, so names aren't escaped against a spreadsheet's formulas, such as `=1+1`.
-- A dropped file is taken for an export if its name ends in `.json`, or it begins with `{"` or `{}`, spaces aside. Its frames may be in any order, and there may be none. Of several, the last that's accepted stays.
+- Every file that's added gives the list a line that isn't blank, becomes the last build, or is named in a notice. One that's empty or blank adds nothing, and nor does one whose name ends in `.png`, in any case, that gives no PNG size, whatever it holds. The other files are still added.
+- Apart from those, a dropped file is taken for an export if its name ends in `.json`, or it begins with `{"` or `{}`, spaces aside. Its frames may be in any order, and there may be none. Of several, the last that's accepted stays.
 - Keep coordinates shows only while there's a last build. A release goes by name, and outlasts that switch, Clear and a reload.
 - If a pinned sprite comes to be kept, its pin is reported as no longer applying. In an order by hand, a kept sprite has the place that it had in the order before, for when it's no longer kept.
 - Trimming changes no step, so its switch leaves the timeline where it is. The size in the verdict leads to the finished last sheet, which is drawn whole, with what's cut off shaded. If nothing can be cut, the verdict says that the sheet stays at its size.

@@ -12,7 +12,7 @@ const max_list_bytes = 500_000
 const margins = ascii_set(" \r\n")
 
 // Adds a line to the list for each PNG, and the lines of each text file. A JSON file becomes the
-// last build.
+// last build, and any other file is named in a notice.
 pub action add(files: List<File>, are_builds: Bool = false) {
   queue if running
 
@@ -35,9 +35,15 @@ pub action add(files: List<File>, are_builds: Bool = false) {
   }
 }
 
-// A list may begin with a brace, as `{hero} 4x4` does, but not with a brace and a quote.
+fn has_extension(file: File, extension: Str) -> Bool {
+  Files.name(file).lower_ascii().ends_with(extension)
+}
+
+// A blank file isn't JSON, whatever its name. A list may begin with a brace, as `{hero} 4x4` does,
+// but not with a brace and a quote.
 fn is_json(file: File) -> Bool {
-  if Files.name(file).lower_ascii().ends_with(".json") { return true }
+  if has_extension(file, ".png") { return false }
+  if has_extension(file, ".json") { return (await Files.read_text(file))?.is_blank() != true }
   start = await Files.read_bytes(Files.slice(file, 0, 64)) else return false
   start.filter(byte => not byte.is_space()) is ['{', '"' | '}', ..]
 }
@@ -56,8 +62,9 @@ fn refuse(file: File, reason: Str) {
 fn lines_for(file: File) -> Text? {
   header = try await Files.read_bytes(Files.slice(file, 0, header_size))
   if png_line(Files.name(file), header) is some(line) { return line }
-  if Files.size(file) > max_list_bytes { return none }
+  if has_extension(file, ".png") or Files.size(file) > max_list_bytes { return none }
   text = try await Files.read_text(file)
+  if text.is_blank() { return none }
 
   // A lone CR ends no line of a list, so a whole file could pass for one comment or heading.
   text.replace("\r\n", "\n").replace("\r", "\n")
