@@ -200,3 +200,24 @@ test "a # line with a digit is refused, unless it's a row whose first column isn
   expect messages("{above}\n{line}").last()
     == "Put a space after the # of a comment, or quotes around a name."
 }
+
+test "a heading that isn't recognized is refused, with its rows" {
+  list = each(
+    "Name,Height (px),Width (px),Rotate / sword,20,80,1",
+    "file,width_px,height_px,bytes / a.png,80,20,412",
+  ).replace(",", each(",", "\t"))
+  expect outcome(list) == "skip 1; skip 2"
+  expect outcome("name,w,h / key,16,16 / {list}") == "key 16x16; skip 3; skip 4"
+}
+
+test "up to the next heading, only a line that needs no titles gives a sprite" {
+  expect outcome(
+    "name,size,rotate / sword,80x20,1 / gem, 20x30 / hero 64x96 pad 2 / name,h,w / door,80,48"
+  ) == "gem 20x30; hero 64x96 pad 2; door 48x80; skip 1; skip 2"
+}
+
+test "any other line that's skipped changes nothing below it" {
+  expect outcome("name,w,h / heightmap,, / b,3,4") == "b 3x4; skip 2"
+  line = each("Props, level one", "name size", "widths and heights", "name,size 2", "names,size")
+  expect outcome("{line} / sword,80,20,1") == "sword 80x20 pad 1; skip 1"
+}
