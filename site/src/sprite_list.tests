@@ -381,3 +381,52 @@ test "a row with a line break in a cell is reported, whatever the order of its c
   list = table_of(row, layout, spoiled: ("{each("notes", "name")}", "{cell}"))
   expect read_list(list, Defaults {}).problems.first()?.line == 2
 }
+
+// Titles for a size that the page doesn't know. Those without both words need a title of "name".
+table SizeTitles | titles: Str              | names_both: Bool {
+  with_units     | "Width (px)|Height (px)" | true
+  prefixed       | "SRC_WIDTH|SRC_HEIGHT"   | true
+  half_known     | "width|heights"          | true
+  initials       | "w px|h px"              | false
+  together       | "Width x Height"         | true
+  size           | "size"                   | false
+}
+
+test "under titles that the page doesn't know, a row gives the size that was meant or is reported" (
+  row: Row,
+  layout: Layout,
+  size: SizeTitles,
+) {
+  name_title = if size.names_both { each("NAME", "file") } else { "Name" }
+  var columns: List<(Text, Text)> = [(name_title, "\"{row.name.text}\"")]
+  match size.titles.cut('|') {
+    (width, some(height)) => columns += [(width, "{row.width}"), (height, "{row.height}")]
+    (both, none) => columns.push((both, "{row.width}x{row.height}"))
+  }
+
+  if layout.has_padding {
+    columns.push(("pad", row.padding.map(pixels => "{pixels}") else ""))
+  }
+
+  if layout.has_rotation { columns.push(("rotate", "{row.rotation.text}")) }
+  if layout.has_notes { columns.push(("notes", "\"{row.note?.text else ""}\"")) }
+
+  // A line of just a name and then a size needs no titles.
+  is_plain = columns.size == 2
+  var rng = random.new(layout.seed)
+  if not is_plain { rng.shuffle(edit columns) }
+  separator = each(",", "\t")
+  lines = [
+    each("", "name,w,h", "h\trotate\tw"),
+    columns.map(column => column.0).join(separator),
+    columns.map(column => column.1).join(separator),
+  ]
+  reading = read_list(lines.join("\n"), Defaults {})
+  reported = reading.problems.map(problem => problem.line)
+  if is_plain {
+    expect reading.sprites == [Sprite { name: row.name.text, width: row.width, height: row.height }]
+    expect reported == [2]
+  } else {
+    expect reading.sprites == [] and reported == [2, 3]
+  }
+}
