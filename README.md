@@ -39,8 +39,10 @@ A **heading** is a row of titles that include a width and a height, in any order
 - A row is refused if a cell doesn't suit its column, or is filled and lies past the heading's last column.
 - A row that has only spaces follows its heading too. Each word is a cell, except that a name in the first column runs up to the next number. If the titles are in the usual order, it may end in options such as `pad 1 x4`, but a bare number needs a column.
 - A heading can't be followed if it names one of the five columns twice, or is separated by spaces alone and departs from `name width height padding rotate`, even by an extra title. It's refused, and so is each row that it would govern.
+- A line that would otherwise be skipped is an **unrecognized heading** if it has commas or tabs and no digit, and either has a cell that's `name` or contains both `width` and `height`, in any case. `Name,Height (px),Width (px)` and `name,size,rotate` are two. It can't be followed either, and its message gives the titles to use. Up to the next heading, only two kinds of line give sprites: a name and a size alone, as in `gem, 20x30`, and a line without commas or tabs that has its size in one piece. Every other row is reported, even `gem,20x30,`. A line there that has a number or a size for a cell is a row, and not the next heading, unless one of its cells is `name`.
+- **Any other heading that the page doesn't recognize is only skipped,** such as `file,x size,y size` or one with a digit. The rows below it are read as if it weren't there. The same goes for one that's taken for a comment, such as `#id,name,size`, which isn't reported at all.
 - A row with commas or tabs that has a number under the width or the height follows its heading or is refused, even if it also has a size in one piece. So under `name,w,h`, `icon 16x16,32,16` is 32×16, and `icon 16x16,32` and `hero,128x128,64,` are refused. The one exception is a line of just two cells, a name and such a size, as a dropped PNG's `1001, 8x9` is. A spoiled row of that shape, such as `32,16x16` under `w,name,h`, is read as that line.
-- Any other line that has its size in one piece, such as `hero 64x96` or `hero, 64x96, rotate`, means the same under any heading. The size has to be in the line's first two cells, and one in a name doesn't stand in for an empty width and height, as in `icon 16x16,,,8`.
+- Any other line that has its size in one piece, such as `hero 64x96` or `hero, 64x96, rotate`, means the same under any heading but an unrecognized one. The size has to be in the line's first two cells, and one in a name doesn't stand in for an empty width and height, as in `icon 16x16,,,8`.
 - A line that begins with `#` and a space is always a comment. With no space, it's the first of these that fits:
   - A heading, such as `#id,h,w`. The `#` is part of its first title, so `#w,h,name` has no width and isn't one. A note such as `#swap w and h` is one, and can't be followed.
   - A row, if its heading's first column isn't the names and it reaches the width and the height, as `#ff0000,a,4,5` does under `color,name,w,h`.
@@ -159,6 +161,7 @@ The rules in these tables are **proved** for every list of sprites, sheet size, 
 | A line that begins with `#` and a space is a comment. Any other comment begins with `#`, has no digit and isn't a heading. A row with numbers under its heading's width and height is never taken for a new heading. The rest of telling comments and headings from rows is only tested. | sprite_list.stet |
 | A list gives no name twice, and at most 1,000 sprites. Once a line has been read, its sprites are refused only to keep to that. | sprite_list.stet, project.stet |
 | Under a heading, a row with commas or tabs and a number under the width or the height gives one sprite or none. That sprite has the name, size, padding and permission in its cells, with the default for an empty or missing padding or permission. The exception is a line of just a name and a size, such as `1001, 8x9`. | sprite_list.stet, heading.stet |
+| Under an unrecognized heading, a line gives sprites only if it's one cell with a size in one piece, or two cells of which the second is just such a size. Which lines are unrecognized headings is only tested. | sprite_list.stet |
 | A frame has its sprite's name, size and padding, and the sheet, position and rotation that were packed. Frames keep their padding from each other and from the edges. | exporting.stet, project.stet |
 | For each sheet and in all, the areas of sprites and padding follow from the sprites' sizes. The empty area counts every other pixel that isn't trimmed off. The waste is the padding plus the empty area. | waste.stet, coverage.stet |
 | The JSON and the two CSV files read back as just those frames and figures. The JSON and the waste CSV have each sheet's own size when trimming is on, and only then. The JSON always has the size that was set. That it names every sprite and line that was left out is only tested. | exporting.stet |
@@ -171,7 +174,7 @@ These are **checked at run time**, wherever the compiler can't show them: that e
 
 The rest is **only tested**:
 
-- The rest of reading the list, dropped files and PNGs: splitting a line into cells, what each title means, telling rows from other lines, reading those others, refusing a line with two readings, how many copies a line gives, and that a good line is accepted. So no proof ties the size, padding or permission of `hero 64x96 fixed`, or of a row of words, to what was written. Generated rows of words are compared with the same rows with commas. Generated tables check that a spoiled row is reported, and that the order of the columns changes no sprite.
+- The rest of reading the list, dropped files and PNGs: splitting a line into cells, what each title means, telling rows from other lines, reading those others, refusing a line with two readings, how many copies a line gives, and that a good line is accepted. So no proof ties the size, padding or permission of `hero 64x96 fixed`, or of a row of words, to what was written. Generated rows of words are compared with the same rows with commas. Generated tables check that a spoiled row is reported, that the order of the columns changes no sprite, and that no row is misread under an unrecognized heading.
 - The whole way from text to files. Generated lists that mix words, rows, headings, comments, mistakes and odd names are exported, read back and compared with what was written. That also holds the JSON to its field names.
 - The scores, the order of a step's spots, the free rectangles that a step shows, and the nearest miss. Generated plans with pins are compared with a slow model that paints pixels, which checks the culprit and the search too.
 - What each order sorts by, and its ties. Generated lists are checked pair by pair against the table of orders.

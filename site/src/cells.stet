@@ -5,6 +5,8 @@ import unicode
 // A tab at either end of a line may only be an indent, or a slip.
 pub fn is_tab_separated(line: Str) -> Bool { split_cells(line.trim(), '\t').size > 1 }
 
+pub fn has_comma_or_tab(line: Str) -> Bool { line.has(',') or line.has('\t') }
+
 fn separator_in(line: Str) -> u8 {
   if is_tab_separated(line) { '\t' } else { ',' }
 }

@@ -1,5 +1,5 @@
 // A heading is a row of titles, which says what each cell means in the rows below it.
-import ./cells { cells_of, is_number, is_tab_separated, split_cells, words_of }
+import ./cells { cells_of, has_comma_or_tab, is_number, is_tab_separated, split_cells, words_of }
 
 pub type Column = name | width | height | padding | rotation | ignored
 
@@ -9,7 +9,9 @@ pub type Heading {
   pub readonly ignored: List<Text> = [],
   has_tabs: Bool = false,
   pub readonly fault: Text? = none,
+  pub readonly is_recognized: Bool = true,
 }
+  claim @is_recognized or @fault is not none
   claim if @fault is none {
     every at, column in @columns { column == :ignored or not @columns[..at].has(column) }
   }
@@ -45,6 +47,20 @@ pub fn heading_in(line: Str) -> Heading? {
     ignored,
     has_tabs: is_tab_separated(line),
     fault: fault_in(columns, is_spaced),
+  }
+}
+
+// This is for a line that `heading_in` doesn't take, but that was plainly meant as a heading. Its
+// columns are unknown, so the usual ones stand in, to tell its rows from the next heading.
+pub fn unrecognized_heading_in(line: Str) -> Heading? {
+  if not has_comma_or_tab(line) or line.bytes.any(byte => byte.is_digit()) { return none }
+  lower = line.lower_ascii()
+  names_sides = lower.contains("width") and lower.contains("height")
+  if not (names_sides or cells_of(lower).has("name")) { return none }
+  Heading {
+    ..usual_order,
+    fault: "This heading can't be followed. Use the titles name, width, height, padding and rotate.",
+    is_recognized: false,
   }
 }
 

@@ -116,7 +116,8 @@ test "a first column may have a # in it, and comments are still comments" {
   expect outcome("w,h,name / #N/A,4,a") == "skip 2"
   expect outcome("name,w,h / #b,4,5 / #name,h,w / # name,h,w / #c 4x5 / a,5,4")
     == "a 4x5; skip 2; skip 5"
-  expect outcome("id,name,w,h / #id,name,x,y / #2 cup, 4x5,,") == "#2 cup 4x5; skip 2"
+  expect outcome("id,name,w,h / #id,title,x,y / #2 cup, 4x5,,") == "#2 cup 4x5; skip 2"
+  expect outcome("id,name,w,h / #id,name,x,y / #2 cup, 4x5,,") == "skip 2; skip 3"
   expect outcome("id,name,w,h / #props / # 1,b,4,5 / 2,a,5,4") == "a 5x4"
 }
 
@@ -142,6 +143,7 @@ test "empty cells past the last title are harmless" {
 
 test messages {
   "w,h,pad,padding\n1,2"        => ["This heading names the padding column twice.", "The heading above can't be followed."]
+  "name,size\na,4,5"            => ["This heading can't be followed. Use the titles name, width, height, padding and rotate.", "The heading above can't be followed."]
   "name h w"                    => ["Put commas or tabs between the titles, or order them name width height padding rotate."]
   "name,w,h\nsky,1,024,512"     => ["This row has more cells than its heading has titles."]
   "name,w,h\nsky,\"1,024\",512" => ["Leave the comma out of “1,024”."]
@@ -214,6 +216,28 @@ test "up to the next heading, only a line that needs no titles gives a sprite" {
   expect outcome(
     "name,size,rotate / sword,80x20,1 / gem, 20x30 / hero 64x96 pad 2 / name,h,w / door,80,48"
   ) == "gem 20x30; hero 64x96 pad 2; door 48x80; skip 1; skip 2"
+}
+
+test "under an unrecognized heading, a name and a size alone, or a line of words, mean the same" {
+  line = each("1001\t8x9", "icon 16x16, 8 × 9", `"a, b" 8x9`, "\ta 8x9", "a 8x9 2 rotate x2", "8x9")
+  expect not outcome(line).contains("skip")
+  expect outcome("{each("name,size", "name\tsize")} / {line}") == "{outcome(" / {line}")}; skip 1"
+}
+
+test "under an unrecognized heading, every other row is reported" {
+  row = each("a 8 9", "a,8x9,", "a, 8x9 pad 2", "a 8x9, rotate", "8x9,a", "\ta 8x9 2", "w,8,9,h")
+  expect outcome("name,size / {row} / b,4,5") == "skip 1; skip 2; skip 3"
+}
+
+test "under an unrecognized heading, a row with a w and an h in it isn't the next heading" {
+  row = each("H,w,1x1", "h,w,old,8,9")
+  expect outcome("name,notes,size / {row} / 4,5") == "skip 1; skip 2; skip 3"
+  expect outcome("name,size / {each("file,h,w,v2", "name,h,w,2026")} / a,4,5") == "a 5x4; skip 1"
+}
+
+test "a comment is never an unrecognized heading, but a line with an open quote may be" {
+  expect outcome("{each("# name,size", "#id,name,size")} / a,4,5") == "a 4x5"
+  expect outcome(`name,"size / a,4,5`) == "skip 1; skip 2"
 }
 
 test "any other line that's skipped changes nothing below it" {

@@ -22,7 +22,7 @@ test "a PNG's line reads back as its name and its size, under any heading" (
 ) {
   name = first.text + rest.map(piece => piece.text).join("")
   line = png_line("{name}.png", png(u32(width), u32(height))) else panic("it's a PNG")
-  heading = each("", "name,h,w", "w\th", "id,pad,w,h,name")
+  heading = each("", "name,h,w", "w\th", "id,pad,w,h,name", "name,size")
   expect read_list("{heading}\n{line}", Defaults {}).sprites == [Sprite { name, width, height }]
 }
 

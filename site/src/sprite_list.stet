@@ -8,9 +8,12 @@
 import json { Json }
 import unicode
 import ./cells {
-  cells_of, has_unclosed_cell, is_number, is_whole_number, quoted_words_of, words_of,
+  cells_of, has_comma_or_tab, has_unclosed_cell, is_number, is_whole_number, quoted_words_of,
+  words_of,
 }
-import ./heading { Column, Heading, heading_in, is_usual_order, usual_order }
+import ./heading {
+  Column, Heading, heading_in, is_usual_order, unrecognized_heading_in, usual_order,
+}
 import ./rect { Side }
 import ./sprite { Padding, Sprite }
 
@@ -119,6 +122,7 @@ fn entry_in(line: Str, line_number: Int, above: Heading?, defaults: Defaults) ->
   claim match result {
     none => line.is_blank() or unicode.trim(line).starts_with("#")
     some(:heading(next)) => heading_in(line) == next
+      or (heading_in(line) is none and not next.is_recognized and next.fault is not none)
     some(:sprites(sprites)) =>
       not sprites.is_empty() and sprites.all_distinct(sprite => sprite.name)
     some(:unreadable(_)) => true
@@ -142,6 +146,13 @@ fn entry_in(line: Str, line_number: Int, above: Heading?, defaults: Defaults) ->
         and not (cells is [_, size] and size_in(size) is not none) {
       heading.fault is none and sprites is [only] and obeys_row(only, heading, cells, defaults)
     }
+  }
+
+  // Under a heading that isn't recognized, no cell but a size after a name is given a meaning.
+  claim if above is some(heading) and not heading.is_recognized and result is some(:sprites(_)) {
+    cells = cells_of(line)
+    (cells is [only] and size_among(only) is not none)
+      or (cells is [_, size] and size_in(size) is not none)
   }
 
   // A row that has numbers under the width and the height is never lost by passing for a heading.
@@ -208,14 +219,16 @@ fn may_begin_with_hash(line: Str, above: Heading?) -> Bool {
 
 // A line that gives a size is no heading, even if its name and its notes are "w" and "h".
 fn next_heading(line: Str, above: Heading) -> Heading? {
-  next = try heading_in(line)
+  next = heading_in(line) else try unrecognized_heading_in(line)
   cells = above.split(line)
   if above.finds_size_in(cells) or has_size_in_one_piece(cells, above) { return none }
   if cells.size == 1 and around_numbers(quoted_words_of(line)) is not none { return none }
   if cells.any(cell => cell.lower_ascii() == "name") { return next }
 
-  // With half of a size, it's a row that has to be reported.
-  if above.finds_side_in(cells) { none } else { next }
+  // With half of a size, it's a row that has to be reported. If the columns are unknown, that may
+  // be in any cell.
+  has_number = cells.any(cell => is_number(cell) or size_in(cell) is not none)
+  if above.finds_side_in(cells) or (has_number and not above.is_recognized) { none } else { next }
 }
 
 // A name or a note may look like a size too, as in "icon 16x16,32,16", and then it doesn't count.
@@ -246,7 +259,7 @@ fn read_under(above: Heading?, line: Str, line_number: Int, defaults: Defaults) 
   }
 
   cells = heading.split(line)
-  if has_size_in_one_piece(cells, heading) {
+  if has_size_in_one_piece(cells, heading) and (heading.is_recognized or needs_no_titles(line)) {
     // A spoiled row's side mustn't become a padding, but a PNG's name may be a number.
     if heading.finds_side_in(cells) and not (cells is [_, size] and size_in(size) is not none) {
       fail BadLine {
@@ -271,6 +284,16 @@ fn read_under(above: Heading?, line: Str, line_number: Int, defaults: Defaults) 
   }
 
   [sprite]
+}
+
+// That's a name and a size alone, or a line with no commas or tabs and its size in one piece.
+fn needs_no_titles(line: Str) -> Bool {
+  match cells_of(line) {
+    [only] =>
+      size_among(only) is some(found) and (found.options.is_empty() or not has_comma_or_tab(line))
+    [_, size] => size_in(size) is not none
+    else => false
+  }
 }
 
 // With no heading, nothing says which numbers are the size in "walk 2 32 16" or "sword 80x20,2,1".
