@@ -93,6 +93,37 @@ expect problem_with(each("a,4,4,,2", "a,4x4,,2")) == "“2” isn't a rotation. 
 // If the last word won, this would permit just what it means to forbid.
 expect problem_with("a 4x4 no rotate") == "The rotation is given twice."
 
+const numbered_permission =
+  "Write rotate or fixed alone, with no number after it. For a padding, write pad 2."
+
+test "a number straight after a permission is refused, and isn't taken for a padding" {
+  line = each(
+    "hero 64x96 rotate 0",
+    "hero 64x96 rotate 90",
+    "hero 64x96 fixed 1",
+    "hero 64 96 ROTATE 0",
+    "hero 64x96, rotate 0",
+    "hero 64x96 pad 2 no 1",
+    "name,w,h,rotate,pad\nhero 64x96 yes 2",
+  )
+  expect problem_with(line) == numbered_permission
+}
+
+test "a number may still come before a permission, after pad, in its own cell or in a name" {
+  line = each(
+    "hero 64x96 2 rotate",
+    "hero 64x96 rotate pad 2",
+    "hero,64,96,2,1",
+    "hero 64x96 rotate, 2",
+    "hero\t64x96\trotate, 2",
+    "name,w,h,rotate,pad\nhero 64 96 yes 2",
+  )
+  expect sprites_in(line)
+    == [Sprite { name: "hero", width: 64, height: 96, padding: 2, may_rotate: true }]
+  expect sprites_in(each("rotate 2 16x16", "rotate 2,16,16"))
+    == [Sprite { name: "rotate 2", width: 16, height: 16 }]
+}
+
 test "a bad line is reported by its number, and the others are still read" {
   reading = read_list("coin_2 8x8\n\ncoin 4x4 x3\ngem 2x2", Defaults {})
   expect reading.sprites.map(sprite => sprite.name) == ["coin_2", "gem"]
