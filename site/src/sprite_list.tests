@@ -461,3 +461,38 @@ test "under titles that the page doesn't know, a row gives the size that was mea
     expect reading.sprites == [] and reported == [2, 3]
   }
 }
+
+table Permission | text: Str | allows: Bool {
+  rotate         | "rotate"  | true
+  yes            | "Yes"     | true
+  upper_true     | "TRUE"    | true
+  fixed          | "FIXED"   | false
+  no             | "no"      | false
+  lower_false    | "false"   | false
+}
+
+test "a number that could be a permission's value is never a padding, and any other is" (
+  permission: Permission,
+  number: Padding,
+  defaults: Defaults,
+) {
+  set_time_limit(120s)
+  start = each("N 8x9 ", "N 8 x 9 ", "N 8x9|", "N|8x9 ", "N|8x9|", "N|8|9|", "N 8x9 x1 ")
+  (options, is_value) =
+    each(("P V", true), ("P   V", true), ("P|V", false), ("P pad V", false), ("pad V P", false))
+  name = each("hero", "no 2")
+  line = "{start}{options}"
+    .replace("V", "{number}")
+    .replace("N", name)
+    .replace("P", permission.text)
+    .replace("|", each(",", "\t"))
+  if is_value {
+    expect problem_with(line) == numbered_permission
+  } else if start is "N|8x9|" | "N|8|9|" and options == "P|V" and number <= 1 {
+    // This 0 or 1 is in the permission's own cell.
+    expect problem_with(line) == "The rotation is given twice."
+  } else {
+    expect read_list(line, defaults).sprites.map(sprite => (sprite.padding, sprite.may_rotate))
+      == [(number, permission.allows)]
+  }
+}
