@@ -56,6 +56,7 @@ These rules are about **cells**.
 - A comma inside quotes, or inside a tab-separated cell, is part of that cell. A number with such a comma is refused.
 - **Any other comma separates cells.** So with no heading, `sky,1,024,512` is a 1×24 sprite with a padding of 512, and the page can't tell that you meant otherwise. Write `1024`.
 - With no heading, a line of words is refused if it has three bare numbers in a row and no size in one piece, as `walk 2 32 16` and `coin 8 8 1` have. Write `walk 2 32x16` or `coin 8x8 pad 1`.
+- A line is refused if, among its options, a bare number follows `rotate`, `fixed`, `yes`, `no`, `true` or `false` with only spaces between, as in `hero 64x96 rotate 0`. Write `rotate` or `fixed` alone, and `pad 2` for a padding. This isn't about a name, separate cells, or a row that follows its heading's columns.
 - In a line that has only spaces, quotes keep a name together, so `"walk 2" 32 16` is 32×16.
 - Quotes are dropped from names, so `5" disk` is exported as `5 disk`. Spaces of any kind and byte order marks are dropped at a cell's ends.
 - A cell can't go on to a second line, so a row is refused if a cell opens a quote and doesn't close it. The rest of that cell is read as any other line is.
@@ -174,7 +175,7 @@ These are **checked at run time**, wherever the compiler can't show them: that e
 
 The rest is **only tested**:
 
-- The rest of reading the list, dropped files and PNGs: splitting a line into cells, what each title means, telling rows from other lines, reading those others, refusing a line with two readings, how many copies a line gives, and that a good line is accepted. So no proof ties the size, padding or permission of `hero 64x96 fixed`, or of a row of words, to what was written. Generated rows of words are compared with the same rows with commas. Generated tables check that a spoiled row is reported, that the order of the columns changes no sprite, and that no row is misread under an unrecognized heading.
+- The rest of reading the list, dropped files and PNGs: splitting a line into cells, what each title means, telling rows from other lines, reading those others, refusing a line with two readings or with a number after its permission, how many copies a line gives, and that a good line is accepted. So no proof ties the size, padding or permission of `hero 64x96 fixed`, or of a row of words, to what was written. Generated rows of words are compared with the same rows with commas. Generated tables check that a spoiled row is reported, that the order of the columns changes no sprite, and that no row is misread under an unrecognized heading.
 - The whole way from text to files. Generated lists that mix words, rows, headings, comments, mistakes and odd names are exported, read back and compared with what was written. That also holds the JSON to its field names.
 - The scores, the order of a step's spots, the free rectangles that a step shows, and the nearest miss. Generated plans with pins are compared with a slow model that paints pixels, which checks the culprit and the search too.
 - What each order sorts by, and its ties. Generated lists are checked pair by pair against the table of orders.

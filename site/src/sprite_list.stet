@@ -279,7 +279,9 @@ fn read_under(above: Heading?, line: Str, line_number: Int, defaults: Defaults) 
   // In the usual order, a row of words may also end in options, as in "coin 8 8 pad 1 x4".
   spaced = spaced_cells(heading, quoted_words_of(line))
   sprite = read_row(heading, spaced, line_number, defaults) catch bad {
-    if not is_usual_order(heading.columns) or has_stray_number(heading, spaced) { fail bad }
+    if not is_usual_order(heading.columns) { fail bad }
+    if spaced is [_, _, _, ..] { refuse_numbered_permission(spaced[3..]) }
+    if has_stray_number(heading, spaced) { fail bad }
     return read_line(line, line_number, defaults)
   }
 
@@ -490,6 +492,10 @@ fn read_line(line: Str, line_number: Int, defaults: Defaults) -> List<Sprite> {
 
   found = parts_of(line.trim())
     else fail BadLine { message: "Give a name and a size, as in hero 64x96." }
+  for words in options_by_cell(line.trim(), found.options.size) {
+    refuse_numbered_permission(words)
+  }
+
   options = read_options(found.options)
   sprite = Sprite {
     name: name_for(found.name, line_number),
@@ -527,6 +533,30 @@ fn number_in(cell: Str) -> Int {
 fn refuse_comma(cell: Str) {
   if cell.has(',') and is_number(cell) {
     fail BadLine { message: "Leave the comma out of “{cell}”." }
+  }
+}
+
+// A line's options are its last `count` words. This begins with the last cell's.
+fn options_by_cell(line: Str, count: Size) -> List<List<Text>> {
+  var groups = List<List<Text>>(), left = count
+  for cell in reverse cells_of(line) {
+    words = words_of([cell])
+    taken = min(left, words.size)
+    groups.push(words[words.size - taken..])
+    left -= taken
+  }
+
+  groups
+}
+
+// The 0 in "rotate 0" could be a padding, a refusal or an angle. `words` are one cell's options.
+fn refuse_numbered_permission(words: [Text]) {
+  for at in 1..words.size {
+    if permission(words[at - 1].lower_ascii()) is not none and is_number(words[at]) {
+      fail BadLine {
+        message: "Write rotate or fixed alone, with no number after it. For a padding, write pad 2.",
+      }
+    }
   }
 }
 

@@ -18,7 +18,7 @@ test "a sprite can be written in words, or pasted from a spreadsheet" {
   line = each(
     "old door 48x80 pad 2 rotate",
     "  old door 48 × 80 ROTATE pad 2\r\n",
-    "old door 48 80 yes 2",
+    "old door 48 80 yes pad 2",
     "name width height padding rotate\nold door 48 80 2 yes",
     "old door 48X80, pad 2, rotate",
     "old door, 48x80, rotate, pad 2",
@@ -104,6 +104,9 @@ test "a number straight after a permission is refused, and isn't taken for a pad
     "hero 64 96 ROTATE 0",
     "hero 64x96, rotate 0",
     "hero 64x96 pad 2 no 1",
+    "hero 48 80 yes 2",
+    "hero 8 9 fixed 0",
+    "name,w,h\nhero 64 96 rotate 0",
     "name,w,h,rotate,pad\nhero 64x96 yes 2",
   )
   expect problem_with(line) == numbered_permission
@@ -274,7 +277,7 @@ test "a line of words gives the sprite that was meant, or is refused if its name
   height: Side,
 ) {
   name = "walk" + pieces.map(piece => " {piece}").join("")
-  options = each("", " fixed", " pad 0", " fixed 0")
+  options = each("", " fixed", " pad 0", " fixed pad 0")
   meant = Sprite { name, width, height }
   expect sprites_in("{name} {width}{each("x", " × ")}{height}{options}") == [meant]
 
