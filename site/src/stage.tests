@@ -1,6 +1,6 @@
-import test_tabs { css }
+import test_tabs { BoundingBox, BrowserTab, css, open_tab }
 import ./helpers { trimmed, yard }
-import ./page_helpers { draws, open_project, position }
+import ./page_helpers { draws, exported_frames, open_project, position }
 
 with test_tabs
 
@@ -45,4 +45,30 @@ test "only the finished packing shows the cut, and only on its last sheet" {
   expect draws(tab, ".shipped", []) and tab.count(css("#cut")) == 0
   tab.click("Trim the last sheet")
   expect tab.count(css(".stage .cut")) == 0
+}
+
+const numbers = "#drawing text:not(.name)"
+
+fn middle_of(box: BoundingBox) -> (F64, F64) { (box.x + box.width / 2.0, box.y + box.height / 2.0) }
+
+// This points at whatever is on top there, as a person would.
+fn point_at_middle(tab: BrowserTab, box: BoundingBox) {
+  canvas = tab.bounding_box(css(".canvas"))
+  (x, y) = middle_of(box)
+  tab.point_at(css(".canvas"), x - canvas.x, y - canvas.y)
+}
+
+test "a spot's number pins that spot, though another's box lies over it" {
+  set_time_limit(120s)
+  (number, frame) = each(
+    ("5", "flag,1,170,374,104,56,true,2"),
+    ("2", "flag,1,170,374,56,104,false,2"),
+    ("6", "flag,1,242,318,56,104,false,2"),
+  )
+  tab = open_tab("/")
+  tab.type("Step", "13")
+  point_at_middle(tab, tab.bounding_box(css(numbers, text: number)))
+  tab.pointer_down()
+  tab.pointer_up()
+  expect exported_frames(tab)[12] == frame
 }
