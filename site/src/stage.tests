@@ -1,6 +1,7 @@
 import test_tabs { BoundingBox, BrowserTab, css, open_tab }
-import ./helpers { trimmed, yard }
-import ./page_helpers { draws, exported_frames, open_project, position }
+import ./helpers { plan_of, trimmed, yard }
+import ./page_helpers { draws, exported_frames, open_project, position, saved_in }
+import ./samples { Sample }
 
 with test_tabs
 
@@ -71,4 +72,40 @@ test "a spot's number pins that spot, though another's box lies over it" {
   tab.pointer_down()
   tab.pointer_up()
   expect exported_frames(tab)[12] == frame
+}
+
+test "every number lights up and pins the spot in its row, unless another number is on top" {
+  set_time_limit(300s)
+  (sample, first, last) = each(
+    (Sample.new_icon, 1, 12),
+    (Sample.new_icon, 13, 22),
+    (Sample.new_icon, 23, 37),
+    (Sample.interface, 8, 12),
+  )
+  plan = plan_of(sample.project())
+  placements = plan.pack().placements
+  tab = open_project(sample.project())
+  for index in first - 1..last {
+    step = Step(plan, index, placements[index])
+    tab.type("Step", "{index + 1}")
+    ranks = tab.texts(css(numbers)).filter_map(text => text.to_int())
+    if step.spill is none { expect not ranks.is_empty() } else if ranks.is_empty() { continue }
+    boxes = tab.bounding_boxes(css(numbers))
+    for box in boxes {
+      (x, y) = middle_of(box)
+      on_top = boxes.find_last_where(
+        it => it.x <= x <= it.x + it.width and it.y <= y <= it.y + it.height
+      ) else panic("a box holds its own middle")
+      spot = step.spots[ranks[on_top] - 1]
+      point_at_middle(tab, box)
+      lit = (spot.box.left, spot.box.top, spot.box.width(), spot.box.height())
+      expect draws(tab, ".candidate:is(:hover, .pointed) .box", [lit])
+
+      tab.pointer_down()
+      tab.pointer_up()
+      expect saved_in(tab)?.pins == step.plan_with(plan, spot).pins
+      if not step.is_taken(spot) { tab.click("Undo") }
+      tab.click("Previous phase")
+    }
+  }
 }
