@@ -184,6 +184,7 @@ The rest is **only tested**:
 - Telling an export from a list, what setting, forgetting, Keep coordinates and Release do to the project, and that a refusal changes nothing.
 - That the trimming switch is saved, keeps the pins and is one step of Undo. Generated packings are also trimmed, exported and painted, and their JSON is loaded as a last build.
 - That undoing and redoing in a field give a text that it has held. Edits and other changes are drawn at random, in Chromium.
+- That a spot's number on the sheet leads to its row's spot. Every number in the first example is pointed at and clicked, in Chromium.
 - Which of several moves the search picks, and which pins an edit or a drag drops.
 - All that the page draws and says, including its percentages, and that it hands the right values to the proved functions. Page tests read it back, and compare it with packings that were worked out by hand.
 
@@ -191,6 +192,7 @@ The rest is **only tested**:
 
 - Padding isn't shared. Two sprites with a padding of 2 are at least 4 pixels apart, and 2 from an edge. It counts as waste.
 - A spot on an earlier sheet beats any score on a later one. A sprite that isn't kept always goes in a free rectangle's top left corner, even by hand.
+- A spot's number on the sheet is its row in the table. Pointing at it lights up that spot, and clicking it does what the row's Use does, whichever boxes overlap it. Where numbers overlap, the one on top wins. Spots that have the same box share the first one's number.
 - Using another spot or unpinning one drops the later pins, and dragging a sprite drops those from the first step that changes. Choosing another order or rule drops them all. After any other change, a pin is followed if its spot is still on offer, and is otherwise reported.
 - A sprite that's too large, a line that can't be read and a repeated name are left out. The page and the JSON say so, but the CSV files have no place to.
 - A line that's all numbers, such as `64,32,2`, is refused as ambiguous. Write `64x32 pad 2`.

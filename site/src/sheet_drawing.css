@@ -45,8 +45,8 @@ rect { vector-effect: non-scaling-stroke }
 .nearest { fill: var(--free); fill-opacity: 0.25; stroke: var(--free); stroke-width: 2.5 }
 .needed { fill: #f0203c; fill-opacity: 0.7; stroke: white; stroke-dasharray: 6 3; stroke-width: 1.5 }
 
-.candidate { cursor: pointer }
+.candidate, .rank { cursor: pointer }
 .candidate .box { fill: var(--good); fill-opacity: 0.1; stroke: #fffc; stroke-dasharray: 4 3 }
 .candidate.taken .box { fill-opacity: 0.5; stroke-dasharray: none; stroke-width: 2 }
 .candidate:hover .box, .candidate.pointed .box { fill: white; fill-opacity: 0.4; stroke-width: 2 }
-.candidate text { fill: white; font-weight: 700; text-anchor: end }
+.rank { fill: white; font-weight: 700; text-anchor: end }

@@ -114,20 +114,25 @@ view Picture(name: Str, x: Int, y: Int, width: Int, height: Int, is_rotated: Boo
   </g>
 }
 
-// A box that the sprite could take. `rank` is its row in the table of spots.
-pub view Candidate(box: Rect, rank: Int, bounds: Rect, ...g) {
+// A box that the sprite could take.
+pub view Candidate(box: Rect, ...g) {
+  <g class="candidate" role="presentation" ...><Outline of={box} class="box"/></g>
+}
+
+// A box's row in the table of spots.
+pub view Rank(box: Rect, rank: Int, bounds: Rect, ...text) {
   font_size =
     min(F64(min(box.width(), box.height())) * 0.6, F64(max(bounds.width(), bounds.height())) / 24.0)
 
   // The number is in the far corner, since a box and its rotated twin share the near one.
-  <g class="candidate" role="presentation" ...>
-    <Outline of={box} class="box"/>
-    <text
-      x={F64(box.right) - font_size * 0.3}
-      y={F64(box.bottom) - font_size * 0.35}
-      font-size={font_size}
-    >
-      "{rank}"
-    </text>
-  </g>
+  <text
+    class="rank"
+    role="presentation"
+    x={F64(box.right) - font_size * 0.3}
+    y={F64(box.bottom) - font_size * 0.35}
+    font-size={font_size}
+    ...
+  >
+    "{rank}"
+  </text>
 }

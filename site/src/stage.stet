@@ -4,7 +4,7 @@ import ./beacons { Beacons }
 import ./edits
 import ./playhead
 import ./sheet_drawing {
-  Candidate, ChangeMark, Cut, FreeSpaces, Misfit, Outline, PlacedSprite, Thumbnail,
+  Candidate, ChangeMark, Cut, FreeSpaces, Misfit, Outline, PlacedSprite, Rank, Thumbnail,
 }
 import ./step { Step }
 import ./trimming { extent }
@@ -103,25 +103,45 @@ view Overlay() {
     <Outline of={step.chosen.box} class="old-place"/>
   }
 
-  <Candidates step={step}/>
+  // With the key, a number that comes to lie under a resting pointer is a new one, and lights up.
+  <Candidates key={step.index} step={step}/>
 }
 
-// The box that was taken is drawn last, so that it's on top.
-view Candidates(step: Step) {
-  for is_taken in [false, true] {
-    for at, spot in step.spots key at {
-      if spot.sheet != playhead.sheet or step.is_taken(spot) != is_taken { continue }
-      if step.spots[..at].any(other => other.sheet == spot.sheet and other.box == spot.box) {
-        continue
-      }
-      <Candidate
-        box={spot.box}
-        rank={at + 1}
-        bounds={step.before.bounds}
-        class.taken={is_taken}
-        class.pointed={playhead.highlighted is some(:spot(pointed)) and pointed.box == spot.box}
-        on.click={edits.take_spot(spot)}
-      />
+// Where each of a sheet's boxes first comes in the step's spots. The one that was taken is last, so
+// that it's drawn on top.
+fn drawing_order(step: Step, sheet: Size) -> List<Size> {
+  var order = List<Size>()
+  for at, spot in step.spots {
+    if spot.sheet == sheet and not order.any(other => step.spots[other].box == spot.box) {
+      order.push(at)
     }
+  }
+
+  order.sorted_by(at => step.is_taken(step.spots[at]))
+}
+
+// The numbers are drawn after all the boxes, so that no box takes a click that's meant for one.
+view Candidates(step: Step) {
+  order = drawing_order(step, playhead.sheet)
+
+  for at in order {
+    spot = step.spots[at]
+    <Candidate
+      box={spot.box}
+      class.taken={step.is_taken(spot)}
+      class.pointed={playhead.highlighted is some(:spot(pointed)) and pointed.box == spot.box}
+      on.click={edits.take_spot(spot)}
+    />
+  }
+  for at in order {
+    spot = step.spots[at]
+    <Rank
+      box={spot.box}
+      rank={at + 1}
+      bounds={step.before.bounds}
+      on.pointerenter={playhead.highlight(:spot(spot))}
+      on.pointerleave={playhead.highlight(none)}
+      on.click={edits.take_spot(spot)}
+    />
   }
 }

@@ -1,5 +1,5 @@
-import test_tabs { BoundingBox, BrowserTab, css, open_tab }
-import ./helpers { plan_of, trimmed, yard }
+import test_tabs { BoundingBox, BrowserTab, css, open_tab, wait }
+import ./helpers { plan_of, trap, trimmed, yard }
 import ./page_helpers { draws, exported_frames, open_project, position, saved_in }
 import ./samples { Sample }
 
@@ -85,6 +85,7 @@ test "every number lights up and pins the spot in its row, unless another number
   plan = plan_of(sample.project())
   placements = plan.pack().placements
   tab = open_project(sample.project())
+  tab.set_frame_rate(4)
   for index in first - 1..last {
     step = Step(plan, index, placements[index])
     tab.type("Step", "{index + 1}")
@@ -106,6 +107,17 @@ test "every number lights up and pins the spot in its row, unless another number
       expect saved_in(tab)?.pins == step.plan_with(plan, spot).pins
       if not step.is_taken(spot) { tab.click("Undo") }
       tab.click("Previous phase")
+      wait(1s)  // Two quick clicks would zoom in.
     }
   }
+}
+
+test "a spot stays lit only while its number is pointed at" {
+  tab = open_project(trap)
+  tab.type("Step", "2")
+  tab.hover(css(numbers, text: "2"))
+  expect draws(tab, ".pointed .box", [(60, 0, 20, 25)])
+    and draws(tab, ".highlight", [(60, 0, 40, 80)])
+  tab.hover("Export")
+  expect draws(tab, ".pointed .box", []) and draws(tab, ".highlight", [])
 }
