@@ -280,7 +280,7 @@ fn read_under(above: Heading?, line: Str, line_number: Int, defaults: Defaults) 
   spaced = spaced_cells(heading, quoted_words_of(line))
   sprite = read_row(heading, spaced, line_number, defaults) catch bad {
     if not is_usual_order(heading.columns) { fail bad }
-    if spaced is [_, _, _, ..] { refuse_numbered_permission(spaced[3..]) }
+    if spaced.size > 3 and has_numbered_permission(spaced[3..]) { fail number_after_permission }
     if has_stray_number(heading, spaced) { fail bad }
     return read_line(line, line_number, defaults)
   }
@@ -492,8 +492,12 @@ fn read_line(line: Str, line_number: Int, defaults: Defaults) -> List<Sprite> {
 
   found = parts_of(line.trim())
     else fail BadLine { message: "Give a name and a size, as in hero 64x96." }
-  for words in options_by_cell(line.trim(), found.options.size) {
-    refuse_numbered_permission(words)
+
+  // The first test is only for speed, since it saves splitting most lines into cells again.
+  if has_numbered_permission(found.options)
+      and options_by_cell(line.trim(), found.options.size)
+        .any(words => has_numbered_permission(words)) {
+    fail number_after_permission
   }
 
   options = read_options(found.options)
@@ -549,15 +553,17 @@ fn options_by_cell(line: Str, count: Size) -> List<List<Text>> {
   groups
 }
 
-// The 0 in "rotate 0" could be a padding, a refusal or an angle. `words` are one cell's options.
-fn refuse_numbered_permission(words: [Text]) {
+// The 0 in "rotate 0" could be a padding, a refusal or an angle.
+fn has_numbered_permission(words: [Text]) -> Bool {
   for at in 1..words.size {
-    if permission(words[at - 1].lower_ascii()) is not none and is_number(words[at]) {
-      fail BadLine {
-        message: "Write rotate or fixed alone, with no number after it. For a padding, write pad 2.",
-      }
-    }
+    if permission(words[at - 1].lower_ascii()) is not none and is_number(words[at]) { return true }
   }
+
+  false
+}
+
+const number_after_permission = BadLine {
+  message: "Write rotate or fixed alone, with no number after it. For a padding, write pad 2.",
 }
 
 fn read_options(words: [Text]) -> Options {
