@@ -197,6 +197,7 @@ The rest is **only tested**:
 - A sprite that's too large, a line that can't be read and a repeated name are left out. The page and the JSON say so, but the CSV files have no place to.
 - A line that's all numbers, such as `64,32,2`, is refused as ambiguous. Write `64x32 pad 2`.
 - A PNG's sprite has the file's name, without its extension or any quotes, and with `_` for a tab or a line break.
+- A heading that the page recognizes but can't follow, such as `name,w,h,w`, isn't an unrecognized one. It has its own message, and a row such as `sword,80x20,,1` is still read below it. Whether it should be as strict is for the owner to decide.
 - Exports count sheets from 1. A rotated sprite is turned 90° clockwise, and has its width and height swapped. The CSV is for programs, so names aren't escaped against a spreadsheet's formulas, such as `=1+1`.
 - Every file that's added gives the list a line that isn't blank, becomes the last build, or is named in a notice. One that's empty or blank adds nothing, and nor does one whose name ends in `.png`, in any case, that gives no PNG size, whatever it holds. The other files are still added.
 - Apart from those, a dropped file is taken for an export if its name ends in `.json`, or it begins with `{"` or `{}`, spaces aside. Its frames may be in any order, and there may be none. Of several, the last that's accepted stays.
