@@ -1,6 +1,8 @@
 import test_tabs { css }
 import ./helpers { export_of, png }
-import ./page_helpers { draws, drop_on_list, headline, open_project, paste_list, saved_in }
+import ./page_helpers {
+  draws, drop_on_list, exported_frames, headline, open_project, paste_list, saved_in,
+}
 import ./project { Project }
 
 with test_tabs
@@ -21,12 +23,8 @@ test "dropped PNGs and lists are added as one change, and a damaged file is name
 
 test "a PNG is exported under its own name" {
   tab = open_project(Project {})
-  tab.add_file("key_c#.png", "image/png", png(8, 9))
-  tab.drop_files(css(".list-editor"), ["key_c#.png"])
-  tab.click("Export")
-  tab.click("Coordinates")
-  tab.click("Download coordinates.csv")
-  expect tab.downloads()[0].text().lines()[1..] == ["key_c#,1,0,0,8,9,false,0"]
+  drop_on_list(tab, "key_c#.png", png(8, 9))
+  expect exported_frames(tab) == ["key_c#,1,0,0,8,9,false,0"]
 }
 
 test "a list that's cleared can be brought back" {
@@ -50,12 +48,7 @@ test "a dropped table keeps its empty first title, and a PNG below it keeps its 
 test "a list whose lines end in a lone CR loses no sprite, whether dropped or pasted" {
   list = each("# Props\rdoor 8x9\rkey 3x2\r", "name,w,h,notes\rdoor,8,9,old\r\nkey,3,2,new")
   tab = open_project(Project {})
-  tab.add_file("props.csv", "text/csv", list.bytes)
-  if each(true, false) {
-    tab.drop_files(css(".list-editor"), ["props.csv"])
-  } else {
-    paste_list(tab, list)
-  }
+  if each(true, false) { drop_on_list(tab, "props.csv", list) } else { paste_list(tab, list) }
 
   expect headline(tab) == "One sheet holds 2 sprites" and tab.count(css(".left-out")) == 0
   expect tab.value("Sprite list").lines().size == 3
@@ -116,8 +109,7 @@ test "every file gives a line that isn't blank, becomes the last build or is nam
   before = saved_in(tab)
   for at, content in contents + blanks.map(text => Content.blank(text)) {
     name = "file{at}{extension}"
-    tab.add_file(name, "", bytes_of(content))
-    tab.drop_files(css(".list-editor"), [name])
+    drop_on_list(tab, name, bytes_of(content))
     fate = fate_of(extension, content)
     match fate {
       :added => expect headline(tab) == "One sheet holds 2 sprites"

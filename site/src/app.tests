@@ -1,7 +1,8 @@
 import test_tabs { BrowserTab, css, open_blank_tab, open_tab, wait }
 import ./helpers { changed_from, trap, trimmed }
 import ./page_helpers {
-  download, drop_on_list, exported_json, headline, open_project, paste_list, trimmed_size,
+  choose_example, drop_on_list, exported_json, exported_waste, headline, open_project, open_saved,
+  paste_list, trimmed_size,
 }
 import ./project { Project }
 import ./samples { Sample }
@@ -38,28 +39,21 @@ test "a saved project that's damaged gives way to the example, and the page says
   expect tab.value("Sprite list") == "a 2x3" and not says_unreadable(tab)
 }
 
-fn open_damaged(text: Str) -> BrowserTab {
-  tab = open_blank_tab()
-  tab.store(:local, "project", text)
-  tab.visit("/")
-  tab
-}
-
 const damaged = `{"list":"mine 64x90","sheet_width":0}`
 
 test "a damaged save is left as it is by whatever doesn't change the project" {
   set_time_limit(120s)
   tab = if each(true, false) {
-    open_damaged(damaged)
+    open_saved(damaged)
   } else {
     open_project(Sample.new_icon.project())
   }
 
   tab.store(:local, "project", damaged)
   for keys in ["ctrl+z", "ctrl+shift+z", "left", "escape"] { tab.press(keys) }
-  for label in ["Order", "Sprites", "Examples", "One icon too many", "Export", "Close"] {
-    tab.click(label)
-  }
+  for label in ["Order", "Sprites"] { tab.click(label) }
+  choose_example(tab, :new_icon)
+  for label in ["Export", "Close"] { tab.click(label) }
 
   tab.type("Sheet width", "512")
   tab.press("enter")
@@ -74,7 +68,7 @@ test "a damaged save is left as it is by whatever doesn't change the project" {
 
 test "each kind of damage is reported, even after an earlier save was dismissed and replaced" {
   set_time_limit(120s)
-  tab = open_damaged(damaged)
+  tab = open_saved(damaged)
   for text in ["", `{"list":"mine 64`, "[]", `{"order":"random"}`, `{"defaults":{"padding":-1}}`] {
     tab.click("Dismiss")
     tab.click("Allow rotation unless a line says fixed")
@@ -85,14 +79,11 @@ test "each kind of damage is reported, even after an earlier save was dismissed 
 
 test "any change to the project ends the notice, even if it can't be saved" {
   set_time_limit(120s)
-  tab = open_damaged(damaged)
+  tab = open_saved(damaged)
   expect says_unreadable(tab)
   match each("setting", "example", "full", "other tab") {
     "setting" => tab.click("Allow rotation unless a line says fixed")
-    "example" => {
-      tab.click("Examples")
-      tab.click("Six sprites, to learn from")
-    }
+    "example" => choose_example(tab, :lesson)
     "full" => {
       tab.set_storage_full(true)
       tab.click("Clear")
@@ -168,8 +159,7 @@ test "the last of the most and largest sheets is trimmed" {
   tab = open_project(trimmed("sky 16384x16384 x999\nicon 68x172", side: 16_384))
   tab.set_frame_rate(4)
   expect trimmed_size(tab) == "Sheet 1000 is trimmed to 128×256"
-  waste = download(tab, "Waste", "waste.csv")
-  expect waste.lines()[999..] == [
+  expect exported_waste(tab)[998..] == [
     "999,1,268435456,0,0,0,16384,16384",
     "1000,1,11696,0,21072,21072,128,256",
     "total,1000,268167032240,0,21072,21072,,",

@@ -2,18 +2,13 @@ import json
 import test_tabs { BrowserTab, css, open_tab }
 import ./helpers { changed_from, export_of, frames_of, loaded, png, sky, square, trap, trimmed }
 import ./page_helpers {
-  drop_on_list, exported_frames, exported_json, headline, open_project, paste_list, saved_in,
-  trimmed_size,
+  drop_on_list, exported_frames, exported_json, headline, load_by_button, open_project, paste_list,
+  saved_in, trimmed_size,
 }
 import ./plan { Pin }
 import ./project { Project }
 
 with test_tabs
-
-fn load_by_button(tab: BrowserTab, file_name: Str, bytes: [u8]) {
-  tab.add_file(file_name, "", bytes)
-  tab.type(css(".build-bar input[type=file]"), file_name)
-}
 
 test "a packing is made the last build, and is kept until it's switched off or forgotten" {
   set_time_limit(120s)

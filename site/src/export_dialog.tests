@@ -1,7 +1,9 @@
 import json
 import test_tabs { css }
 import ./helpers { changed_from, sky, trap, yard }
-import ./page_helpers { download, exported_json, headline, open_project, trimmed_size }
+import ./page_helpers {
+  exported_frames, exported_json, exported_waste, headline, open_project, trimmed_size,
+}
 import ./project { Project }
 
 with test_tabs
@@ -12,27 +14,24 @@ test "an export has the whole packing with its pins, wherever the playhead is" {
   tab.click("Use spot 2")
   tab.click("Export")
   expect tab.is_visible("Export 4 sprites on 1 sheet") and tab.count(css("dialog .alert")) == 0
-  tab.click("Coordinates")
-  tab.click("Download coordinates.csv")
-  tab.click("Waste")
-  tab.click("Download waste.csv")
-  files = tab.downloads()
-  expect files.map(file => file.name) == ["coordinates.csv", "waste.csv"]
-  expect files[0].text().lines()[1..] == [
+  expect tab.is_visible("Download atlas.json")
+  tab.click("Close")
+  expect exported_frames(tab) == [
     "wall,1,0,0,60,50,false,0",
     "peg,1,60,0,20,25,false,0",
     "floor,1,0,50,100,30,false,0",
     "dot,1,80,0,5,5,false,0",
   ]
-  expect files[1].text().lines()[1..] == ["1,4,6525,0,1475,1475", "total,4,6525,0,1475,1475"]
+  expect exported_waste(tab) == ["1,4,6525,0,1475,1475", "total,4,6525,0,1475,1475"]
+  expect tab.downloads().map(file => file.name) == ["coordinates.csv", "waste.csv"]
 }
 
 test "an export that leaves something out says so, on the page and in the JSON" {
   tab = open_project(Project { ..yard, list: "a 5x5\nsky 200x1\noops" })
   tab.click("Export")
   expect tab.is_visible("This export is incomplete: 1 sprite too large, 1 line skipped.")
-  tab.click("Download atlas.json")
-  text = tab.downloads()[0].text()
+  tab.click("Close")
+  text = exported_json(tab)
   report = json.parse(text)
   expect report.at("too_large").decode<List<Text>>() == ["sky"]
   expect report.at("skipped_lines").decode<List<Int>>() == [3]
@@ -43,8 +42,8 @@ test "a refused heading and its rows count as skipped, but an ignored column doe
   tab = open_project(Project { ..yard, list })
   tab.click("Export")
   expect tab.is_visible("This export is incomplete: 2 lines skipped.")
-  tab.click("Download atlas.json")
-  text = tab.downloads()[0].text()
+  tab.click("Close")
+  text = exported_json(tab)
   expect json.parse(text).at("skipped_lines").decode<List<Int>>() == [1, 2]
 }
 
@@ -59,9 +58,7 @@ test "the JSON lists the changes since the last build, in step order" {
       "dot 2x2\nstep 8x8\nwall 50x99\nbox 30x30",
     )
   )
-  tab.click("Export")
-  tab.click("Download atlas.json")
-  text = tab.downloads()[0].text()
+  text = exported_json(tab)
   expect json.parse(text).at("changes").json()
     == `{"new":["box","dot"],"removed":["lost","gone"],"resized":["wall"],"moved":[]}`
 }
@@ -70,10 +67,10 @@ test "the exports have the sheets' sizes only while the last one is trimmed" {
   set_time_limit(120s)
   tab = open_project(sky)
   expect not exported_json(tab).contains("\"width\": 128") and trimmed_size(tab) == ""
-  expect download(tab, "Waste", "waste.csv").contains("\n2,1,11696,0,4182608,4182608\n")
+  expect exported_waste(tab)[1] == "2,1,11696,0,4182608,4182608"
   tab.click("Trim the last sheet")
   expect headline(tab) == "icon forced sheet 2"
   expect trimmed_size(tab) == "Sheet 2 is trimmed to 128×256"
   expect exported_json(tab).contains("\"width\": 128")
-  expect download(tab, "Waste", "waste.csv").contains("\n2,1,11696,0,21072,21072,128,256\n")
+  expect exported_waste(tab)[1] == "2,1,11696,0,21072,21072,128,256"
 }

@@ -3,18 +3,13 @@ import json
 import random
 import test_tabs { BrowserTab, css }
 import ./helpers { png }
-import ./page_helpers { drop_on_list, open_project, paste_list, saved_in }
+import ./page_helpers { choose_example, drop_on_list, open_project, paste_list, saved_in }
 import ./project { Project }
 import ./samples { Sample }
 
 with test_tabs
 
 const first_list = "hero 64x96\nkey 16x16"
-
-fn open_lesson(tab: BrowserTab) {
-  for label in ["Examples", "Six sprites, to learn from"] { tab.click(label) }
-  if tab.is_visible("Replace it") { tab.click("Replace it") }
-}
 
 test "straight after a paste, the keys take it back and redo it" {
   tab = open_project(Project { list: first_list })
@@ -32,13 +27,13 @@ test "after the page has changed the list, the keys give only lists that it has 
   var held: List<Text> = [first_list, "door 48x80"]
   match each("PNG", "Undo", "example") {
     "PNG" => {
-      tab.add_file("gem.png", "image/png", png(20, 30))
-      tab.drop_files(css(".list-editor"), ["gem.png"])
+      drop_on_list(tab, "gem.png", png(20, 30))
       held.push("door 48x80\ngem, 20x30")
     }
     "Undo" => tab.click("Undo")
     else => {
-      open_lesson(tab)
+      choose_example(tab, :lesson)
+      tab.click("Replace it")
       held.push(Sample.lesson.project().list)
     }
   }
@@ -59,7 +54,8 @@ test "after the page has changed a setting, the keys don't join the old number o
   tab = open_project(Project { list: first_list })
   tab.press_in("Padding", "ctrl+a")
   for key in ["backspace", "9", "enter"] { tab.press(key) }
-  open_lesson(tab)
+  choose_example(tab, :lesson)
+  tab.click("Replace it")
   tab.press_in(each("Padding", "Sprite list"), "ctrl+z")
   tab.click("Order")
   expect tab.value("Padding") == "4" and saved_in(tab) == Sample.lesson.project()
@@ -137,7 +133,10 @@ fn change_by(tab: BrowserTab, cause: Cause) {
     :file => drop_on_list(tab, "more.txt", "gem 20x30")
     :undo_button => if tab.is_enabled("Undo") { tab.click("Undo") }
     :redo_button => if tab.is_enabled("Redo") { tab.click("Redo") }
-    :example => open_lesson(tab)
+    :example => {
+      choose_example(tab, :lesson)
+      if tab.is_visible("Replace it") { tab.click("Replace it") }
+    }
     :clear => tab.click("Clear")
     :other_tab => tab.store(:local, "project", elsewhere)
     :hidden_tab => {

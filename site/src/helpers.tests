@@ -1,8 +1,10 @@
+// Projects and files that several tests share.
 import ./build { Build, read_build }
 import ./exporting { frames_csv }
 import ./plan { Plan }
 import ./project { Project }
 import ./rect { Rect, Side }
+import ./sprite_list { Defaults }
 
 pub fn rect_at(x: Int, y: Int, width: Int, height: Int) -> Rect {
   Rect { left: x, top: y, right: x + width, bottom: y + height }
@@ -76,9 +78,13 @@ pub fn peg_in_the_way() -> Project {
   loaded(["peg,1,40,40,20,20,false,0"], "peg 20x20\nfloor 100x70")
 }
 
-pub fn frames_of(project: Project) -> List<Text> {
-  text = frames_csv(plan_of(project).pack())
-  text.lines()[1..].map(row => "{row}")
+// The lines of a CSV export, below its titles.
+pub fn rows_of(text: Str) -> List<Text> { text.lines()[1..].map(row => "{row}") }
+
+pub fn frames_of(project: Project) -> List<Text> { rows_of(frames_csv(plan_of(project).pack())) }
+
+pub fn on_square(list: Str, defaults: Defaults = Defaults {}) -> Project {
+  Project { ..square, list, defaults }
 }
 
 pub fn trimmed(list: Str, side: Side = 256) -> Project {

@@ -1,6 +1,8 @@
 import test_tabs { BoundingBox, css, open_tab, wait }
 import ./helpers { trap, trimmed, yard }
-import ./page_helpers { draws, exported_frames, open_project, paste_list, position, trimmed_size }
+import ./page_helpers {
+  choose_example, draws, exported_frames, open_project, paste_list, position, trimmed_size,
+}
 import ./project { Project }
 
 with test_tabs
@@ -140,8 +142,7 @@ test "a run of typing is one undo, and so is opening an example" {
   tab = open_project(yard)
   tab.type("Sprite list", "a 2x")
   tab.type("Sprite list", "a 2x3")
-  tab.click("Examples")
-  tab.click("Six sprites, to learn from")
+  choose_example(tab, :lesson)
   tab.click("Replace it")
   expect tab.value("Sprite list").starts_with("castle") and tab.value("Sheet width") == "256"
   tab.click("Undo")

@@ -39,7 +39,7 @@ test "a square whose frame is rotated stays rotated" {
   expect kept_from(["a,1,5,6,9,9,true,0"], "a 9x9").atlas.placements.is_empty()
 }
 
-// The ticket's rules, with room found by painting pixels.
+// A slow model of README.md's rules for keeping sprites, which finds room by painting pixels.
 fn model_kept(history: History) -> List<Placement> {
   var kept = List<Placement>()
   for old_sheet in 1..=3 {

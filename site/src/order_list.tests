@@ -1,15 +1,9 @@
 import test_tabs { BrowserTab, css }
 import ./helpers { loaded, trap }
-import ./page_helpers { headline, open_project }
+import ./page_helpers { headline, move_up, open_project }
 import ./project { Project }
 
 with test_tabs
-
-fn move_up(tab: BrowserTab, row: Int) {
-  tab.press_in(css(".order li:nth-child({row}) button"), "space")
-  tab.press("up")
-  tab.press("space")
-}
 
 test "giving the spilled sprite an earlier turn saves the sheet, and a new sprite goes last" {
   tab = open_project(trap)

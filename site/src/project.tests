@@ -6,22 +6,17 @@ import ./drawn_builds { Entry, drawn_kept }
 import ./drawn_lists { Few, Length, Line, drawn_list }
 import ./drawn_plans { Shape, drawn_plan_after }
 import ./exporting { frames_csv, to_json, waste_csv }
-import ./helpers { changed_from, frames_of, loaded, peg_in_the_way, plan_of, square }
-
-fn exported(list: Str, defaults: Defaults = Defaults {}) -> List<Text> {
-  project = Project { list, sheet_width: 100, sheet_height: 100, defaults }
-  text = frames_csv(plan_of(project).pack())
-  text.lines()[1..].map(row => "{row}")
-}
+import ./helpers { changed_from, frames_of, loaded, on_square, peg_in_the_way, plan_of, square }
 
 test "a row can forbid rotation after a size in one piece" {
-  expect exported("hero,64x90,,0\nsword,80x20,,0", defaults: Defaults { may_rotate: true })
-    == ["hero,1,0,0,64,90,false,0", "sword,2,0,0,80,20,false,0"]
+  expect frames_of(on_square("hero,64x90,,0\nsword,80x20,,0", defaults: Defaults {
+    may_rotate: true,
+  })) == ["hero,1,0,0,64,90,false,0", "sword,2,0,0,80,20,false,0"]
 }
 
 test "a row can forbid rotation when its name and its size share a cell" {
   defaults = Defaults { padding: 1, may_rotate: true }
-  expect exported("hero 64x90,,0\nsword 80x20,,0", defaults: defaults)
+  expect frames_of(on_square("hero 64x90,,0\nsword 80x20,,0", defaults: defaults))
     == ["hero,1,1,1,64,90,false,1", "sword,2,1,1,80,20,false,1"]
 }
 
@@ -31,35 +26,37 @@ test "a number past the permission's cell isn't taken for the padding" {
 }
 
 test "a heading may put the rotation before the padding" {
-  expect exported("name,width,height,rotate,padding\nhero,64,90,0,1\nsword,80,20,0,1")
+  expect frames_of(on_square("name,width,height,rotate,padding\nhero,64,90,0,1\nsword,80,20,0,1"))
     == ["hero,1,1,1,64,90,false,1", "sword,2,1,1,80,20,false,1"]
 }
 
 test "a rotation column isn't taken for the padding" {
   list = "name,width,height,rotate\nhero,64,90,0\nsword,80,20,".replace(",", each(",", "\t"))
-  expect exported("{list}1", defaults: Defaults { padding: 2 })
+  expect frames_of(on_square("{list}1", defaults: Defaults { padding: 2 }))
     == ["hero,1,2,2,64,90,false,2", "sword,1,70,2,20,80,true,2"]
-  expect exported("{list}0", defaults: Defaults { may_rotate: true })
+  expect frames_of(on_square("{list}0", defaults: Defaults { may_rotate: true }))
     == ["hero,1,0,0,64,90,false,0", "sword,2,0,0,80,20,false,0"]
 }
 
 test "a count isn't taken for the padding" {
-  expect exported("name,width,height,count\nhero,64,80,8") == ["hero,1,0,0,64,80,false,0"]
+  expect frames_of(on_square("name,width,height,count\nhero,64,80,8"))
+    == ["hero,1,0,0,64,80,false,0"]
 }
 
 test "under a heading, a name may come later and be all digits" {
-  expect exported("Height,Width,Name,Bytes\n90,64,1001,8") == ["1001,1,0,0,64,90,false,0"]
+  expect frames_of(on_square("Height,Width,Name,Bytes\n90,64,1001,8"))
+    == ["1001,1,0,0,64,90,false,0"]
 }
 
 test "a rotation of 2 is refused, and an empty one takes the default" {
   list = "name,width,height,rotate\na,4,4,2\nb,4,4,"
-  expect exported(list, defaults: Defaults { padding: 3 }) == ["b,1,3,3,4,4,false,3"]
+  expect frames_of(on_square(list, defaults: Defaults { padding: 3 })) == ["b,1,3,3,4,4,false,3"]
   expect Project { list }.reading().problems.map(problem => problem.line) == [2]
 }
 
 test "a row or a heading that begins with # isn't passed over" {
   list = "#1 trophy,4,5\n#todo\n# old 4x4\n#id,h,w\na,10,30\n#2 cup 4x5"
-  expect exported(list) == ["a,1,0,0,30,10,false,0"]
+  expect frames_of(on_square(list)) == ["a,1,0,0,30,10,false,0"]
   project = Project { list }
   report = to_json(plan_of(project).pack(), [], project.reading().problems)
   expect json.decode<ReadReport>(report).skipped_lines == [1, 6]
@@ -183,7 +180,7 @@ data ReadSizes { sheets: List<ReadSize> }
 ReadSize is Json
 ReadSizes is Json
 
-// Doubles a side until it holds the sprites, as the ticket words it.
+// A slow model of trimming, which doubles a side until it holds the sprites.
 fn doubled_to(edges: [Int], set_side: Int) -> Int {
   var side = 1
   while edges.any(edge => edge > side) { side *= 2 }

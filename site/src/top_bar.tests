@@ -1,6 +1,6 @@
 import test_tabs { BrowserTab, css, open_tab }
 import ./helpers { loaded }
-import ./page_helpers { open_project, position, saved_in }
+import ./page_helpers { choose_example, open_project, position, saved_in }
 import ./plan { Pin }
 import ./project { Project }
 import ./sprite_list { Defaults }
@@ -12,23 +12,18 @@ const mine = Project { list: "mine 64x90", sheet_width: 100, sheet_height: 100 }
 test "an example asks before it replaces a list, and Undo still brings the list back" {
   set_time_limit(120s)
   tab = open_project(mine)
-  choose(tab, :lesson)
+  choose_example(tab, :lesson)
   expect tab.is_visible("Replace your project with this example?")
   tab.click("Keep my project")
   tab.reload()
   expect tab.value("Sprite list") == "mine 64x90"
 
-  choose(tab, :lesson)
+  choose_example(tab, :lesson)
   tab.click("Replace it")
   expect tab.value("Sprite list").starts_with("castle") and tab.value("Sheet width") == "256"
   tab.click("Undo")
   expect tab.value("Sprite list") == "mine 64x90"
   expect tab.attribute(css("#drawing"), "viewBox") == "0 0 100 100"
-}
-
-fn choose(tab: BrowserTab, sample: Sample) {
-  tab.click("Examples")
-  tab.click(sample.label)
 }
 
 test "any change to an example makes it ask, and declining changes nothing" {
@@ -46,7 +41,7 @@ test "any change to an example makes it ask, and declining changes nothing" {
   tab = open_project(project)
   before = tab.screen()
   for sample in Sample.all {
-    choose(tab, sample)
+    choose_example(tab, sample)
     expect tab.is_visible("Replace your project with this example?") and saved_in(tab) == project
     if sample == :lesson { tab.press("escape") } else { tab.click("Keep my project") }
     expect tab.screen() == before and saved_in(tab) == project and tab.is_disabled("Undo")
@@ -58,14 +53,14 @@ test "a blank list or an unchanged example is replaced with no question" {
   tab = each(none, some(""), some(" \n\t")).map(list => open_project(Project { ..mine, list }))
     else open_tab("/")
   for sample in [Sample.lesson, :interface, :new_icon, :lesson] {
-    choose(tab, sample)
+    choose_example(tab, sample)
     expect saved_in(tab) == sample.project()
   }
 }
 
 test "a yes can't replace a list that another tab saved after the question" {
   (first, second) = (open_project(mine), open_tab("/"))
-  choose(first, :lesson)
+  choose_example(first, :lesson)
   expect first.is_visible("Replace it")
   second.type("Sprite list", "new 2x3")
   expect not first.is_visible("Replace it") and first.value("Sprite list") == "new 2x3"
@@ -74,7 +69,7 @@ test "a yes can't replace a list that another tab saved after the question" {
 test "the page's keys do nothing behind the question" {
   tab = open_project(mine)
   tab.type("Sprite list", "new 2x3")
-  choose(tab, :lesson)
+  choose_example(tab, :lesson)
   tab.press(each("ctrl+z", "shift+left"))
   tab.click("Keep my project")
   expect tab.value("Sprite list") == "new 2x3" and position(tab) == "Finished"
@@ -83,11 +78,11 @@ test "the page's keys do nothing behind the question" {
 test "an example asks before it replaces a last build, even if the list is blank" {
   project = loaded(["a,1,5,5,9,9,false,0"], "")
   tab = open_project(project)
-  choose(tab, :lesson)
+  choose_example(tab, :lesson)
   expect tab.has_text(css("dialog"), "Undo brings your list, settings and last build back")
   tab.click("Keep my project")
   expect saved_in(tab) == project
-  choose(tab, :lesson)
+  choose_example(tab, :lesson)
   tab.click("Replace it")
   expect saved_in(tab) == Sample.lesson.project()
 }
