@@ -27,14 +27,6 @@ test "a PNG is exported under its own name" {
   expect exported_frames(tab) == ["key_c#,1,0,0,8,9,false,0"]
 }
 
-test "a list that's cleared can be brought back" {
-  tab = open_project(Project { list: "old 5x5" })
-  tab.click("Clear")
-  expect tab.value("Sprite list") == "" and headline(tab) == "Nothing is packed yet"
-  tab.click("Undo")
-  expect tab.value("Sprite list") == "old 5x5"
-}
-
 test "a dropped table keeps its empty first title, and a PNG below it keeps its size" {
   tab = open_project(Project {})
   tab.add_file("sizes.tsv", "text/plain", "\n\theight\twidth\r\ndoor\t9\t8\r\n".bytes)

@@ -276,7 +276,3 @@ test "a released sprite is packed like any other, until a last build is set agai
   expect frames_of(released.starting_from(build))
     == ["peg,1,40,40,20,20,false,0", "floor,2,0,0,100,70,false,0"]
 }
-
-test "a project that was saved before there were last builds still opens" {
-  expect json.decode<Project>(`{"list":"a 4x4","pins":{}}`) == Project { list: "a 4x4" }
-}

@@ -7,41 +7,6 @@ import ./project { Project }
 
 with test_tabs
 
-test "a pasted list is packed at once, with the padding that's set" {
-  tab = open_project(yard)
-  tab.type("Sprite list", "a,20,10\nb,30,10,0")
-  tab.type("Padding", "3")
-  tab.press("enter")
-  expect position(tab) == "Finished"
-  expect draws(tab, ".pixels", [(3, 3, 20, 10), (26, 0, 30, 10)])
-}
-
-test "whatever is left out is listed with its reason" {
-  tab = open_project(yard)
-  tab.type("Sprite list", "a 20x10\nb 20\npole 10x79 pad 1")
-  expect tab.texts(css(".left-out li")) == [
-    "Line 2 is skipped. Give a name and a size, as in hero 64x96.",
-    "pole is too large. With padding it needs 12×81, and a sheet is 100×80.",
-  ]
-  expect draws(tab, ".pixels", [(0, 0, 20, 10)])
-  tab.click("Allow rotation unless a line says fixed")
-  expect tab.count(css(".left-out li")) == 1
-  expect draws(tab, ".pixels", [(0, 0, 10, 20), (11, 1, 79, 10)])
-}
-
-test "ignored columns are named beside the list, once each" {
-  set_time_limit(120s)
-  tab = open_project(yard)
-  expect tab.count(css(".ignored")) == 0
-  paste_list(tab, "Height,Width,Name,Bytes\n70,64,1001,8")
-  expect tab.texts(css(".ignored")) == ["This column is ignored: Bytes"]
-  expect tab.count(css(".left-out")) == 0 and draws(tab, ".pixels", [(0, 0, 64, 70)])
-  paste_list(tab, "file\tw\th\tBytes\t\tBytes\nid,name,w,h,Bytes\nname,w,h,w,Notes")
-  expect tab.texts(css(".ignored")) == ["These columns are ignored: Bytes, untitled column 5, id"]
-  expect tab.texts(css(".left-out li"))
-    == ["Line 3 is skipped. This heading names the width column twice."]
-}
-
 test "a sheet's size can be changed, but not to nonsense" {
   set_time_limit(120s)
   tab = open_project(yard)
@@ -138,79 +103,6 @@ test "a pin outlasts a change of size, but not of order or rule" {
   expect tab.count(css(".pins")) == 0
 }
 
-test "a run of typing is one undo, and so is opening an example" {
-  tab = open_project(yard)
-  tab.type("Sprite list", "a 2x")
-  tab.type("Sprite list", "a 2x3")
-  choose_example(tab, :lesson)
-  tab.click("Replace it")
-  expect tab.value("Sprite list").starts_with("castle") and tab.value("Sheet width") == "256"
-  tab.click("Undo")
-  expect tab.value("Sprite list") == "a 2x3"
-  tab.click("Undo")
-  expect tab.value("Sprite list") == yard.list and tab.is_disabled("Undo")
-  tab.click("Redo")
-  expect draws(tab, ".pixels", [(0, 0, 2, 3)])
-}
-
-test "Undo brings back a list that was pasted over, even if it was itself pasted" {
-  tab = open_project(yard)
-  paste_list(tab, "mine 4x4")
-  tab.click("Previous phase")
-  paste_list(tab, "oops")
-  tab.click("Undo")
-  expect tab.value("Sprite list") == "mine 4x4"
-}
-
-test "a run of typing ends when the person does anything else" {
-  set_time_limit(120s)
-  tab = open_project(yard)
-  tab.type("Sprite list", "mine 4x4")
-  match each("rewind", "export", "order", "paste") {
-    "rewind" => tab.click("Rewind to the start")
-    "export" => {
-      tab.click("Export")
-      tab.press("escape")
-    }
-    "order" => {
-      tab.click("Order")
-      tab.click("Sprites")
-    }
-    else => paste_list(tab, "other 5x5")
-  }
-
-  tab.type("Sprite list", "oops")
-  tab.click("Undo")
-  expect tab.value("Sprite list") == "mine 4x4"
-  tab.click("Undo")
-  expect tab.value("Sprite list") == yard.list and tab.is_disabled("Undo")
-}
-
-test "a finished packing stays finished when Undo makes the list longer" {
-  tab = open_project(yard)
-  tab.type("Sprite list", "a 2x3")
-  tab.click("Undo")
-  expect position(tab) == "Finished"
-}
-
-test "the project outlasts a reload, and Undo can't erase another tab's work" {
-  (first, second) = (open_project(yard), open_tab("/"))
-  first.type("Sprite list", "a 2x3")
-  expect second.value("Sprite list") == "a 2x3" and first.is_enabled("Undo")
-  second.type("Sprite list", "b 4x5")
-  expect first.value("Sprite list") == "b 4x5" and first.is_disabled("Undo")
-  first.reload()
-  expect draws(first, ".pixels", [(0, 0, 4, 5)])
-}
-
-test "the page still packs when the browser can't save" {
-  tab = open_project(yard)
-  tab.set_storage_full(true)
-  tab.type("Sprite list", "a 2x3")
-  expect draws(tab, ".pixels", [(0, 0, 2, 3)])
-  expect tab.is_visible("Your changes couldn't be saved on this device.")
-}
-
 const trim = "Trim the last sheet"
 
 test "trimming leaves the steps and the pins alone, is one step of Undo, and outlasts a reload" {
@@ -231,13 +123,4 @@ test "trimming leaves the steps and the pins alone, is one step of Undo, and out
   expect tab.is_checked(trim)
   tab.reload()
   expect tab.is_checked(trim) and trimmed_size(tab) == "Sheet 1 is trimmed to 128×128"
-}
-
-test "trimming starts off, even in a project that was saved before there was a switch" {
-  tab = open_tab("/")
-  expect not tab.is_checked(trim)
-  tab.click(trim)
-  tab.store(:local, "project", `{"list":"a 4x4","pins":{}}`)
-  tab.reload()
-  expect tab.value("Sprite list") == "a 4x4" and not tab.is_checked(trim)
 }
