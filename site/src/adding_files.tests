@@ -1,7 +1,8 @@
 import test_tabs { css }
-import ./helpers { export_of, png }
+import ./helpers { export_of, on_square, png }
 import ./page_helpers {
-  draws, drop_on_list, exported_frames, headline, open_project, paste_list, saved_in,
+  draws, drop_on_list, exported_frames, headline, load_by_button, open_project, paste_list,
+  saved_in,
 }
 import ./project { Project }
 
@@ -66,6 +67,38 @@ test "an empty PNG by itself is named, and makes no step of Undo" {
   drop_on_list(tab, "door.png", "")
   expect tab.is_visible(not_added("door.png"))
   expect tab.value("Sprite list") == list and tab.is_disabled("Undo")
+}
+
+test "a blank .json is refused as a last build by the button, and isn't added by a drop" {
+  tab = open_project(on_square(""))
+  load_by_button(tab, "atlas.json", "")
+  expect tab.texts(css(".toast"))[0]
+    .starts_with("atlas.json can't be the last build. It isn't a JSON export")
+  expect tab.is_disabled("Undo")
+  drop_on_list(tab, "atlas.json", "")
+  expect tab.is_visible(not_added("atlas.json")) and tab.is_disabled("Undo")
+}
+
+test "a list of 500,000 bytes is added, and a longer one is named" {
+  tab = open_project(on_square(""))
+  drop_on_list(tab, "big.txt", "a 4x4".pad_end(500_001))
+  expect tab.value("Sprite list") == "" and tab.is_visible(not_added("big.txt"))
+  tab.click(css(".toast button"))
+  drop_on_list(tab, "big.txt", "a 4x4".pad_end(500_000))
+  expect tab.value("Sprite list") == "a 4x4" and tab.count(css(".toast")) == 0
+}
+
+test "of several exports in one drop the last good one stays, and a list beside them is added" {
+  tab = open_project(on_square("a 9x9"))
+  tab.add_file("one.json", "", export_of(["a,1,5,6,9,9,false,0"]))
+  tab.add_file("two.json", "", export_of(["a,1,20,30,9,9,false,0"], width: 64, height: 48))
+  tab.add_file("bad.json", "", "\{}")
+  tab.add_file("more.txt", "", "b 4x4")
+  tab.drop_files(css(".list-editor"), ["one.json", "two.json", "bad.json", "more.txt"])
+  expect tab.has_text(css(".toasts"), "bad.json can't be the last build.")
+  expect (tab.value("Sheet width"), tab.value("Sheet height")) == ("64", "48")
+  expect tab.value("Sprite list") == "a 9x9\nb 4x4"
+  expect exported_frames(tab) == ["a,1,20,30,9,9,false,0", "b,1,0,39,4,4,false,0"]
 }
 
 type Content = picture | cut_picture | list | atlas | blank(Text)

@@ -1,6 +1,8 @@
 import test_tabs { css }
-import ./helpers { yard }
-import ./page_helpers { draws, headline, open_project, paste_list, position }
+import ./helpers { on_square, yard }
+import ./page_helpers {
+  choose_example, draws, headline, move_up, open_project, paste_list, position,
+}
 import ./project { Project }
 
 with test_tabs
@@ -46,4 +48,21 @@ test "a list that's cleared can be brought back" {
   expect tab.value("Sprite list") == "" and headline(tab) == "Nothing is packed yet"
   tab.click("Undo")
   expect tab.value("Sprite list") == "old 5x5"
+}
+
+test "Clear drops an order by hand and keeps the settings, until an example replaces them" {
+  tab = open_project(Project { ..on_square("a 9x9\nb 20x20"), rule: :top_left })
+  tab.click("Trim the last sheet")
+  tab.click("Order")
+  move_up(tab, 2)
+  expect tab.value("Order by") == "by_hand" and tab.texts(css("option")).has("By hand")
+
+  tab.click("Sprites")
+  tab.click("Clear")
+  expect tab.value("Order by") == "listed" and not tab.texts(css("option")).has("By hand")
+  expect tab.value("Score by") == "top_left" and tab.is_checked("Trim the last sheet")
+
+  choose_example(tab, :lesson)
+  expect not tab.is_visible("Replace it") and tab.value("Sprite list").starts_with("castle")
+  expect not tab.is_checked("Trim the last sheet")
 }

@@ -1,4 +1,4 @@
-import ./helpers { rect_at }
+import ./helpers { frames_of, on_square, rect_at }
 
 const roomy = Spot {
   sheet: 0,
@@ -21,4 +21,10 @@ test "a loose fit on an earlier sheet beats a perfect one on a later sheet" (rul
   }
 
   expect rule.rank(roomy) < rule.rank(perfect)
+}
+
+test "where scores tie, a sprite goes beside the last before below it, and isn't rotated" {
+  expect frames_of(on_square("a 50x50\nb 50x50\nc 50x50"))
+    == ["a,1,0,0,50,50,false,0", "b,1,50,0,50,50,false,0", "c,1,0,50,50,50,false,0"]
+  expect frames_of(on_square("a 20x40 rotate")) == ["a,1,0,0,20,40,false,0"]
 }

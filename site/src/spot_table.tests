@@ -1,6 +1,6 @@
 import test_tabs { css, wait }
-import ./helpers { trap, yard }
-import ./page_helpers { cells, draws, open_project, position }
+import ./helpers { on_square, trap, yard }
+import ./page_helpers { cells, draws, exported_frames, open_project, position }
 
 with test_tabs
 
@@ -40,6 +40,21 @@ test "another spot can be taken from the table or the drawing, and then unpinned
   expect tab.count(css(".slot.spill")) == 0 and tab.count(css(".slot.pinned:nth-child(2)")) == 1
   tab.click("Unpin")
   expect tab.count(css(".slot.spill")) == 1 and tab.count(css(".slot.pinned")) == 0
+}
+
+test "unpinning a step drops the later pins too" {
+  tab = open_project(on_square("a 40x40\nb 30x30\nc 20x20"))
+  for step in ["2", "3"] {
+    tab.type("Step", step)
+    tab.click("Use spot 2")
+  }
+
+  expect tab.texts(css(".pins")) == ["Pinned at step 2, step 3"]
+  expect exported_frames(tab)[1..] == ["b,1,0,40,30,30,false,0", "c,1,30,40,20,20,false,0"]
+  tab.type("Step", "2")
+  tab.click("Unpin")
+  expect tab.count(css(".pins")) == 0
+  expect exported_frames(tab)[1..] == ["b,1,40,0,30,30,false,0", "c,1,70,0,20,20,false,0"]
 }
 
 test "clicking the spot that's already taken pins nothing" {

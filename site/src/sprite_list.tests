@@ -1,6 +1,6 @@
 import random
 import ./drawn_lists { Few }
-import ./helpers { RotationCell }
+import ./helpers { RotationCell, frames_of, on_square }
 
 fn sprites_in(text: Str) -> List<Sprite> {
   reading = read_list(text, Defaults {})
@@ -498,4 +498,23 @@ test "a number that could be a permission's value is never a padding, and any ot
     expect read_list(line, defaults).sprites.map(sprite => (sprite.padding, sprite.may_rotate))
       == [(number, permission.allows)]
   }
+}
+
+test "quotes don't keep a size in a name, and a thousands comma splits a size with no warning" {
+  project = on_square("\"door 2x4\" 64x80\n\"door 2x4\", 64x80\nbg 50x1,024")
+  expect project.reading().problems
+    == [Problem { line: 1, message: "“64x80” isn't an option. Try pad 2, rotate, fixed or x4." }]
+  expect frames_of(project) == ["door 2x4,1,0,0,64,80,false,0", "bg,2,24,24,50,1,false,24"]
+}
+
+test "coordinates.csv is read as a list, with a rotated sprite's sides still swapped" {
+  expect sprites_in("name,sheet,x,y,width,height,rotated,padding\nsword,1,2,2,80,20,true,2")
+    == [Sprite { name: "sword", width: 80, height: 20, padding: 2 }]
+}
+
+test "after a size of two bare numbers, quotes or an unseen space can hide a rotate 0" {
+  expect problem_with(`a 4 5 "x y" rotate 0`) == numbered_permission
+  expect problem_with(`a 4 5 rotate 0 "x y"`).starts_with("“x y” isn't an option")
+  expect sprites_in("a 4 5 rotate\u{a0} 0")
+    == [Sprite { name: "a", width: 4, height: 5, may_rotate: true }]
 }

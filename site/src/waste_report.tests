@@ -1,5 +1,5 @@
 import test_tabs { css }
-import ./helpers { sky, yard }
+import ./helpers { sky, trimmed, yard }
 import ./page_helpers { cells, open_project }
 
 with test_tabs
@@ -22,4 +22,10 @@ test "the waste leaves out what's trimmed off" {
   expect tab.texts(css(".waste > p"))
     == ["Of 4,227,072 px², sprites use 4,206,000, padding takes 0, and gaps leave 21,072 empty."]
   expect cells(tab, ".waste").join("|") == "1||4,194,304|0|0|0.0%|2||11,696|0|21,072|64.3%"
+}
+
+test "Wasted sorts by pixels, though it shows percentages" {
+  tab = open_project(trimmed("sky 2048x1800\nicon 68x272", side: 2048))
+  tab.click("Wasted")
+  expect tab.texts(css(".waste td b")) == ["71.8%", "12.1%"]
 }
