@@ -4,8 +4,7 @@ import json { Json }
 import ./atlas { Atlas, Placement }
 import ./exporting { Frame, frame_of }
 import ./rect { Coordinate, Rect, Side }
-import ./sprite { Padding, Sprite }
-import ./sprite_list { max_sprites }
+import ./sprite { Padding, Sprite, max_sprites }
 
 pub type SheetNumber = Int where 1 <= it, "Sheets count from 1."
 

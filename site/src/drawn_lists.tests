@@ -1,7 +1,6 @@
 // Generated lists that mix every kind of line, each with what a person would expect of it.
 import random
-import ./sprite { Sprite }
-import ./sprite_list { Defaults }
+import ./sprite { Defaults, Sprite }
 
 // Each of these could be changed on its way through a list, a CSV file or JSON.
 pub table Name | text: Str {

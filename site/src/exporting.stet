@@ -3,8 +3,8 @@ import csv
 import json { Json }
 import ./atlas { Atlas, Placement }
 import ./changes { Difference, names_with }
+import ./reading/sprite_list { Problem }
 import ./sprite { Sprite, is_box_for }
-import ./sprite_list { Problem }
 import ./trimming { extent }
 import ./waste { Usage, sheet_usage, total_usage }
 

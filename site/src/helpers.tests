@@ -4,7 +4,7 @@ import ./exporting { frames_csv }
 import ./plan { Plan }
 import ./project { Project }
 import ./rect { Rect, Side }
-import ./sprite_list { Defaults }
+import ./sprite { Defaults }
 
 pub fn rect_at(x: Int, y: Int, width: Int, height: Int) -> Rect {
   Rect { left: x, top: y, right: x + width, bottom: y + height }

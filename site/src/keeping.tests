@@ -3,7 +3,8 @@ import ./drawn_builds { Entry, History, drawn_history }
 import ./drawn_plans { sheet_height, sheet_width }
 import ./helpers { export_of, rect_at }
 import ./pixel_model { painted }
-import ./sprite_list { Defaults, read_list }
+import ./reading/sprite_list { read_list }
+import ./sprite { Defaults }
 
 fn kept_from(rows: [Str], list: Str) -> Keeping {
   keep(read_build(export_of(rows)), [], 100, 100, read_list(list, Defaults {}).sprites)

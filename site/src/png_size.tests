@@ -1,7 +1,7 @@
 import ./helpers { png }
+import ./reading/sprite_list { read_list }
 import ./rect { Side }
-import ./sprite { Sprite }
-import ./sprite_list { Defaults, read_list }
+import ./sprite { Defaults, Sprite }
 
 // Each of these has a meaning in a list.
 table Piece | text: Str {

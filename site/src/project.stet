@@ -7,10 +7,10 @@ import ./exporting { Frame, frame_of }
 import ./keeping { Keeping, can_stay, is_in_old_place, keep }
 import ./ordering { Order }
 import ./plan { Pin, Plan, all_sprites }
+import ./reading/sprite_list { Reading, read_list }
 import ./rect { Rect, Side }
 import ./scoring { Rule }
-import ./sprite { Sprite }
-import ./sprite_list { Defaults, Reading, read_list }
+import ./sprite { Defaults, Sprite }
 
 // `released` names the sprites that can't stay, whatever their sizes.
 pub data LastBuild { build: Build, keeps_coordinates: Bool = true, released: List<Text> = [] }

@@ -1,6 +1,6 @@
 // Projects to try the page with.
 import ./project { Project }
-import ./sprite_list { Defaults }
+import ./sprite { Defaults }
 
 pub table Sample | label: Str {
   new_icon       | "One icon too many"

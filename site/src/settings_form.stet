@@ -3,7 +3,7 @@ import ./edits { repack }
 import ./project { Project }
 import ./rect { max_side }
 import ./scoring { Rule }
-import ./sprite_list { Defaults }
+import ./sprite { Defaults }
 import ./workbench
 
 fn set_defaults(defaults: Defaults) { repack(Project { ..workbench.project, defaults }) }

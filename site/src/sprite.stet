@@ -1,5 +1,9 @@
 // A sprite's *box* is the sprite with its padding on all four sides. Boxes are what get packed.
+import json { Json }
 import ./rect { Rect, Side, max_side }
+
+// A list is packed again at every key press, which would drag with many more than this.
+pub const max_sprites = 1000
 
 pub type Padding = Int where 0 <= it <= max_side, "Use a whole number from 0 to 16,384."
 
@@ -10,6 +14,10 @@ pub data Sprite {
   padding: Padding = 0,
   may_rotate: Bool = false,
 }
+
+// What a sprite gets if its own line doesn't say.
+pub data Defaults { padding: Padding = 0, may_rotate: Bool = false }
+pub Defaults is Json
 
 pub fn Sprite.area(self) -> Int { @width * @height }
 

@@ -3,7 +3,7 @@ import ./helpers { loaded }
 import ./page_helpers { choose_example, open_project, position, saved_in }
 import ./plan { Pin }
 import ./project { Project }
-import ./sprite_list { Defaults }
+import ./sprite { Defaults }
 
 with test_tabs
 

@@ -1,5 +1,5 @@
-import ./helpers { export_of, plan_of, sky, trimmed }
 import ./build { read_build }
+import ./helpers { export_of, plan_of, sky, trimmed }
 import ./project { Project }
 import ./wording { rect_size }
 

@@ -5,7 +5,6 @@
 //     door,48,80,2,no
 //
 // Under a heading, a row's cells mean what their titles say.
-import json { Json }
 import unicode
 import ./cells {
   cells_of, has_comma_or_tab, has_unclosed_cell, is_number, is_whole_number, quoted_words_of,
@@ -14,15 +13,8 @@ import ./cells {
 import ./heading {
   Column, Heading, heading_in, is_usual_order, unrecognized_heading_in, usual_order,
 }
-import ./rect { Side }
-import ./sprite { Padding, Sprite }
-
-// The list is packed again at every key press, which would drag with many more than this.
-pub const max_sprites = 1000
-
-// What a sprite gets if its own line doesn't say.
-pub data Defaults { padding: Padding = 0, may_rotate: Bool = false }
-pub Defaults is Json
+import ../rect { Side }
+import ../sprite { Defaults, Padding, Sprite, max_sprites }
 
 // Lines count from 1. A line with a problem adds no sprites.
 pub data Problem { key line: Size, message: Text }

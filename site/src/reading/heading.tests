@@ -1,4 +1,5 @@
-import ./sprite_list { Defaults, read_list }
+import ./sprite_list { read_list }
+import ../sprite { Defaults }
 
 // A slash separates lines. This lists the sprites, and then the lines that were skipped.
 fn outcome(list: Str) -> Text {

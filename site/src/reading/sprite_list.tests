@@ -1,6 +1,6 @@
 import random
-import ./drawn_lists { Few }
-import ./helpers { RotationCell, frames_of, on_square }
+import ../drawn_lists { Few }
+import ../helpers { RotationCell, frames_of, on_square }
 
 fn sprites_in(text: Str) -> List<Sprite> {
   reading = read_list(text, Defaults {})
