@@ -19,16 +19,16 @@ pub fn has_unclosed_cell(line: Str) -> Bool {
     .any(cell => cell.starts_with("\"") and closing_quote(cell, 0) is none)
 }
 
-pub fn words_of(cells: [Text]) -> List<Text> {
-  spaced = cells.join(" ")
-  spaced.words().list().map(word => "{word}")
-}
+pub fn words_of(cell: Str) -> List<Text> { cell.words().list().map(word => "{word}") }
 
 // This is for a line of one cell. Quotes keep words together, unless they're around them all.
 pub fn quoted_words_of(line: Str) -> List<Text> {
   words = split_cells(line, ' ').filter(word => not word.is_empty())
-  if words.size == 1 { words_of(words) } else { words }
+  if words.size == 1 { words_of(words[0]) } else { words }
 }
+
+// This is only for sizes and options. A name has to be exported as it was written.
+pub fn plain_spelling(word: Str) -> Text { word.lower_ascii().replace("×", "x") }
 
 // Commas are overlooked here, so that "1,024" is refused as a number and never taken for a name.
 pub fn is_number(cell: Str) -> Bool { cell.replace(",", "").to_float() is not none }

@@ -65,7 +65,7 @@ pub fn unrecognized_heading_in(line: Str) -> Heading? {
 }
 
 fn spaced_titles(cells: [Text]) -> List<Text> {
-  words_of([words_of(cells).join(" ").lower_ascii().replace(" may rotate", " rotate")])
+  words_of(words_of(cells.join(" ")).join(" ").lower_ascii().replace(" may rotate", " rotate"))
 }
 
 fn fault_in(columns: [Column], is_spaced: Bool) -> Text? {

@@ -1,6 +1,8 @@
 import random
 import ../drawn_lists { Few }
 import ../helpers { RotationCell, frames_of, on_square }
+import ../rect { Side }
+import ../sprite { Padding }
 
 fn sprites_in(text: Str) -> List<Sprite> {
   reading = read_list(text, Defaults {})
