@@ -314,10 +314,10 @@ data Row {
 }
 
 // The seed picks the order of the columns and the spelling of their titles.
-data Layout { seed: u32, has_padding: Bool, has_rotation: Bool, has_notes: Bool }
+data Arrangement { seed: u32, has_padding: Bool, has_rotation: Bool, has_notes: Bool }
 
 // Writes a heading and one row. `spoiled` has a title, and a cell to put in that column instead.
-fn table_of(row: Row, layout: Layout, spoiled: (Text, Text)? = none) -> Text {
+fn table_of(row: Row, layout: Arrangement, spoiled: (Text, Text)? = none) -> Text {
   var columns: List<(Text, Text)> = [
     ("name|Name", "{row.name.text}"),
     ("width|w|WIDTH", "{row.width}"),
@@ -348,7 +348,7 @@ fn table_of(row: Row, layout: Layout, spoiled: (Text, Text)? = none) -> Text {
 
 test "a row gives the sprite that it was written from, whatever the order of its columns" (
   row: Row,
-  layout: Layout,
+  layout: Arrangement,
   defaults: Defaults,
 ) {
   padding = if layout.has_padding { row.padding } else { none }
@@ -372,7 +372,7 @@ test "a cell that doesn't suit its column gets its row refused, in any order" (
   seed: u32,
 ) {
   set_time_limit(120s)
-  layout = Layout { seed, has_padding: true, has_rotation: true, has_notes: true }
+  layout = Arrangement { seed, has_padding: true, has_rotation: true, has_notes: true }
   title = each("width", "height", "padding", "rotate")
   cell = each("maybe", "-1", "6.5", "16385", "1,024")
   reading = read_list(table_of(row, layout, spoiled: ("{title}", "{cell}")), Defaults {})
@@ -381,7 +381,7 @@ test "a cell that doesn't suit its column gets its row refused, in any order" (
 
 test "a row with just one side is refused, whatever in it looks like a size" (
   row: Row,
-  layout: Layout,
+  layout: Arrangement,
 ) {
   spoiled = ("{each("width", "height")}", "{each("", "128x128", "128x128 pad 2")}")
   reading = read_list(table_of(row, layout, spoiled: spoiled), Defaults {})
@@ -412,7 +412,7 @@ test "a row with a line break in a cell is reported, whatever the order of its c
   row: Row,
   seed: u32,
 ) {
-  layout = Layout { seed, has_padding: true, has_rotation: true, has_notes: true }
+  layout = Arrangement { seed, has_padding: true, has_rotation: true, has_notes: true }
   cell = each("\"old\n#12\"", "\"\nwas 8x8\"", "\"the \"\"old\"\"\none\"")
   list = table_of(row, layout, spoiled: ("{each("notes", "name")}", "{cell}"))
   expect read_list(list, Defaults {}).problems.first()?.line == 2
@@ -430,7 +430,7 @@ table SizeTitles | titles: Str              | names_both: Bool {
 
 test "under titles that the page doesn't know, a row gives the size that was meant or is reported" (
   row: Row,
-  layout: Layout,
+  layout: Arrangement,
   size: SizeTitles,
 ) {
   name_title = if size.names_both { each("NAME", "file") } else { "Name" }
