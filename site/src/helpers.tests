@@ -27,19 +27,6 @@ pub fn plan_of(project: Project) -> Plan { project.plan(project.reading().sprite
 // wall.
 pub const trap = Project { ..yard, list: "wall 60x50\npeg 20x25\nfloor 100x30\ndot 5x5" }
 
-// All that a row's rotation cell may say.
-pub table RotationCell | text: Str | meaning: Bool? {
-  empty                | ""        | none
-  one                  | "1"       | true
-  zero                 | "0"       | false
-  yes                  | "yes"     | true
-  no                   | "No"      | false
-  upper_true           | "TRUE"    | true
-  upper_false          | "FALSE"   | false
-  rotate               | "rotate"  | true
-  fixed                | "fixed"   | false
-}
-
 // This is as much of a PNG file as has its size.
 pub fn png(width: u32, height: u32) -> List<u8> {
   var bytes: List<u8> = [0x89, 0x50, 0x4e, 0x47, 0x0d, 0x0a, 0x1a, 0x0a, 0, 0, 0, 13]

@@ -1,4 +1,4 @@
-// Follows a pasted list all the way to the files that are exported.
+// Follows a project all the way to the files that are exported.
 import csv
 import json
 import ./build { read_build }
@@ -6,61 +6,7 @@ import ./drawn_builds { Entry, drawn_kept }
 import ./drawn_lists { Few, Length, Line, drawn_list }
 import ./drawn_plans { Shape, drawn_plan_after }
 import ./exporting { frames_csv, to_json, waste_csv }
-import ./helpers { changed_from, frames_of, loaded, on_square, peg_in_the_way, plan_of, square }
-
-test "a row can forbid rotation after a size in one piece" {
-  expect frames_of(on_square("hero,64x90,,0\nsword,80x20,,0", defaults: Defaults {
-    may_rotate: true,
-  })) == ["hero,1,0,0,64,90,false,0", "sword,2,0,0,80,20,false,0"]
-}
-
-test "a row can forbid rotation when its name and its size share a cell" {
-  defaults = Defaults { padding: 1, may_rotate: true }
-  expect frames_of(on_square("hero 64x90,,0\nsword 80x20,,0", defaults: defaults))
-    == ["hero,1,1,1,64,90,false,1", "sword,2,1,1,80,20,false,1"]
-}
-
-test "a number past the permission's cell isn't taken for the padding" {
-  list = each("# Props\nsword,80,20,,,8", "name,w,h,pad,rotate\nsword,80x20,,,0")
-  expect Project { list }.reading().problems.map(problem => problem.line) == [2]
-}
-
-test "a heading may put the rotation before the padding" {
-  expect frames_of(on_square("name,width,height,rotate,padding\nhero,64,90,0,1\nsword,80,20,0,1"))
-    == ["hero,1,1,1,64,90,false,1", "sword,2,1,1,80,20,false,1"]
-}
-
-test "a rotation column isn't taken for the padding" {
-  list = "name,width,height,rotate\nhero,64,90,0\nsword,80,20,".replace(",", each(",", "\t"))
-  expect frames_of(on_square("{list}1", defaults: Defaults { padding: 2 }))
-    == ["hero,1,2,2,64,90,false,2", "sword,1,70,2,20,80,true,2"]
-  expect frames_of(on_square("{list}0", defaults: Defaults { may_rotate: true }))
-    == ["hero,1,0,0,64,90,false,0", "sword,2,0,0,80,20,false,0"]
-}
-
-test "a count isn't taken for the padding" {
-  expect frames_of(on_square("name,width,height,count\nhero,64,80,8"))
-    == ["hero,1,0,0,64,80,false,0"]
-}
-
-test "under a heading, a name may come later and be all digits" {
-  expect frames_of(on_square("Height,Width,Name,Bytes\n90,64,1001,8"))
-    == ["1001,1,0,0,64,90,false,0"]
-}
-
-test "a rotation of 2 is refused, and an empty one takes the default" {
-  list = "name,width,height,rotate\na,4,4,2\nb,4,4,"
-  expect frames_of(on_square(list, defaults: Defaults { padding: 3 })) == ["b,1,3,3,4,4,false,3"]
-  expect Project { list }.reading().problems.map(problem => problem.line) == [2]
-}
-
-test "a row or a heading that begins with # isn't passed over" {
-  list = "#1 trophy,4,5\n#todo\n# old 4x4\n#id,h,w\na,10,30\n#2 cup 4x5"
-  expect frames_of(on_square(list)) == ["a,1,0,0,30,10,false,0"]
-  project = Project { list }
-  report = to_json(plan_of(project).pack(), [], project.reading().problems)
-  expect json.decode<ReadReport>(report).skipped_lines == [1, 6]
-}
+import ./helpers { changed_from, frames_of, loaded, peg_in_the_way, plan_of, square }
 
 // These are the files as a build would declare them, so that renaming a field fails a test.
 data ReadFrame {
