@@ -15,7 +15,7 @@ pub view BuildBar() {
       class="small"
       accept=".json"
       multiple={false}
-      on.files={adding_files.add(value, are_builds: true)}
+      on.files={adding_files.load_exports(value)}
     >
       <Icon name={icons.upload}/>"Load an export"
     </uploads.FileButton>

@@ -31,7 +31,7 @@ pub view ListEditor() {
     edits.type_list(@text)
   }
 
-  <uploads.DropZone class="list-editor" on.files={adding_files.add(value)}>
+  <uploads.DropZone class="list-editor" on.files={adding_files.add_to_list(value)}>
     <div class="field" on.focusin={workbench.break_typing()} on.paste={workbench.break_typing()}>
       <CodeField
         aria-label="Sprite list"
@@ -60,7 +60,7 @@ pub view ListEditor() {
       <uploads.FileButton
         class="small"
         accept=".png,.csv,.tsv,.txt"
-        on.files={adding_files.add(value)}
+        on.files={adding_files.add_to_list(value)}
       >
         <Icon name={icons.image_plus}/>"Add PNGs or a list"
       </uploads.FileButton>

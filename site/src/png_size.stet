@@ -1,6 +1,6 @@
 // Turns a PNG file into a line of the sprite list. Its size is in its first few bytes.
 
-pub const header_size = 24
+const header_size = 24
 
 const signature: [u8; 8] = [0x89, 'P', 'N', 'G', 0x0d, 0x0a, 0x1a, 0x0a]
 
