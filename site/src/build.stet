@@ -2,7 +2,7 @@
 // so a Build is only made from frames that have been checked.
 import json { Json }
 import ./atlas { Atlas, Placement }
-import ./exporting { Frame, frame_of }
+import ./frame { Frame, frame_of }
 import ./rect { Coordinate, Rect, Side }
 import ./sprite { Padding, Sprite, max_sprites }
 

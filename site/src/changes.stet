@@ -1,7 +1,7 @@
 // How a packing differs from the last build. Sprites are matched by name.
 import ./atlas { Atlas, Placement }
 import ./build { Build, OldFrame }
-import ./exporting { Frame, frame_of }
+import ./frame { Frame, frame_of }
 
 pub table Change | label: Str {
   new            | "New"

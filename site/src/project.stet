@@ -3,7 +3,7 @@ import json { Json }
 import ./atlas { Atlas }
 import ./build { Build }
 import ./changes { compare }
-import ./exporting { Frame, frame_of }
+import ./frame { Frame, frame_of }
 import ./keeping { Keeping, can_stay, is_in_old_place, keep }
 import ./ordering { Order }
 import ./plan { Pin, Plan, all_sprites }

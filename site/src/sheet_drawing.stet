@@ -3,7 +3,7 @@
 import icons { Icon }
 import ./atlas { Placement }
 import ./changes { Change }
-import ./exporting { frame_of }
+import ./frame { frame_of }
 import ./rect { Rect }
 import ./spill { NearMiss }
 import ./sprite { Sprite }
