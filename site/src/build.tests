@@ -84,6 +84,6 @@ test "any packing's export loads, and is the same build as the packing itself" (
   rule: Rule,
 ) {
   atlas = drawn_plan(shapes, rule).pack()
-  expect read_build(to_json(atlas, [], [])) == Build.of(atlas)
+  expect read_build(to_json(atlas, [], [], none, trims: false)) == Build.of(atlas)
   expect Build.of(atlas).sheet_count() == atlas.sheet_count()
 }

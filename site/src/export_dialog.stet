@@ -18,14 +18,11 @@ pub view ExportDialog(on.close) {
 
   live text = match @format {
     :json => to_json(
-      workbench.atlas,
-      workbench.too_large,
-      workbench.reading.problems,
-      differences: workbench.differences,
-      trims: workbench.trims,
+      workbench.atlas, workbench.too_large, workbench.reading.problems, workbench.differences,
+      workbench.trims,
     )
     :frames => frames_csv(workbench.atlas)
-    :waste => waste_csv(workbench.atlas, trims: workbench.trims)
+    :waste => waste_csv(workbench.atlas, workbench.trims)
   }
 
   <dialog.Dialog class="export" aria-labelledby="export-title" on.close={on.close()}>

@@ -41,7 +41,7 @@ data Report {
 Report is Json
 
 fn sheet_report(atlas: Atlas, sheet: Size, trims: Bool) -> SheetReport {
-  spec usage = sheet_usage(atlas, sheet, trims: trims)
+  spec usage = sheet_usage(atlas, sheet, trims)
   claim result.sprites == usage.sprites and result.sprite_area == usage.sprite_area
   claim result.padding_area == usage.padding_area and result.empty_area == usage.empty_area
   claim result.wasted_area == usage.wasted_area
@@ -54,7 +54,7 @@ fn sheet_report(atlas: Atlas, sheet: Size, trims: Bool) -> SheetReport {
   }
 
   Usage { sprites, sprite_area, padding_area, empty_area, wasted_area } =
-    sheet_usage(atlas, sheet, trims: trims)
+    sheet_usage(atlas, sheet, trims)
   size = extent(atlas, sheet, trims)
   SheetReport {
     sprites,
@@ -77,7 +77,7 @@ fn report_of(
 ) -> Report {
   claim result.sheet_width == atlas.bounds.right - atlas.bounds.left
   claim result.sheet_height == atlas.bounds.bottom - atlas.bounds.top
-  claim result.total == total_usage(atlas, trims: trims) and result.sheets.size == atlas.free.size
+  claim result.total == total_usage(atlas, trims) and result.sheets.size == atlas.free.size
   claim every sheet, entry in result.sheets { entry == sheet_report(atlas, sheet, trims) }
   claim result.too_large == too_large.map(sprite => sprite.name)
   claim result.skipped_lines == problems.map(problem => Int(problem.line))
@@ -91,7 +91,7 @@ fn report_of(
   Report {
     sheet_width: atlas.bounds.width(),
     sheet_height: atlas.bounds.height(),
-    total: total_usage(atlas, trims: trims),
+    total: total_usage(atlas, trims),
     sheets: List.filled_by(atlas.sheet_count(), sheet => sheet_report(atlas, sheet, trims)),
     too_large: too_large.map(sprite => sprite.name),
     skipped_lines: problems.map(problem => problem.line),
@@ -153,8 +153,8 @@ pub fn to_json(
   atlas: Atlas,
   too_large: [Sprite],
   problems: [Problem],
-  differences: List<Difference>? = none,
-  trims: Bool = false,
+  differences: List<Difference>?,
+  trims: Bool,
 ) -> Text {
   claim json.means(result, report_of(atlas, too_large, problems, differences, trims))
 
@@ -188,7 +188,7 @@ fn frame_row(frame: Frame) -> List<Text> {
   [name, "{sheet}", "{x}", "{y}", "{width}", "{height}", "{rotated}", "{padding}"]
 }
 
-pub fn waste_csv(atlas: Atlas, trims: Bool = false) -> Text {
+pub fn waste_csv(atlas: Atlas, trims: Bool) -> Text {
   spec rows = csv.rows(result, ',')
   claim rows.size == atlas.free.size + 2
   claim every row in rows {
@@ -200,7 +200,7 @@ pub fn waste_csv(atlas: Atlas, trims: Bool = false) -> Text {
   claim if trims { rows[0] is [.., "width", "height"] }
   claim every sheet in 1..=atlas.free.size {
     entry = sheet_report(atlas, sheet - 1, trims)
-    spells_usage(rows[sheet], sheet_usage(atlas, sheet - 1, trims: trims))
+    spells_usage(rows[sheet], sheet_usage(atlas, sheet - 1, trims))
       and parsed_int(rows[sheet][0]) == some(sheet)
       and if trims {
         parsed_int(rows[sheet][6]) == entry.width and parsed_int(rows[sheet][7]) == entry.height
@@ -208,27 +208,23 @@ pub fn waste_csv(atlas: Atlas, trims: Bool = false) -> Text {
   }
 
   spec total = rows[rows.size - 1]
-  claim spells_usage(total, total_usage(atlas, trims: trims)) and total[0] == "total"
+  claim spells_usage(total, total_usage(atlas, trims)) and total[0] == "total"
   claim if trims { total is [.., "", ""] }
 
-  titles: List<Text> = [
-    "sheet", "sprites", "sprite_area", "padding_area", "empty_area", "wasted_area", "width",
-    "height",
+  var titles: List<Text> = [
+    "sheet", "sprites", "sprite_area", "padding_area", "empty_area", "wasted_area",
   ]
-  sheets = List.filled_by(atlas.sheet_count(), sheet => {
-    size = extent(atlas, sheet, trims)
-    waste_row(
-      "{sheet + 1}",
-      sheet_usage(atlas, sheet, trims: trims),
-      "{size.width()}",
-      "{size.height()}",
-    )
+  var total_row = usage_row("total", total_usage(atlas, trims))
+  if trims {
+    titles += ["width", "height"]
+    total_row += ["", ""]
+  }
+
+  sheet_rows = List.filled_by(atlas.sheet_count(), sheet => {
+    sheet_row("{sheet + 1}", sheet_report(atlas, sheet, trims))
   })
 
-  table = [titles] + sheets + [waste_row("total", total_usage(atlas, trims: trims), "", "")]
-
-  // With trimming off, the two columns of sizes are left out.
-  csv_of(if trims { table } else { table.map(row => row[..row.size - 2].list()) })
+  csv_of([titles] + sheet_rows + [total_row])
 }
 
 spec fn spells_usage(cells: [Text], usage: Usage) -> Bool {
@@ -240,21 +236,18 @@ spec fn spells_usage(cells: [Text], usage: Usage) -> Bool {
     and parsed_int(wasted_area) == some(usage.wasted_area)
 }
 
-fn waste_row(label: Str, usage: Usage, width: Str, height: Str) -> List<Text> {
-  claim spells_usage(result, usage) and result[0] == label
-  claim result.size == 8 and result[6] == width and result[7] == height
+fn sheet_row(label: Str, report: SheetReport) -> List<Text> {
+  SheetReport { sprites, sprite_area, padding_area, empty_area, wasted_area, .. } = report
+  row = usage_row(label, Usage { sprites, sprite_area, padding_area, empty_area, wasted_area })
+  (some(width), some(height)) = (report.width, report.height) else return row
+  row + ["{width}", "{height}"]
+}
+
+fn usage_row(label: Str, usage: Usage) -> List<Text> {
+  claim spells_usage(result, usage) and result[0] == label and result.size == 6
 
   Usage { sprites, sprite_area, padding_area, empty_area, wasted_area } = usage
-  [
-    label,
-    "{sprites}",
-    "{sprite_area}",
-    "{padding_area}",
-    "{empty_area}",
-    "{wasted_area}",
-    width,
-    height,
-  ]
+  [label, "{sprites}", "{sprite_area}", "{padding_area}", "{empty_area}", "{wasted_area}"]
 }
 
 fn csv_of(rows: [List<Text>]) -> Text {

@@ -13,7 +13,7 @@ test "coordinates are inside the padding, and a rotated sprite's sides are swapp
 }
 
 test "the waste is split into padding and empty space, for each sheet and in all" {
-  expect waste_csv(plan_of(yard).pack()).lines() == [
+  expect waste_csv(plan_of(yard).pack(), trims: false).lines() == [
     "sheet,sprites,sprite_area,padding_area,empty_area,wasted_area",
     "1,3,3404,296,4300,4596",
     "2,1,3696,264,4040,4304",
@@ -26,15 +26,16 @@ test "the JSON has the coordinates, the waste, and whatever was left out" {
   plan = plan_of(project)
   usage = `{"sprites":1,"sprite_area":900,"padding_area":204,"empty_area":6896,"wasted_area":7100}`
   frame = `{"name":"a\\b","sheet":1,"x":1,"y":1,"width":90,"height":10,"rotated":true,"padding":1}`
-  expect to_json(plan.pack(), plan.too_large(), project.reading().problems) == json.pretty(
-    `{"sheet_width":100,"sheet_height":80,"total":`
-      + usage
-      + `,"sheets":[`
-      + usage
-      + `],"too_large":["sky"],"skipped_lines":[2],"frames":[`
-      + frame
-      + "]}"
-  )
+  expect to_json(plan.pack(), plan.too_large(), project.reading().problems, none, trims: false)
+    == json.pretty(
+      `{"sheet_width":100,"sheet_height":80,"total":`
+        + usage
+        + `,"sheets":[`
+        + usage
+        + `],"too_large":["sky"],"skipped_lines":[2],"frames":[`
+        + frame
+        + "]}"
+    )
 }
 
 test "trimming leaves what's cut off out of the waste, and gives each sheet's size" {
@@ -45,7 +46,7 @@ test "trimming leaves what's cut off out of the waste, and gives each sheet's si
     "2,1,11696,0,21072,21072,128,256",
     "total,2,4206000,0,21072,21072,,",
   ]
-  expect waste_csv(atlas).lines()[2] == "2,1,11696,0,4182608,4182608"
+  expect waste_csv(atlas, trims: false).lines()[2] == "2,1,11696,0,4182608,4182608"
 }
 
 fn waste_of_one(size: Str, side: Side) -> Text {
@@ -62,7 +63,7 @@ test "an only sheet is trimmed too, and its padding is still waste" {
 }
 
 test "a trimmed JSON has each sheet's size, beside the size that was set" {
-  report = json.parse(to_json(plan_of(sky).pack(), [], [], trims: true))
+  report = json.parse(to_json(plan_of(sky).pack(), [], [], none, trims: true))
   expect (report.at("sheet_width").int(), report.at("sheet_height").int()) == (2048, 2048)
   expect report.at("sheets").json()
     == `[{"sprites":1,"sprite_area":4194304,"padding_area":0,"empty_area":0,"wasted_area":0,`

@@ -94,9 +94,12 @@ test "the exports of a drawn list read back as the text that was pasted" (
 
   plan = plan_of(project)
   atlas = plan.pack()
-  report = json.decode<ReadReport>(to_json(atlas, plan.too_large(), project.reading().problems))
+  report = json.decode<ReadReport>(
+    to_json(atlas, plan.too_large(), project.reading().problems, none, trims: false)
+  )
   expect csv.decode<ReadFrame>(frames_csv(atlas), ',') == report.frames
-  expect csv.decode<ReadUsage>(waste_csv(atlas), ',') == report.sheets + [report.total]
+  expect csv.decode<ReadUsage>(waste_csv(atlas, trims: false), ',')
+    == report.sheets + [report.total]
 
   expect (report.sheet_width, report.sheet_height) == (width, height)
   expect report.skipped_lines == list.skipped_lines
@@ -139,7 +142,8 @@ test "a trimmed export has the same frames, and figures that match its painted s
   rule: Rule,
 ) {
   atlas = drawn_plan_after(drawn_kept(entries), shapes, rule).pack()
-  (whole_text, text) = (to_json(atlas, [], []), to_json(atlas, [], [], trims: true))
+  (whole_text, text) =
+    (to_json(atlas, [], [], none, trims: false), to_json(atlas, [], [], none, trims: true))
   (whole, report) = (json.decode<ReadReport>(whole_text), json.decode<ReadReport>(text))
   expect ReadReport { ..report, total: whole.total, sheets: whole.sheets } == whole
   expect read_build(text) == read_build(whole_text)

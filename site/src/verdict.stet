@@ -41,7 +41,7 @@ view Empty() {
 }
 
 view OneSheet() {
-  usage = total_usage(workbench.atlas, trims: workbench.trims)
+  usage = total_usage(workbench.atlas, workbench.trims)
 
   <Icon name={icons.circle_check} class="sign"/>
   <div class="words">

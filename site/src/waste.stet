@@ -34,7 +34,7 @@ spec fn padding_around(sprite: Sprite) -> Int {
   2 * sprite.padding * (sprite.width + sprite.height) + 4 * sprite.padding * sprite.padding
 }
 
-pub fn sheet_usage(atlas: Atlas, sheet: Size, trims: Bool = false) -> Usage {
+pub fn sheet_usage(atlas: Atlas, sheet: Size, trims: Bool) -> Usage {
   claim accounts_for(
     result,
     atlas.placements.filter(placed => placed.spot.sheet == sheet),
@@ -57,7 +57,7 @@ pub fn sheet_usage(atlas: Atlas, sheet: Size, trims: Bool = false) -> Usage {
   usage(atlas.on_sheet(sheet), extent(atlas, sheet, trims).area())
 }
 
-pub fn total_usage(atlas: Atlas, trims: Bool = false) -> Usage {
+pub fn total_usage(atlas: Atlas, trims: Bool) -> Usage {
   spec sheets = range_list(0, atlas.free.size)
   claim accounts_for(
     result,

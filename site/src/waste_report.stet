@@ -21,7 +21,7 @@ const columns: List<Column> = [
 fn rows_of(atlas: Atlas, trims: Bool) -> List<WasteRow> {
   List.filled_by(atlas.sheet_count(), sheet => WasteRow {
     sheet: sheet + 1,
-    usage: sheet_usage(atlas, sheet, trims: trims),
+    usage: sheet_usage(atlas, sheet, trims),
   })
 }
 
@@ -29,7 +29,7 @@ pub view WasteReport() {
   live rows = rows_of(workbench.atlas, workbench.trims)
   live table = data_table.table(@rows, row => "{row.sheet}", columns)
 
-  total = total_usage(workbench.atlas, trims: workbench.trims)
+  total = total_usage(workbench.atlas, workbench.trims)
 
   <section class="waste" aria-labelledby="waste-title">
     <h2 id="waste-title">"Wasted area: {percent(total.wasted_area, total.area())}"</h2>

@@ -111,6 +111,6 @@ test "a row or a heading that begins with # isn't passed over" {
   list = "#1 trophy,4,5\n#todo\n# old 4x4\n#id,h,w\na,10,30\n#2 cup 4x5"
   expect frames_of(on_square(list)) == ["a,1,0,0,30,10,false,0"]
   project = Project { list }
-  report = to_json(plan_of(project).pack(), [], project.reading().problems)
+  report = to_json(plan_of(project).pack(), [], project.reading().problems, none, trims: false)
   expect json.parse(report).at("skipped_lines").decode<List<Int>>() == [1, 6]
 }
