@@ -3,8 +3,6 @@ import widgets/toasts
 import ./build { read_build }
 import ./edits
 import ./png_size { png_line }
-import ./project { Project }
-import ./workbench
 
 // This is many times the size of the longest list that can be packed.
 const max_list_bytes = 500_000
@@ -48,7 +46,7 @@ fn add(files: List<File>) {
     }
   }
 
-  if not added.is_empty() { append_lines(added.join("\n")) }
+  if not added.is_empty() { edits.append_lines(added.join("\n")) }
   if not unread.is_empty() {
     toasts.show("Only PNGs and text lists can be added, and not {unread.join(", ")}.", kind: :error)
   }
@@ -84,16 +82,10 @@ fn begins_as_json(start: [u8]) -> Bool {
 fn load_build(name: Str, contents: Text?) {
   text = contents else return refuse(name, "It can't be read as text.")
   build = read_build(text) catch refusal { return refuse(name, refusal.reason) }
-  edits.repack(workbench.project.starting_from(build))
+  edits.set_last_build(build)
   toasts.show("{name} is now the last build.", kind: :success)
 }
 
 fn refuse(name: Str, reason: Str) {
   toasts.show("{name} can't be the last build. {reason}", kind: :error, duration: 15s)
-}
-
-fn append_lines(lines: Str) {
-  list = workbench.project.list
-  separator = if list.is_empty() or list.ends_with("\n") { "" } else { "\n" }
-  edits.repack(Project { ..workbench.project, list: "{list}{separator}{lines}" })
 }

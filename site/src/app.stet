@@ -3,6 +3,7 @@ import widgets/toasts
 import widgets/tooltips
 import ./build_bar { BuildBar }
 import ./comparison { Comparison }
+import ./edits
 import ./field_undo
 import ./inputs { Inputs }
 import ./inspector { Inspector }
@@ -17,7 +18,7 @@ import ./waste_report { WasteReport }
 import ./workbench
 
 // An example never replaces someone's own work without their agreeing.
-claim before top_bar.open_sample(_) {
+claim before edits.open_sample(_) {
   dialog.confirm returned true or samples.is_own_work returned false
 }
 

@@ -4,8 +4,7 @@ import uploads
 import ./adding_files
 import ./build { Build }
 import ./change_list { ChangeCounts }
-import ./edits { repack }
-import ./project { LastBuild }
+import ./edits
 import ./workbench
 
 pub view BuildBar() {
@@ -22,7 +21,7 @@ pub view BuildBar() {
     <button
       class="small"
       disabled={workbench.atlas.placements.is_empty()}
-      on.click={repack(workbench.project.starting_from(Build.of(workbench.atlas)))}
+      on.click={edits.set_last_build(Build.of(workbench.atlas))}
     >
       "Use this packing"
     </button>
@@ -31,7 +30,7 @@ pub view BuildBar() {
         <button
           class="small ghost"
           aria-label="Forget the last build"
-          on.click={repack(workbench.project.with_last_build(none))}
+          on.click={edits.forget_last_build()}
         >
           "Forget"
         </button>
@@ -40,10 +39,7 @@ pub view BuildBar() {
             type="checkbox"
             role="switch"
             checked={last.keeps_coordinates}
-            on.change={repack(workbench.project.with_last_build(LastBuild {
-              ..last,
-              keeps_coordinates: checked,
-            }))}
+            on.change={edits.set_keeping(checked)}
           />
           "Keep coordinates"
         </label>

@@ -85,7 +85,7 @@ view TrialButton(order: Order, rule: Rule, found: Trial?) {
         aria-label="{order.label}, {rule.label}: {sheets(trial.sheet_count)}{size}"
         aria-pressed={workbench.project == workbench.project.with_strategy(order, rule)}
         on.click={
-          edits.repack(workbench.project.with_strategy(order, rule))
+          edits.set_strategy(order, rule)
           Window.scroll_into_view("top-bar")
         }
       >

@@ -40,12 +40,7 @@ view StepDetails(step: Step) {
     if step.is_kept {
       <p class="kept-note">
         <Icon name={icons.lock}/>"It's kept from the last build."
-        <button
-          class="small"
-          on.click={edits.repack(workbench.project.releasing(step.sprite.name))}
-        >
-          "Release"
-        </button>
+        <button class="small" on.click={edits.release(step.sprite.name)}>"Release"</button>
       </p>
     }
     if step.is_pinned {

@@ -1,28 +1,14 @@
 // The sprites in the order that they're placed, to drag into another.
 import icons { Icon }
-import extra/sortable { Move, Sortable }
+import extra/sortable { Sortable }
 import ./atlas { Placement }
 import ./edits
 import ./playhead
-import ./project { Project }
 import ./sprite_art { Swatch }
 import ./wording { sprite_size }
 import ./workbench
 
 fn name_of(placed: Placement) -> Text { placed.sprite.name }
-
-// Kept sprites have a place in the order too, for when they're no longer kept.
-fn move_sprite(move: Move<Text>) {
-  project = workbench.project
-  sprites = project.order.arrange(workbench.reading.sprites, project.hand_order)
-  var hand_order = sprites.map(sprite => sprite.name)
-  move.apply(edit hand_order, name => name)
-
-  // The steps before the move are just as they were, so their pins stay.
-  first_changed = workbench.plan.kept_steps() + min(move.from.index, move.to.index)
-  pins = workbench.plan.pins_before(first_changed)
-  edits.repack(Project { ..project, order: :by_hand, hand_order, pins })
-}
 
 pub view OrderList() {
   kept_steps = workbench.plan.kept_steps()
@@ -55,7 +41,7 @@ pub view OrderList() {
     name={name_of}
     label="Packing order"
     class="order"
-    on.move={move_sprite(value)}
+    on.move={edits.move_sprite(value)}
   >
     view row(placed) { <Entry placed={placed}/> }
   </Sortable>

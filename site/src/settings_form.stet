@@ -1,12 +1,8 @@
 import notices { Buttons, Notices }
-import ./edits { repack }
-import ./project { Project }
+import ./edits
 import ./rect { max_side }
 import ./scoring { Rule }
-import ./sprite { Defaults }
 import ./workbench
-
-fn set_defaults(defaults: Defaults) { repack(Project { ..workbench.project, defaults }) }
 
 pub view SettingsForm() {
   live project = workbench.project
@@ -17,7 +13,7 @@ pub view SettingsForm() {
       <input
         inputmode="numeric"
         value={@project.sheet_width}
-        on.change={repack(Project { ..@project, sheet_width: value })}
+        on.change={edits.set_sheet_width(value)}
       />
     </label>
     <label>
@@ -25,7 +21,7 @@ pub view SettingsForm() {
       <input
         inputmode="numeric"
         value={@project.sheet_height}
-        on.change={repack(Project { ..@project, sheet_height: value })}
+        on.change={edits.set_sheet_height(value)}
       />
     </label>
     <label>
@@ -34,25 +30,19 @@ pub view SettingsForm() {
         data-tip="Pixels on each side of a sprite, unless its line has its own pad"
         inputmode="numeric"
         value={@project.defaults.padding}
-        on.change={set_defaults(Defaults { ..@project.defaults, padding: value })}
+        on.change={edits.set_padding(value)}
       />
     </label>
     <RangeNotices/>
     <label class="half">
       "Order by"
-      <select
-        value={@project.order}
-        on.change={repack(@project.with_strategy(value, @project.rule))}
-      >
+      <select value={@project.order} on.change={edits.set_strategy(value, @project.rule)}>
         for order in @project.orders() { <option value={order.name}>{order.label}</option> }
       </select>
     </label>
     <label class="half">
       "Score by"
-      <select
-        value={@project.rule}
-        on.change={repack(@project.with_strategy(@project.order, value))}
-      >
+      <select value={@project.rule} on.change={edits.set_strategy(@project.order, value)}>
         for rule in Rule.all { <option value={rule.name}>{rule.label}</option> }
       </select>
     </label>
@@ -60,7 +50,7 @@ pub view SettingsForm() {
       <input
         type="checkbox"
         checked={@project.defaults.may_rotate}
-        on.change={set_defaults(Defaults { ..@project.defaults, may_rotate: checked })}
+        on.change={edits.set_rotation(checked)}
       />
       "Allow rotation unless a line says fixed"
     </label>

@@ -29,7 +29,8 @@ action offer_sample(sample: Sample) {
     if not is_agreed { return }
   }
 
-  open_sample(sample)
+  edits.open_sample(sample)
+  toasts.show("Opened the example. Undo brings back what you had.")
 }
 
 // The question is about just one project, and another tab may change that.
@@ -37,11 +38,6 @@ task withdraw_question {
   restart on workbench.project
 
   offer_sample.stop()
-}
-
-fn open_sample(sample: Sample) {
-  edits.repack(sample.project())
-  toasts.show("Opened the example. Undo brings back what you had.")
 }
 
 pub view TopBar() {

@@ -26,7 +26,7 @@ pub live can_undo = @history.can_undo()
 pub live can_redo = @history.can_redo()
 pub live warns_of_damage = @saved.is_unreadable and not @is_damage_dismissed
 
-// An unbroken run of typing is undone in one go.
+// Only edits.stet calls this. An unbroken run of typing is undone in one go.
 pub fn save(next: Project, is_typing: Bool = false) {
   if next == @project { return }
   if not (is_typing and @was_typing) { @history.record(@project) }
