@@ -7,7 +7,7 @@ import ./frame { frame_of }
 import ./rect { Rect }
 import ./spill { NearMiss }
 import ./sprite { Sprite }
-import ./sprite_art { hue_of, picture_of }
+import ./sprite_art { hue_of, picture_of, sprite_tone }
 import ./step { Spaces }
 
 pub view Outline(of: Rect, ...rect) {
@@ -26,7 +26,7 @@ pub view PlacedSprite(placed: Placement, ...g) {
       y={frame.y}
       width={frame.width}
       height={frame.height}
-      fill="oklch(0.76 0.11 {hue})"
+      fill="oklch({sprite_tone} {hue})"
     />
     <Picture
       name={frame.name}
@@ -70,15 +70,14 @@ pub view Thumbnail(bounds: Rect, shipped: Rect, placements: [Placement]) {
   <svg class="sheet" viewBox="0 0 {bounds.width()} {bounds.height()}" aria-hidden="true">
     <Cut bounds={bounds} shipped={shipped}/>
     for placed in placements key placed.sprite.name {
-      <Outline of={placed.spot.box} fill="oklch(0.76 0.11 {hue_of(placed.sprite.name)})"/>
+      <Outline of={placed.spot.box} fill="oklch({sprite_tone} {hue_of(placed.sprite.name)})"/>
     }
   </svg>
 }
 
 // The box that a sprite needed, hanging out of the free rectangle that came nearest.
 pub view Misfit(sprite: Sprite, miss: NearMiss) {
-  width = if miss.is_rotated { sprite.box_height() } else { sprite.box_width() }
-  height = if miss.is_rotated { sprite.box_width() } else { sprite.box_height() }
+  (width, height) = (sprite.box_across(miss.is_rotated), sprite.box_down(miss.is_rotated))
   Rect { left, top, .. } = miss.space
 
   <g class="misfit">

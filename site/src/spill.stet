@@ -112,14 +112,12 @@ fn nearest_miss(before: Atlas, sprite: Sprite) -> NearMiss? {
 }
 
 fn miss(sprite: Sprite, sheet: Size, space: Rect, is_rotated: Bool) -> NearMiss {
-  across = if is_rotated { sprite.box_height() } else { sprite.box_width() }
-  down = if is_rotated { sprite.box_width() } else { sprite.box_height() }
   NearMiss {
     sheet,
     space,
     is_rotated,
-    too_narrow: max(across - space.width(), 0),
-    too_short: max(down - space.height(), 0),
+    too_narrow: max(sprite.box_across(is_rotated) - space.width(), 0),
+    too_short: max(sprite.box_down(is_rotated) - space.height(), 0),
   }
 }
 

@@ -27,6 +27,13 @@ pub fn Sprite.box_height(self) -> Int { @height + 2 * @padding }
 
 pub fn Sprite.box_area(self) -> Int { @box_width() * @box_height() }
 
+// How far the box reaches across a sheet and down it, as it lies.
+pub fn Sprite.box_across(self, is_rotated: Bool) -> Int {
+  if is_rotated { @box_height() } else { @box_width() }
+}
+
+pub fn Sprite.box_down(self, is_rotated: Bool) -> Int { @box_across(not is_rotated) }
+
 // Whether the box is exactly the sprite and its padding, lying in a way that the sprite permits.
 pub spec fn is_box_for(sprite: Sprite, box: Rect, is_rotated: Bool) -> Bool {
   across = (box.right - sprite.padding) - (box.left + sprite.padding)
@@ -48,8 +55,8 @@ pub fn Sprite.box_in(self, space: Rect, is_rotated: Bool) -> Rect? {
   claim if result is some(box) { space.contains(box) and is_box_for(self, box, is_rotated) }
 
   if is_rotated and (not @may_rotate or @width == @height) { return none }
-  right = space.left + if is_rotated { @box_height() } else { @box_width() }
-  bottom = space.top + if is_rotated { @box_width() } else { @box_height() }
+  right = space.left + @box_across(is_rotated)
+  bottom = space.top + @box_down(is_rotated)
   if right > space.right or bottom > space.bottom { return none }
   Rect { ..space, right, bottom }
 }

@@ -55,8 +55,12 @@ pub fn hue_of(name: Str) -> Int {
   hue * 137 % 360
 }
 
+// The lightness and chroma of every sprite's color, which is `oklch({sprite_tone} {hue})`. A style
+// can't take any text, and a `Color` would round the color to sRGB, so no function gives the whole.
+pub const sprite_tone: Literal = "0.76 0.11"
+
 pub view Swatch(name: Str) {
-  <span class="swatch" style.background-color="oklch(0.76 0.11 {hue_of(name)})">
+  <span class="swatch" style.background-color="oklch({sprite_tone} {hue_of(name)})">
     <Icon name={picture_of(name) else icons.image}/>
   </span>
 }

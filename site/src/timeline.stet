@@ -3,7 +3,7 @@ import icons { Icon }
 import ./icon_button { IconButton }
 import ./playhead
 import ./spill { spill_steps }
-import ./sprite_art { hue_of }
+import ./sprite_art { hue_of, sprite_tone }
 import ./workbench
 
 pub view Timeline() {
@@ -78,7 +78,7 @@ view Scrubber() {
         <div
           class="bar"
           style.height="{height}%"
-          style.background-color="oklch(0.76 0.11 {hue_of(placed.sprite.name)})"
+          style.background-color="oklch({sprite_tone} {hue_of(placed.sprite.name)})"
         ></div>
       </div>
     }
