@@ -35,7 +35,7 @@
 }
 
 .free { --tone: var(--free) }
-.fitting, .kept { --tone: var(--good) }
+.fitting, .surviving { --tone: var(--good) }
 .touched, .piece { --tone: var(--cut) }
 .discarded { --tone: var(--bad) }
 

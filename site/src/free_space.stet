@@ -3,17 +3,17 @@
 import ./rect { Rect }
 
 // The box missed the `untouched` rectangles, and split each `touched` one into pieces. A piece that
-// lies inside another free rectangle is `discarded`, and the rest are `kept`.
+// lies inside another free rectangle is `discarded`, and the rest are `surviving`.
 pub data Carving {
   untouched: List<Rect>,
   touched: List<Rect>,
-  kept: List<Rect>,
+  surviving: List<Rect>,
   discarded: List<Rect>,
 }
 
-pub fn Carving.free(self) -> List<Rect> { @untouched + @kept }
+pub fn Carving.free(self) -> List<Rect> { @untouched + @surviving }
 
-pub fn Carving.pieces(self) -> List<Rect> { @kept + @discarded }
+pub fn Carving.pieces(self) -> List<Rect> { @surviving + @discarded }
 
 pub fn covers(spaces: [Rect], rect: Rect) -> Bool { spaces.any(space => space.contains(rect)) }
 
@@ -69,12 +69,12 @@ pub fn carve(free: [Rect], box: Rect) -> Carving {
 
   claim if has_no_redundancy(free) { has_no_redundancy(result.free()) }
 
-  // Each piece of each touched rectangle is either kept or discarded, and is discarded only if it
-  // lies inside a rectangle that's still free.
+  // Each piece of each touched rectangle either survives or is discarded, and is discarded only if
+  // it lies inside a rectangle that's still free.
   claim result.untouched == free.filter(space => not space.overlaps(box))
   claim result.touched == free.filter(space => space.overlaps(box))
   claim every piece: Rect {
-    result.kept.count_of(piece) + result.discarded.count_of(piece)
+    result.surviving.count_of(piece) + result.discarded.count_of(piece)
       == result.touched.count(space => is_piece(piece, space, box))
   }
 
@@ -83,7 +83,7 @@ pub fn carve(free: [Rect], box: Rect) -> Carving {
   untouched = free.filter(space => not space.overlaps(box))
   touched = free.filter(space => space.overlaps(box))
   pieces = touched.flat_map(space => split(space, box))
-  (kept, discarded) = prune(pieces, untouched, box)
+  (surviving, discarded) = prune(pieces, untouched, box)
 
   prove every piece: Rect {
     pieces.count_of(piece) == touched.count(space => is_piece(piece, space, box))
@@ -93,13 +93,13 @@ pub fn carve(free: [Rect], box: Rect) -> Carving {
 
   // Each piece comes from a touched space, and between them the pieces lose none of its room.
   prove every piece in pieces { covers(touched, piece) and not piece.overlaps(box) }
-  prove every piece in kept { covers(touched, piece) and not piece.overlaps(box) }
+  prove every piece in surviving { covers(touched, piece) and not piece.overlaps(box) }
   prove every rect: Rect {
     if covers(touched, rect) and not rect.overlaps(box) { covers(pieces, rect) }
   }
 
   prove every rect: Rect {
-    if covers(pieces, rect) { covers(untouched, rect) or covers(kept, rect) }
+    if covers(pieces, rect) { covers(untouched, rect) or covers(surviving, rect) }
   }
 
   prove if has_no_redundancy(free) { has_no_redundancy(untouched) }
@@ -110,13 +110,13 @@ pub fn carve(free: [Rect], box: Rect) -> Carving {
   }
 
   prove if has_no_redundancy(free) {
-    every space in untouched { not covers(kept, space) }
+    every space in untouched { not covers(surviving, space) }
   }
 
-  Carving { untouched, touched, kept, discarded }
+  Carving { untouched, touched, surviving, discarded }
 }
 
-// Sorts the pieces into those to keep and those to discard. An untouched rectangle never needs
+// Sorts the pieces into those that survive and those to discard. An untouched rectangle never needs
 // discarding: if it lay inside a piece, it would have lain inside the space that was split.
 fn prune(pieces: [Rect], untouched: [Rect], box: Rect) -> (List<Rect>, List<Rect>) {
   proved require every piece in pieces { piece.meets(box) }
@@ -131,16 +131,16 @@ fn prune(pieces: [Rect], untouched: [Rect], box: Rect) -> (List<Rect>, List<Rect
   neighbors = untouched.filter(space => space.meets(box))
   prove every piece in pieces { covers(neighbors, piece) == covers(untouched, piece) }
 
-  var kept = List<Rect>(), discarded = List<Rect>()
+  var surviving = List<Rect>(), discarded = List<Rect>()
   for piece in pieces {
-    if covers(neighbors, piece) or covers(kept, piece) {
+    if covers(neighbors, piece) or covers(surviving, piece) {
       discarded.push(piece)
     } else {
-      discarded.append(kept.filter(other => piece.contains(other)))
-      kept.retain(other => not piece.contains(other))
-      kept.push(piece)
+      discarded.append(surviving.filter(other => piece.contains(other)))
+      surviving.retain(other => not piece.contains(other))
+      surviving.push(piece)
     }
   }
 
-  (kept, discarded)
+  (surviving, discarded)
 }

@@ -20,13 +20,13 @@ test "a space that only shares an edge is untouched, and a piece inside it is di
   expect carve([right, below], rect_at(4, 0, 2, 3)) == Carving {
     untouched: [below],
     touched: [right],
-    kept: [rect_at(6, 0, 4, 8)],
+    surviving: [rect_at(6, 0, 4, 8)],
     discarded: [rect_at(4, 3, 6, 5)],
   }
 }
 
 test "a piece inside another piece is discarded, whichever was cut first" {
   carving = carve([rect_at(4, 0, 6, 8), rect_at(0, 3, 10, 5)], rect_at(4, 0, 2, 5))
-  expect carving.kept == [rect_at(6, 0, 4, 8), rect_at(0, 3, 4, 5), rect_at(0, 5, 10, 3)]
+  expect carving.surviving == [rect_at(6, 0, 4, 8), rect_at(0, 3, 4, 5), rect_at(0, 5, 10, 3)]
   expect carving.discarded == [rect_at(6, 3, 4, 5), rect_at(4, 5, 6, 3)]
 }

@@ -13,13 +13,14 @@ pub table Phase | label: Str {
   discard       | "Discard"
 }
 
-// What's happening to a free rectangle.
+// What's happening to a free rectangle. The page calls a surviving piece "Kept", but in the code
+// that word is only for a sprite that's kept from the last build.
 pub table Role | label: Str {
   free         | "Free"
   fitting      | "Can take it"
   touched      | "Touched"
   piece        | "New pieces"
-  kept         | "Kept"
+  surviving    | "Kept"
   discarded    | "Discarded"
 }
 
@@ -114,7 +115,7 @@ pub fn Step.spaces(self, phase: Phase, sheet: Size) -> List<Spaces> {
     :split => [untouched, Spaces { role: :piece, rects: @carving.pieces() }]
     else => [
       untouched,
-      Spaces { role: :kept, rects: @carving.kept },
+      Spaces { role: :surviving, rects: @carving.surviving },
       Spaces { role: :discarded, rects: @carving.discarded },
     ]
   }

@@ -23,12 +23,12 @@ test "a step scores, places, splits and discards" {
   tab.click("Next phase")
   expect tab.count(css("#drawing .space.piece")) == 5
   tab.click("Next phase")
-  expect draws(tab, ".space.kept", [(0, 30, 60, 50), (0, 40, 100, 40), (98, 0, 2, 80)])
+  expect draws(tab, ".space.surviving", [(0, 30, 60, 50), (0, 40, 100, 40), (98, 0, 2, 80)])
   expect draws(tab, ".space.discarded", [(60, 40, 40, 40), (98, 30, 2, 50)])
   tab.click("Next phase")
   expect position(tab) == "Step 3 of 4"
   tab.click("Previous phase")
-  expect position(tab) == "Step 2 of 4" and tab.count(css("#drawing .space.kept")) == 3
+  expect position(tab) == "Step 2 of 4" and tab.count(css("#drawing .space.surviving")) == 3
 }
 
 test "rewinding closes the sheets that were opened later" {
