@@ -46,7 +46,7 @@ pub fn saved_in(tab: BrowserTab) -> Project? {
   json.try_decode<Project>(try tab.stored(:local, "project"))
 }
 
-fn download(tab: BrowserTab, format: Str, file_name: Str) -> Text {
+pub fn download(tab: BrowserTab, format: Str, file_name: Str) -> Text {
   for label in ["Export", format, "Download {file_name}", "Close"] { tab.click(label) }
   tab.downloads().last()?.text() else panic("a file was downloaded")
 }
